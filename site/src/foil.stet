@@ -1,0 +1,211 @@
+// The foil as a circuit, in whole numbers. Each cell stores charge, which is also its voltage. A
+// difference between two neighbors speeds up the current between them, and resistance slows it.
+//
+// Once it settles, that's Ohm's law. The current's momentum is what lets it settle in a moment,
+// where charge that only diffused would take minutes to find its way through a maze.
+import ./grid { Cell, cell_count, clamp_rows, is_clamped, is_on_sheet, side }
+
+pub type Material = metal | gap | melted
+
+// A number for each cell.
+pub type Amounts = List<Int> where it.size == cell_count
+pub type Materials = List<Material> where it.size == cell_count
+
+// The supply brings each inlet toward `voltage`, but moves no more than `limit` in a tick.
+pub data Supply { voltage: Size, limit: Size }
+
+// `east` and `south` are the charge that each cell passed to that neighbor in the last tick.
+pub type Foil {
+  pub readonly materials: Materials,
+  pub readonly charges: Amounts,
+  pub readonly east: Amounts,
+  pub readonly south: Amounts,
+  pub readonly entered: Int = 0,
+  pub readonly left: Int = 0,
+}
+  // The charge that has entered is the charge that has left, plus the charge that's stored.
+  claim @entered == @left + @charges.sum()
+  // Current only runs from metal to the metal beside it, and only metal holds charge.
+  claim stays_in_metal(@east, 1, @materials) and stays_in_metal(@south, side, @materials)
+  claim every cell in 0..cell_count { @materials[cell] == :metal or @charges[cell] == 0 }
+  // There's never metal in the margin, and there's always metal under the clamps.
+  claim every cell in 0..cell_count {
+    if @materials[cell] == :metal { is_on_sheet(cell) }
+  }
+  claim every cell in 0..cell_count {
+    if is_clamped(cell) { @materials[cell] == :metal }
+  }
+
+// Here and below, `stride` is how far each cell is from the neighbor that its flow goes to.
+pub spec fn stays_in_metal(flows: [Int], stride: Int, materials: [Material]) -> Bool {
+  every cell in 0..flows.size {
+    flows[cell] == 0 or (materials.get(cell) == :metal and materials.get(cell + stride) == :metal)
+  }
+}
+
+// What a cell gains from the neighbor behind it, less what it passes to the one ahead.
+pub spec fn gain(flows: [Int], stride: Int, cell: Int) -> Int {
+  (flows.get(cell - stride) else 0) - (flows.get(cell) else 0)
+}
+
+// A whole sheet, with no charge.
+pub fn Foil.new() -> Foil {
+  zeros = List.filled(cell_count, 0)
+  materials =
+    List.filled_by(cell_count, cell => if is_on_sheet(cell) { Material.metal } else { :gap })
+  Foil { materials, charges: zeros, east: zeros, south: zeros }
+}
+
+pub fn Foil.is_metal(self, cell: Cell) -> Bool { @materials[cell] == :metal }
+
+pub fn Foil.stored(self) -> Int { @charges.sum() }
+
+// ## Changing its shape
+
+pub fn Foil.cut(edit self, cell: Cell) {
+  spec gives_way = old @is_metal(cell) and not is_clamped(cell)
+  claim @materials
+    == if gives_way { (old @materials).with_item_at(cell, :gap) } else { old @materials }
+
+  @remove(cell, :gap)
+}
+
+pub fn Foil.melt(edit self, cell: Cell) {
+  spec gives_way = old @is_metal(cell) and not is_clamped(cell)
+  claim @materials
+    == if gives_way { (old @materials).with_item_at(cell, :melted) } else { old @materials }
+
+  @remove(cell, :melted)
+}
+
+// The charge in the cell leaves the foil along with its metal.
+fn Foil.remove(edit self, cell: Cell, remains: Material) {
+  if not @is_metal(cell) or is_clamped(cell) { return }
+  @materials[cell] = remains
+  @left += @charges[cell]
+  @charges[cell] = 0
+  (@east[cell - 1], @east[cell]) = (0, 0)
+  (@south[cell - side], @south[cell]) = (0, 0)
+}
+
+// Lays new metal in a gap. Nothing sticks where the foil has melted.
+pub fn Foil.patch(edit self, cell: Cell) {
+  spec sticks = old @materials[cell] == :gap and is_on_sheet(cell)
+  claim @materials
+    == if sticks { (old @materials).with_item_at(cell, :metal) } else { old @materials }
+
+  if @materials[cell] == :gap and is_on_sheet(cell) { @materials[cell] = :metal }
+}
+
+// ## Moving its charge
+
+pub fn Foil.tick(edit self, supply: Supply) {
+  claim @materials == old @materials
+  claim is_driven(@east, old @east, 1, old @charges, @materials)
+  claim is_driven(@south, old @south, side, old @charges, @materials)
+
+  // Away from the clamps, a cell's charge changes by just what crosses its four sides.
+  claim every cell in 0..cell_count {
+    is_clamped(cell)
+      or @charges[cell] == (old @charges)[cell] + gain(@east, 1, cell) + gain(@south, side, cell)
+  }
+
+  drive(edit @east, 1, @charges, @materials)
+  drive(edit @south, side, @charges, @materials)
+  carry(edit @charges, @east, 1)
+  carry(edit @charges, @south, side)
+  @exchange(supply)
+}
+
+// In each tick a current loses one part in `inertia` to resistance, and gains `conductance` parts
+// of the drop in voltage. The sheet would ring out of control if that were over half of `inertia`.
+const inertia = 128
+pub const conductance = 60
+
+// A current also loses this much outright. Otherwise rounding would keep a dead end trembling.
+const friction = 4
+
+pub spec fn flow_after(flow: Int, drop: Int) -> Int {
+  // No current keeps itself going. One that holds steady is running downhill.
+  claim if result == flow and flow > 0 { drop > 0 }
+  claim if result == flow and flow < 0 { drop < 0 }
+
+  pushed = (flow * inertia - flow + drop * conductance) / inertia
+  if pushed > friction {
+    pushed - friction
+  } else if pushed < -friction {
+    pushed + friction
+  } else {
+    0
+  }
+}
+
+fn next_flow(flow: Int, drop: Int) -> Int {
+  claim result == flow_after(flow, drop)
+
+  pushed = (flow * (inertia - 1) + drop * conductance) / inertia
+  pushed - pushed.clamp(-friction, friction)
+}
+
+// Whether the current between each two cells of metal has followed the drop between them.
+pub spec fn is_driven(
+  flows: Amounts,
+  before: Amounts,
+  stride: Cell,
+  charges: Amounts,
+  materials: Materials,
+) -> Bool {
+  every cell in 0..cell_count - stride {
+    if materials[cell] == :metal and materials[cell + stride] == :metal {
+      flows[cell] == flow_after(before[cell], charges[cell] - charges[cell + stride])
+    }
+  }
+}
+
+fn drive(edit flows: Amounts, stride: Cell, charges: Amounts, materials: Materials) {
+  proved require stays_in_metal(flows, stride, materials)
+  claim stays_in_metal(flows, stride, materials)
+  claim is_driven(flows, old flows, stride, charges, materials)
+
+  for cell in 0..cell_count - stride {
+    if materials[cell] == :metal and materials[cell + stride] == :metal {
+      flows[cell] = next_flow(flows[cell], charges[cell] - charges[cell + stride])
+    }
+  }
+}
+
+fn carry(edit charges: Amounts, flows: Amounts, stride: Cell) {
+  proved require every cell in cell_count - stride..cell_count { flows[cell] == 0 }
+  claim charges.sum() == old charges.sum()
+  claim every cell in 0..cell_count {
+    charges[cell] == (old charges)[cell] + gain(flows, stride, cell)
+  }
+
+  for cell in 0..cell_count - stride {
+    invariant every other in 0..cell_count {
+      received = if 0 <= other - stride < cell { flows[other - stride] } else { 0 }
+      sent = if other < cell { flows[other] } else { 0 }
+      charges[other] == (old charges)[other] + received - sent
+    }
+
+    charges[cell] -= flows[cell]
+    charges[cell + stride] += flows[cell]
+  }
+}
+
+// The supply feeds the inlets, or drains them if they're above its voltage. The outlets are
+// earthed.
+fn Foil.exchange(edit self, supply: Supply) {
+  for index in 0..clamp_rows {
+    (inlet, outlet) = (grid.inlet(index), grid.outlet(index))
+    @admit(inlet, (supply.voltage - @charges[inlet]).clamp(-supply.limit, supply.limit))
+    @admit(outlet, -@charges[outlet])
+  }
+}
+
+fn Foil.admit(edit self, cell: Cell, charge: Int) {
+  proved require is_clamped(cell)
+
+  @charges[cell] += charge
+  if charge > 0 { @entered += charge } else { @left -= charge }
+}

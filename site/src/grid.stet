@@ -1,0 +1,39 @@
+// The square of cells that the foil, its heat and the bread all share. Cells are numbered in rows
+// from the top left, so a cell's neighbors are 1 and `side` away from it.
+import shading { Vec2, vec2 }
+
+pub const side = 80
+pub const cell_count = side * side
+
+pub type Cell = Int where 0 <= it < cell_count
+
+// The clamps grip these rows, at the left and right edges of the sheet.
+pub const clamp_top = 32
+pub const clamp_rows = 16
+
+pub fn cell_at(column: Int, row: Int) -> Cell { row * side + column }
+
+// The outermost cells are a margin with no metal, so the end of a row never touches the next row.
+pub fn is_on_sheet(cell: Int) -> Bool {
+  side <= cell < cell_count - side and 0 < cell % side < side - 1
+}
+
+pub fn is_clamped(cell: Int) -> Bool {
+  clamp_top <= cell / side < clamp_top + clamp_rows
+    and (cell % side == 1 or cell % side == side - 2)
+}
+
+// The cells under the left clamp, where charge enters, and under the right, where it leaves.
+pub fn inlet(index: Int) -> Cell { cell_at(1, clamp_top + index) }
+pub fn outlet(index: Int) -> Cell { cell_at(side - 2, clamp_top + index) }
+
+// A point is measured in cells from the grid's top left corner.
+pub fn center_of(cell: Cell) -> Vec2 { vec2(F32(cell % side) + 0.5, F32(cell / side) + 0.5) }
+
+// The cell that a point is in, or the nearest one if the point is outside the grid.
+pub fn cell_near(point: Vec2) -> Cell {
+  cell_at(point.x.to_int_clamped(0, side - 1), point.y.to_int_clamped(0, side - 1))
+}
+
+expect cell_near(center_of(cell_at(3, 70))) == cell_at(3, 70)
+expect cell_near(vec2(-5, 900)) == cell_at(0, 79)
