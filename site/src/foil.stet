@@ -48,6 +48,20 @@ pub spec fn gain(flows: [Int], stride: Int, cell: Int) -> Int {
   (flows.get(cell - stride) else 0) - (flows.get(cell) else 0)
 }
 
+// A cell that had melted is still melted, and no current crosses any of its sides. Each public
+// method that changes a Foil claims this.
+spec fn melted_stays_dead(before: Foil, after: Foil) -> Bool {
+  every cell in 0..cell_count {
+    if before.materials[cell] == :melted {
+      after.materials[cell] == :melted
+        and after.east[cell] == 0
+        and after.south[cell] == 0
+        and (after.east.get(cell - 1) else 0) == 0
+        and (after.south.get(cell - side) else 0) == 0
+    }
+  }
+}
+
 // A whole sheet, with no charge.
 pub fn Foil.new() -> Foil {
   zeros = List.filled(cell_count, 0)
@@ -60,12 +74,24 @@ pub fn Foil.is_metal(self, cell: Cell) -> Bool { @materials[cell] == :metal }
 
 pub fn Foil.stored(self) -> Int { @charges.sum() }
 
+// A cell makes heat in proportion to this, the sum of the squares of the currents at its sides.
+pub fn Foil.heating(self, cell: Cell) -> Int {
+  claim result >= 0
+  claim @is_metal(cell) or result == 0
+
+  if not is_on_sheet(cell) { return 0 }
+  (west, east) = (@east[cell - 1], @east[cell])
+  (north, south) = (@south[cell - side], @south[cell])
+  west * west + east * east + north * north + south * south
+}
+
 // ## Changing its shape
 
 pub fn Foil.cut(edit self, cell: Cell) {
   spec gives_way = old @is_metal(cell) and not is_clamped(cell)
   claim @materials
     == if gives_way { (old @materials).with_item_at(cell, :gap) } else { old @materials }
+  claim melted_stays_dead(old self, self)
 
   @remove(cell, :gap)
 }
@@ -74,6 +100,7 @@ pub fn Foil.melt(edit self, cell: Cell) {
   spec gives_way = old @is_metal(cell) and not is_clamped(cell)
   claim @materials
     == if gives_way { (old @materials).with_item_at(cell, :melted) } else { old @materials }
+  claim melted_stays_dead(old self, self)
 
   @remove(cell, :melted)
 }
@@ -93,22 +120,27 @@ pub fn Foil.patch(edit self, cell: Cell) {
   spec sticks = old @materials[cell] == :gap and is_on_sheet(cell)
   claim @materials
     == if sticks { (old @materials).with_item_at(cell, :metal) } else { old @materials }
+  claim melted_stays_dead(old self, self)
 
   if @materials[cell] == :gap and is_on_sheet(cell) { @materials[cell] = :metal }
 }
 
 // ## Moving its charge
 
-pub fn Foil.tick(edit self, supply: Supply) {
-  claim @materials == old @materials
-  claim is_driven(@east, old @east, 1, old @charges, @materials)
-  claim is_driven(@south, old @south, side, old @charges, @materials)
+// What a tick does. Away from the clamps, a cell's charge changes by just what crosses its sides.
+pub spec fn is_tick(before: Foil, after: Foil) -> Bool {
+  after.materials == before.materials
+    and is_driven(after.east, before.east, 1, before.charges, before.materials)
+    and is_driven(after.south, before.south, side, before.charges, before.materials)
+    and every cell in 0..cell_count {
+      gained = gain(after.east, 1, cell) + gain(after.south, side, cell)
+      is_clamped(cell) or after.charges[cell] == before.charges[cell] + gained
+    }
+}
 
-  // Away from the clamps, a cell's charge changes by just what crosses its four sides.
-  claim every cell in 0..cell_count {
-    is_clamped(cell)
-      or @charges[cell] == (old @charges)[cell] + gain(@east, 1, cell) + gain(@south, side, cell)
-  }
+pub fn Foil.tick(edit self, supply: Supply) {
+  claim is_tick(old self, self)
+  claim melted_stays_dead(old self, self)
 
   drive(edit @east, 1, @charges, @materials)
   drive(edit @south, side, @charges, @materials)

@@ -44,11 +44,14 @@ test "a dead end takes current while it fills, and then none at all" {
 
   run(edit foil, 100)
   expect foil.south[cell_at(10, 19)] < -10_000
+  expect foil.heating(cell_at(10, 19)) > 0
   run(edit foil, 4000)
-  for row in 0..20 {
-    for column in 0..20 {
-      expect (foil.east[cell_at(column, row)], foil.south[cell_at(column, row)]) == (0, 0)
-    }
+  before = copy foil
+  run(edit foil, 1)
+  for cell in 0..cell_at(0, 20) {
+    if cell % side >= 20 { continue }
+    expect before.heating(cell) == 0 and foil.heating(cell) == 0
+    expect foil.charges[cell] == before.charges[cell]
   }
 }
 
