@@ -1,0 +1,66 @@
+import ./grid { cell_at }
+
+fn run(edit element: Element, seconds: Int, watts: F32) {
+  for _ in 0..seconds * 60 { element.step(watts) }
+}
+
+// A sheet that's slit down column 40, but for a bridge in each of these rows.
+fn bridged(rows: [Int]) -> Element {
+  var element = Element()
+  for row in 0..side {
+    if not rows.has(row) { element.foil.cut(cell_at(40, row)) }
+  }
+
+  element
+}
+
+fn Element.at(self, column: Int, row: Int) -> F32 { @temperatures[cell_at(column, row)] }
+
+test "a neck is hotter than open foil, and its corners are hottest" {
+  var element = bridged([36, 37, 38, 39, 40, 41, 42, 43])
+  run(edit element, 3, 300)
+  expect element.at(40, 40) > 10 * element.at(20, 40)
+  expect element.at(40, 36) > 1.2 * element.at(40, 40)
+  expect element.melted_count() == 0
+}
+
+test "the heat that's made is the power on the dial, and fades when that's off" {
+  var element = bridged([36, 37, 38, 39, 40, 41, 42, 43])
+  run(edit element, 3, 300)
+  var watts: F32 = 0
+  for cell in 0..cell_count { watts += dimmer.watts_in(element.foil, cell) }
+
+  // The foil's friction takes a few percent, and makes no heat.
+  expect 285 < watts <= 300
+  expect (element.amps * dimmer.volts_across(element.foil)).is_near(300, 1)
+  run(edit element, 5, 0)
+  expect element.hottest() < 5
+}
+
+test "heat spreads into a dead end from its mouth, but not across a slot" {
+  // A stub rises from the neck, with a gap on each side. Above it is a cell that's cut off.
+  var element = Element()
+  for row in 0..side {
+    for column in 39..=41 {
+      is_kept = 38 <= row < 42 or (column == 40 and (row == 37 or row == 35))
+      if not is_kept { element.foil.cut(cell_at(column, row)) }
+    }
+  }
+
+  run(edit element, 4, 80)
+  expect element.foil.heating(cell_at(40, 37)) == 0
+  expect 100 < element.at(40, 37) < element.at(40, 38)
+  expect element.at(40, 35) == 0
+}
+
+test "a bridge that melts sends its current to the next, until the sheet has unzipped" {
+  var element = bridged([2, 3, 4, 5, 40]), order = List<Int>()
+  for _ in 0..360 {
+    element.step(500)
+    for cell in element.just_melted { order.push(cell / side) }
+  }
+
+  expect order.first() == 40
+  expect order.any(row => row <= 5)
+  expect element.amps < 0.01
+}
