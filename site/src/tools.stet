@@ -1,0 +1,51 @@
+// The tools that shape the foil. The inventor and the player use the same ones.
+import shading { Vec2, modulo, vec2 }
+import ./foil { Foil }
+import ./grid { side }
+
+// Each radius is over half a cell's diagonal, so a tool never misses a cell that it passes through.
+pub table Tool | label: Str   | radius: F32 {
+  knife        | "Knife"      | 0.75
+  punch        | "Punch"      | 2.6
+  perforator   | "Perforator" | 0.75
+  tape         | "Tape"       | 2.0
+}
+
+// The perforator cuts a dash once in this many cells.
+const perforation_pitch: F32 = 6
+
+// A tool that's pressed to the foil, and how far it has come since then.
+pub type Hand { pub readonly tool: Tool, pub readonly at: Vec2, traveled: F32 = 0 }
+
+pub fn Hand.press(edit foil: Foil, tool: Tool, at: Vec2) -> Hand {
+  hand = Hand { tool, at }
+  hand.mark(edit foil)
+  hand
+}
+
+// It goes in short hops, so that even a quick slash leaves no metal in its slot.
+pub fn Hand.drag(edit self, edit foil: Foil, to: Vec2) {
+  (from, distance) = (@at, (to - @at).length())
+  hops = (distance * 4).ceil().to_int_clamped(0, 100_000)
+  for hop in 1..=hops {
+    @at = from.mix(to, F32(hop) / F32(hops))
+    @traveled += distance / F32(hops)
+    @mark(edit foil)
+  }
+}
+
+fn Hand.mark(self, edit foil: Foil) {
+  if @tool == :perforator and modulo(@traveled, perforation_pitch) > 3.1 { return }
+  reach = @tool.radius
+  (first, last) = (grid.cell_near(@at - reach), grid.cell_near(@at + reach))
+  for row in first / side..=last / side {
+    for column in first % side..=last % side {
+      cell = grid.cell_at(column, row)
+      if (grid.center_of(cell) - @at).length() > reach { continue }
+      if @tool == :tape { foil.patch(cell) } else { foil.cut(cell) }
+    }
+  }
+}
+
+// The matching point on the other half of the sheet.
+pub fn mirrored(point: Vec2) -> Vec2 { vec2(F32(side) - point.x, point.y) }
