@@ -10,21 +10,27 @@ const ticks_per_step = 20
 // Temperatures are in degrees above the room's.
 pub const melting_point: F32 = 1400
 
+// Melting takes heat of its own, so a cell stays white hot for a moment before it gives way.
+const steps_to_melt = 18
+
 const degrees_per_joule: F32 = 1450
 const spreading: F32 = 2.4
 
-// `amps` is the current that left the foil during the last step, and `just_melted` has the cells
-// that melted then.
+// `peaks` has the hottest that each cell has been. `amps` is the current that left the foil during
+// the last step, and `just_melted` has the cells that melted then.
 pub type Element {
   pub foil: Foil,
   pub readonly temperatures: List<F32>,
+  pub readonly peaks: List<F32>,
   pub readonly amps: F32 = 0,
   pub readonly just_melted: List<Cell> = [],
+  soft_steps: List<Int> = List.filled(cell_count, 0),
   dimmer: Dimmer,
 }
 
 pub fn Element.new() -> Element {
-  Element { foil: Foil(), temperatures: List.filled(cell_count, F32(0)), dimmer: Dimmer() }
+  cold = List.filled(cell_count, F32(0))
+  Element { foil: Foil(), temperatures: cold, peaks: cold, dimmer: Dimmer() }
 }
 
 pub fn Element.step(edit self, watts: F32) {
@@ -42,6 +48,9 @@ fn Element.conduct(edit self, watts: F32) {
 
 fn Element.heat(edit self) {
   @temperatures = List.filled_by(cell_count, cell => @next_temperature(cell))
+  for cell in 0..cell_count {
+    @peaks[cell] = if @foil.is_metal(cell) { max(@peaks[cell], @temperatures[cell]) } else { 0 }
+  }
 }
 
 fn Element.next_temperature(self, cell: Cell) -> F32 {
@@ -72,11 +81,26 @@ fn cooling(temperature: F32) -> F32 {
 fn Element.melt(edit self) {
   @just_melted.clear()
   for cell in 0..cell_count {
-    if @temperatures[cell] >= melting_point and @foil.is_metal(cell) {
+    is_soft = @temperatures[cell] >= melting_point and @foil.is_metal(cell)
+    @soft_steps[cell] = if is_soft { @soft_steps[cell] + 1 } else { 0 }
+    if @soft_steps[cell] == steps_to_melt {
       @foil.melt(cell)
       @just_melted.push(cell)
     }
   }
+}
+
+// How strongly a cell shines on the bread. It's 1 at a good heat for toast.
+pub fn Element.shine(self, cell: Cell) -> F32 {
+  heat = @temperatures[cell] / 850
+  heat * heat
+}
+
+// How strongly the whole element shines, on the same scale.
+pub fn Element.radiance(self) -> F32 {
+  var total: F32 = 0
+  for cell in 0..cell_count { total += @shine(cell) }
+  total / F32(cell_count)
 }
 
 pub fn Element.hottest(self) -> F32 {

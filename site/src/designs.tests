@@ -1,0 +1,38 @@
+import ./element { Element }
+import ./grid { cell_at }
+
+fn heated(design: Design, seconds: Int) -> Element {
+  var element = Element()
+  for stroke in design.strokes() { stroke.apply(edit element.foil) }
+  for _ in 0..seconds * 60 { element.step(F32(design.watts)) }
+  element
+}
+
+test "at its own power, every design but the zipper glows and doesn't melt" {
+  set_time_limit(120s)
+  for design in Design.all {
+    if design == :zipper { continue }
+    element = heated(design, 5)
+    expect (design, element.melted_count(), element.hottest() > 750) == (design, 0, true)
+  }
+}
+
+test "the zipper comes apart from the top down" {
+  var element = heated(:zipper, 0), rows = List<Int>()
+  for _ in 0..600 {
+    element.step(F32(Design.zipper.watts))
+    for cell in element.just_melted {
+      // There's a bridge in every sixth row.
+      if cell / 80 % 6 == 4 and not rows.has(cell / 80) { rows.push(cell / 80) }
+    }
+  }
+
+  expect rows == List.filled_by(13, k => 4 + 6 * k)
+  expect element.amps < 0.01
+}
+
+test "the heart glows along both ribbons, and nowhere near its middle" {
+  temperatures = heated(:heart, 4).temperatures
+  expect temperatures[cell_at(53, 17)] > 700 and temperatures[cell_at(50, 53)] > 700
+  expect temperatures[cell_at(40, 40)] == 0
+}

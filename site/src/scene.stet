@@ -1,0 +1,29 @@
+// Draws the world, from the wall forward.
+import browser
+import graphics { Frame, RenderPass }
+import shading
+import ./film
+import ./foil_art
+import ./layout { Layout }
+import ./room_art
+import ./world { World }
+
+pub fn draw(world: World, canvas: HTMLCanvasElement) {
+  var frame = Frame.new(canvas)
+  layout = Layout(F32(frame.width) / F32(frame.height))
+  pixel_size = layout.view.size.y / F32(frame.height)
+  scene = frame.render_to_texture(frame.width, frame.height, shading.transparent, (edit pass) => {
+    pass.camera = layout.view
+    room_art.draw_room(edit pass, layout, world.element.radiance(), pixel_size)
+    draw_bench(edit pass, world, layout, pixel_size)
+  })
+
+  film.develop(frame, scene)
+}
+
+fn draw_bench(edit pass: RenderPass, world: World, layout: Layout, pixel_size: F32) {
+  pass.camera = layout.camera_for(layout.bench)
+  room_art.draw_board(edit pass, pixel_size)
+  foil_art.draw(edit pass, world.element, pixel_size)
+  room_art.draw_clamps(edit pass, pixel_size)
+}

@@ -1,0 +1,75 @@
+// The lines that a design is cut along, and some geometry for drawing them.
+import shading { Vec2, direction, vec2 }
+import ./foil { Foil }
+import ./tools { Hand, Tool }
+
+pub type Line = List<Vec2>
+
+pub data Stroke { points: Line, tool: Tool = :knife }
+
+pub fn slot(from_x: F32, from_y: F32, to_x: F32, to_y: F32) -> Stroke {
+  Stroke { points: [vec2(from_x, from_y), vec2(to_x, to_y)] }
+}
+
+pub fn through(corners: [(F32, F32)]) -> Line { corners.map(((x, y)) => vec2(x, y)) }
+
+// Traces `point` as its argument goes from 0 to 1.
+pub fn curve(pieces: Size, point: fn(F32) -> Vec2) -> Line {
+  List.filled_by(pieces + 1, k => point(F32(k) / F32(pieces)))
+}
+
+// The angles are in degrees, clockwise from three o'clock.
+pub fn arc(center: Vec2, radius: F32, from: F32, to: F32) -> Line {
+  curve(16, t => center + direction(shading.mix(from, to, t).to_radians()) * radius)
+}
+
+// The line that runs at this distance to the right of another, as seen by someone walking along it.
+pub fn beside(line: [Vec2], distance: F32) -> Line {
+  List.filled_by(line.size, k => {
+    arriving = right_of(line, max(k - 1, 0))
+    leaving = right_of(line, min(k, line.size - 2))
+    line[k] + (arriving + leaving) * (distance / (1 + arriving.dot(leaving)))
+  })
+}
+
+fn right_of(line: [Vec2], piece: Int) -> Vec2 {
+  (line[piece + 1] - line[piece]).normalize_or_zero().perpendicular()
+}
+
+pub fn length_of(line: [Vec2]) -> F32 {
+  var length: F32 = 0
+  for k in 1..line.size { length += (line[k] - line[k - 1]).length() }
+  length
+}
+
+// The part of a line that's between two distances from its start.
+pub fn part_of(line: [Vec2], from: F32, to: F32) -> Line {
+  var part = Line(), start: F32 = 0
+  for k in 1..line.size {
+    span = line[k] - line[k - 1]
+    (heading, end) = (span.normalize_or_zero(), start + span.length())
+    if start <= from < end { part.push(line[k - 1] + heading * (from - start)) }
+    if from < end and start < to { part.push(line[k - 1] + heading * (min(to, end) - start)) }
+    start = end
+  }
+
+  part
+}
+
+// These strokes, and then the same on the other half of the sheet.
+pub fn with_mirror_image(half: List<Stroke>) -> List<Stroke> {
+  half + half.map(stroke => Stroke { ..stroke, points: stroke.points.map(tools.mirrored) })
+}
+
+pub fn Stroke.apply(self, edit foil: Foil) {
+  start = @points.first() else return
+  var hand = Hand.press(edit foil, @tool, start)
+  for point in @points { hand.drag(edit foil, point) }
+}
+
+test "a corner is measured, trimmed and followed" {
+  corner = through([(0, 0), (10, 0), (10, 10)])
+  expect length_of(corner) == 20
+  expect part_of(corner, 4, 13) == through([(4, 0), (10, 0), (10, 3)])
+  expect beside(corner, 2) == through([(0, 2), (8, 2), (8, 10)])
+}
