@@ -28,22 +28,13 @@ pub type Dimmer { amps: F32 = 0 }
 
 pub fn Dimmer.new() -> Dimmer { Dimmer {} }
 
-// Eases the current toward what gives these watts. With none, it lets the foil drain.
+// Eases the current toward what gives these watts.
 pub fn Dimmer.regulate(edit self, sheet: Foil, watts: F32) -> Supply {
-  if watts <= 0 {
-    @amps = 0
-    return supply(0, 3)
-  }
-
   most_amps = (watts / least_ohms).sqrt()
   wanted = min(watts / max(volts_across(sheet), 1), most_amps)
   @amps += (wanted - @amps) * 0.08
-  supply(most_volts, @amps)
-}
-
-fn supply(volts: F32, amps: F32) -> Supply {
   Supply {
-    voltage: (volts * charge_per_volt).to_int_clamped(0, 1_000_000_000),
-    limit: (amps * flow_per_amp / F32(clamp_rows)).to_int_clamped(0, 1_000_000_000),
+    voltage: (most_volts * charge_per_volt).to_int_clamped(0, 1_000_000_000),
+    limit: (@amps * flow_per_amp / F32(clamp_rows)).to_int_clamped(0, 1_000_000_000),
   }
 }

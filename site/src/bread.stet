@@ -1,0 +1,43 @@
+// A slice of bread, which has a spot facing each cell of the foil.
+import ./element { Element, step_seconds }
+import ./grid { cell_count, side }
+
+// A spot's browning is 0 when it's fresh, about 0.3 when golden, and 1 when it's dark brown.
+pub const burnt: F32 = 1.7
+
+// The seconds that a spot takes to turn dark brown, over foil at a good heat.
+const seconds_to_brown: F32 = 8
+
+// Bread only dries out until it's this warm, on the scale of `Element.shine`.
+const least_warmth: F32 = 0.04
+
+pub type Slice { warmth: List<F32>, pub readonly browning: List<F32> }
+
+pub fn Slice.new() -> Slice {
+  zeros = List.filled(cell_count, F32(0))
+  Slice { warmth: zeros, browning: zeros }
+}
+
+// A spot is warmed by the cell that it faces, by its neighbors, and a little by the whole element.
+pub fn Slice.toast(edit self, element: Element) {
+  (before, oven) = (copy @warmth, element.radiance() * 0.6)
+  for cell in side..cell_count - side {
+    around = (before[cell - 1] + before[cell + 1] + before[cell - side] + before[cell + side]) / 4
+    gained = (element.shine(cell) + oven - before[cell]) * 1.5 + (around - before[cell]) * 4
+    @warmth[cell] += gained * step_seconds
+    @browning[cell] += max(@warmth[cell] - least_warmth, 0) * step_seconds / seconds_to_brown
+  }
+}
+
+pub table Verdict | words: Str {
+  raw             | "It's still bread."
+  faint           | "A faint print. Try narrower metal, or more power."
+  good            | "A fine print."
+  scorched        | "Scorched. Try less power, or less time."
+}
+
+pub fn Slice.verdict(self) -> Verdict {
+  if @browning.count(spot => spot > burnt) > 250 { return :scorched }
+  if @browning.count(spot => spot > 0.5) > 100 { return :good }
+  if @browning.any(spot => spot > 0.15) { :faint } else { :raw }
+}
