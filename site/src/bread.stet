@@ -1,6 +1,6 @@
 // A slice of bread, which has a spot facing each cell of the foil.
 import ./element { Element, step_seconds }
-import ./grid { cell_count, side }
+import ./grid { Cell, cell_count, side }
 
 // A spot's browning is 0 when it's fresh, about 0.3 when golden, and 1 when it's dark brown.
 pub const burnt: F32 = 1.7
@@ -20,13 +20,18 @@ pub fn Slice.new() -> Slice {
 
 // A spot is warmed by the cell that it faces, by its neighbors, and a little by the whole element.
 pub fn Slice.toast(edit self, element: Element) {
-  (before, oven) = (copy @warmth, element.radiance() * 0.6)
-  for cell in side..cell_count - side {
-    around = (before[cell - 1] + before[cell + 1] + before[cell - side] + before[cell + side]) / 4
-    gained = (element.shine(cell) + oven - before[cell]) * 1.5 + (around - before[cell]) * 4
-    @warmth[cell] += gained * step_seconds
-    @browning[cell] += max(@warmth[cell] - least_warmth, 0) * step_seconds / seconds_to_brown
+  oven = element.radiance() * 0.6
+  @warmth = List.filled_by(cell_count, cell => @next_warmth(cell, element.shine(cell) + oven))
+  for cell, warmth in @warmth {
+    @browning[cell] += max(warmth - least_warmth, 0) * step_seconds / seconds_to_brown
   }
+}
+
+fn Slice.next_warmth(self, cell: Cell, shine: F32) -> F32 {
+  if not grid.is_on_sheet(cell) { return 0 }
+  now = @warmth[cell]
+  around = (@warmth[cell - 1] + @warmth[cell + 1] + @warmth[cell - side] + @warmth[cell + side]) / 4
+  now + ((shine - now) * 1.5 + (around - now) * 4) * step_seconds
 }
 
 pub table Verdict | words: Str {

@@ -46,8 +46,8 @@ fn outline(half: Line) -> List<Stroke> {
   (top, bottom, length) = (outer[0], outer[outer.size - 1], length_of(outer))
   with_mirror_image([
     Stroke { points: inner },
-    Stroke { points: part_of(outer, 0, length / 2 - 5) },
-    Stroke { points: part_of(outer, length / 2 + 5, length) },
+    Stroke { points: part_of(outer, 0, length / 2 - 3.8) },
+    Stroke { points: part_of(outer, length / 2 + 3.8, length) },
   ]) + [slot(top.x, top.y, 40, 0), slot(bottom.x, bottom.y, 40, 80)]
 }
 

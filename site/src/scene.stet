@@ -2,20 +2,26 @@
 import browser
 import graphics { Frame, RenderPass }
 import shading
+import ./cable_art
 import ./film
 import ./foil_art
 import ./layout { Layout }
 import ./room_art
+import ./toaster_art
 import ./world { World }
 
 pub fn draw(world: World, canvas: HTMLCanvasElement) {
   var frame = Frame.new(canvas)
   layout = Layout(F32(frame.width) / F32(frame.height))
   pixel_size = layout.view.size.y / F32(frame.height)
+  radiance = world.element.radiance()
   scene = frame.render_to_texture(frame.width, frame.height, shading.transparent, (edit pass) => {
     pass.camera = layout.view
-    room_art.draw_room(edit pass, layout, world.element.radiance(), pixel_size)
+    room_art.draw_room(edit pass, layout, radiance, pixel_size)
+    cable_art.draw(edit pass, layout, pixel_size)
     draw_bench(edit pass, world, layout, pixel_size)
+    pass.camera = layout.camera_for(layout.toaster)
+    toaster_art.draw(edit pass, world.toaster, radiance, pixel_size / layout.toaster.scale)
   })
 
   film.develop(frame, scene)

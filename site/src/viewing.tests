@@ -1,0 +1,56 @@
+// Helpers for tests that look at the picture. They have the layout's numbers written out, so that a
+// thing that's drawn in the wrong place is noticed.
+import test_tabs { BrowserTab, TestColor, css, open_blank_tab, wait }
+
+// Drawing in software is slow, so it's off except in `look_after`.
+pub fn open_kitchen() -> BrowserTab {
+  tab = open_blank_tab()
+  tab.add_gpu()
+  tab.resize(1000, 700)
+  tab.visit("/")
+  tab.set_gpu_drawing(false)
+  tab.set_frame_rate(20)
+  tab
+}
+
+pub fn look_after(tab: BrowserTab, time: Duration) {
+  tab.set_gpu_drawing(false)
+  wait(time)
+  tab.set_gpu_drawing(true)
+  wait(100ms)
+}
+
+// A point in the room, which is 184 by 104 and is centered in the canvas.
+pub data Spot { x: F64, y: F64 }
+
+pub fn on_foil(x: F64, y: F64) -> Spot { Spot { x: 13 + x, y: 8 + y } }
+
+// The spot of a slice that faced this point of the foil.
+pub fn on_slice(center: Spot, size: F64, x: F64, y: F64) -> Spot {
+  Spot { x: center.x + (x - 40) * size / 80, y: center.y + (y - 40) * size / 80 }
+}
+
+fn pixel_of(tab: BrowserTab, spot: Spot) -> (F64, F64) {
+  box = tab.bounding_box(css("canvas"))
+  scale = min(box.width / 184, box.height / 104)
+  (box.width / 2 + (spot.x - 92) * scale, box.height / 2 + (spot.y - 52) * scale)
+}
+
+pub fn color(tab: BrowserTab, spot: Spot) -> TestColor {
+  (x, y) = pixel_of(tab, spot)
+  tab.color_at(css("canvas"), x, y)
+}
+
+pub type Hue = dark | gray | fiery | cream | brown | red | blue | other
+
+pub fn hue(tab: BrowserTab, spot: Spot) -> Hue {
+  seen = color(tab, spot)
+  (r, g, b) = (Int(seen.r), Int(seen.g), Int(seen.b))
+  if max(r, max(g, b)) < 70 { return :dark }
+  if (r - g).abs() < 20 and (r - b).abs() < 30 { return :gray }
+  if b > r + 40 and b > g { return :blue }
+  if r > 250 and b < 170 { return :fiery }
+  if r > 200 and g > 165 { return :cream }
+  if r > 2 * g and g < b + 15 { return :red }
+  if r > g > b { :brown } else { :other }
+}
