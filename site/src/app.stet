@@ -23,7 +23,7 @@ task find_gpu {
 }
 
 task play {
-  var world = World()
+  var world = World(u32(Random.below(1_000_000)))
   var last_frame = await Window.next_frame(), unspent = step_seconds / 4
   loop {
     now = await Window.next_frame()

@@ -1,5 +1,5 @@
 import test_tabs { css, open_tab, wait }
-import ./viewing { Spot, color, hue, look_after, on_foil, on_slice, open_kitchen }
+import ./viewing { Spot, color, colors_down, hue, look_after, on_foil, on_slice, open_kitchen }
 
 with test_tabs
 
@@ -30,4 +30,14 @@ test "the toast pops up with the heart on it, and the foil cools" {
   expect hue(tab, popped_up) == :cream
   expect hue(tab, in_window) == :dark
   expect color(tab, on_foil(53, 17.5)).r < 150
+}
+
+test "lines and specks show the current, and the island has neither" {
+  set_time_limit(180s)
+  tab = open_kitchen()
+  look_after(tab, 2s)
+  lead = [3.0, 4.0, 5.0, 6.0, 8.0].flat_map(x => colors_down(tab, x, 32, 12))
+  expect lead.any(seen => seen.r < 90 and seen.b > seen.r + 25)
+  expect lead.any(seen => seen.b > 200)
+  expect colors_down(tab, 40, 36, 12).all(seen => seen.b < 180 and seen.b < Int(seen.r) + 20)
 }

@@ -25,6 +25,7 @@ pub type Element {
   pub readonly amps: F32 = 0,
   pub readonly just_melted: List<Cell> = [],
   soft_steps: List<Int> = List.filled(cell_count, 0),
+  recent_watts: F32 = 0,
   dimmer: Dimmer,
 }
 
@@ -41,6 +42,7 @@ pub fn Element.step(edit self, watts: F32) {
 
 fn Element.conduct(edit self, watts: F32) {
   supply = @dimmer.regulate(@foil, watts)
+  @recent_watts += (watts - @recent_watts) * 0.07
   left_before = @foil.left
   for _ in 0..ticks_per_step { @foil.tick(supply) }
   @amps = F32(@foil.left - left_before) / F32(ticks_per_step) / dimmer.flow_per_amp
@@ -101,6 +103,12 @@ pub fn Element.radiance(self) -> F32 {
   var total: F32 = 0
   for cell in 0..cell_count { total += @shine(cell) }
   total / F32(cell_count)
+}
+
+// The current between two cells of a ribbon, at the power that the element has had lately. The
+// current is drawn to this scale, so that its pattern looks the same at any power.
+pub fn Element.typical_flow(self) -> F32 {
+  (max(@recent_watts, 1) / 700).sqrt() * dimmer.flow_per_amp
 }
 
 pub fn Element.hottest(self) -> F32 {

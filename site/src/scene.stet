@@ -8,6 +8,7 @@ import ./foil_art
 import ./layout { Layout }
 import ./room_art
 import ./toaster_art
+import ./tracer_art
 import ./world { World }
 
 pub fn draw(world: World, canvas: HTMLCanvasElement) {
@@ -31,5 +32,6 @@ fn draw_bench(edit pass: RenderPass, world: World, layout: Layout, pixel_size: F
   pass.camera = layout.camera_for(layout.bench)
   room_art.draw_board(edit pass, pixel_size)
   foil_art.draw(edit pass, world.element, pixel_size)
+  tracer_art.draw(edit pass, world.specks)
   room_art.draw_clamps(edit pass, pixel_size)
 }

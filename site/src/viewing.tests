@@ -54,3 +54,8 @@ pub fn hue(tab: BrowserTab, spot: Spot) -> Hue {
   if r > 2 * g and g < b + 15 { return :red }
   if r > g > b { :brown } else { :other }
 }
+
+// The colors down a stretch of the foil, a fifth of a cell apart.
+pub fn colors_down(tab: BrowserTab, x: F64, top: F64, cells: Size) -> List<TestColor> {
+  List.filled_by(cells * 5, k => color(tab, on_foil(x, top + F64(k) / 5)))
+}
