@@ -2,8 +2,13 @@
 import browser
 import gpu
 import graphics
+import widgets/tooltips
+import ./controls
 import ./element { step_seconds }
+import ./panel { Panel }
 import ./scene
+import ./tool_art { Cursor }
+import ./tools
 import ./world { World }
 
 var screen: HTMLCanvasElement? = none
@@ -31,6 +36,7 @@ task play {
     // Steps are all the same length. A hidden tab gets no frames, so the gap is limited.
     unspent = min(unspent + F32(now - last_frame) / 1000, 3.25 * step_seconds)
     last_frame = now
+    controls.exchange_with(edit world)
     while unspent >= step_seconds {
       world.step()
       unspent -= step_seconds
@@ -38,18 +44,41 @@ task play {
 
     if @has_gpu == true and @screen is some(canvas) {
       graphics.resize_to_display(canvas)
-      scene.draw(world, canvas)
+      scene.draw(world, cursors(), canvas)
     }
   }
 }
 
+fn cursors() -> List<Cursor> {
+  tip = controls.cursor else return []
+  cursor = Cursor.of_player(controls.tool, tip)
+  if not controls.is_mirrored { return [cursor] }
+  [cursor, Cursor { ..cursor, tip: tools.mirrored(tip), has_blade: false }]
+}
+
 view Page() {
-  <main>
-    <canvas
-      role="img"
-      aria-label="A sheet of foil between two clamps."
-      on.mount={@screen = element}
-    ></canvas>
-    if @has_gpu == false { <p>"This page needs WebGPU."</p> }
+  <main class="kitchen dark" on.keydown={panel.hear_key(event)}>
+    <header class="top">
+      <hgroup>
+        <h1>"Draw Your Own Toaster"</h1>
+      </hgroup>
+    </header>
+    <div class="stage">
+      <canvas
+        role="img"
+        aria-label="A sheet of foil, wired to a toaster. Drag across the foil to cut it."
+        class.cutting={controls.cursor is not none}
+        class.pushing={controls.is_over_toaster}
+        on.mount={@screen = element}
+        on.pointerdown={controls.press(event)}
+        on.pointermove={controls.move(event)}
+        on.pointerup={controls.release(event)}
+        on.pointercancel={controls.release(event)}
+        on.pointerleave={controls.leave()}
+      ></canvas>
+      if @has_gpu == false { <p>"This page needs a browser with WebGPU."</p> }
+    </div>
+    <Panel/>
+    <tooltips.Tooltips/>
   </main>
 }

@@ -1,5 +1,7 @@
 import test_tabs { css, open_tab, wait }
-import ./viewing { Spot, color, colors_down, hue, look_after, on_foil, on_slice, open_kitchen }
+import ./viewing {
+  Spot, color, colors_down, drag, hue, look_after, on_foil, on_slice, open_kitchen, point,
+}
 
 with test_tabs
 
@@ -40,4 +42,45 @@ test "lines and specks show the current, and the island has neither" {
   expect lead.any(seen => seen.r < 90 and seen.b > seen.r + 25)
   expect lead.any(seen => seen.b > 200)
   expect colors_down(tab, 40, 36, 12).all(seen => seen.b < 180 and seen.b < Int(seen.r) + 20)
+}
+
+test "a drag cuts under the pointer, the mirror doubles it, and tape mends it" {
+  set_time_limit(180s)
+  tab = open_kitchen()
+  drag(tab, on_foil(8, 60), on_foil(20, 60))
+  tab.click("Punch")
+  tab.click("Mirror")
+  drag(tab, on_foil(8, 72), on_foil(24, 72))
+  tab.press("4")
+  tab.press("m")
+  drag(tab, on_foil(12, 68), on_foil(12, 76))
+  tab.press("1")
+  drag(tab, on_foil(36, 38), on_foil(36, 38))
+  point(tab, on_foil(36, 50))
+  look_after(tab, 100ms)
+  expect [14.0, 66.0].map(x => hue(tab, on_foil(x, 60))) == [:dark, :gray]
+  expect [12.0, 20.0, 60.0, 68.0].map(x => hue(tab, on_foil(x, 72))) == [:gray, :dark, :dark, :dark]
+
+  // The knife follows the pointer, and doesn't cut unless it's pressed.
+  expect hue(tab, on_foil(44.4, 37.5)) == :yellow
+  expect hue(tab, on_foil(36, 42)) == :gray
+}
+
+test "the timer pops the toast, and the button, the key and the toaster all work the lever" {
+  tab = open_tab("/")
+  tab.type("Timer", "2")
+  tab.type("Power", "450")
+  wait(1900ms)
+  expect tab.texts(css(".dial b")) == ["450 W", "2 s"]
+  expect tab.is_visible("Pop it up")
+  wait(300ms)
+  tab.click("Toast")
+  wait(100ms)
+  expect tab.is_visible("Pop it up")
+  tab.press("t")
+  wait(100ms)
+  expect tab.is_visible("Toast")
+  drag(tab, in_window, in_window)
+  wait(100ms)
+  expect tab.is_visible("Pop it up")
 }

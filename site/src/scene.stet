@@ -8,10 +8,11 @@ import ./foil_art
 import ./layout { Layout }
 import ./room_art
 import ./toaster_art
+import ./tool_art { Cursor }
 import ./tracer_art
 import ./world { World }
 
-pub fn draw(world: World, canvas: HTMLCanvasElement) {
+pub fn draw(world: World, cursors: [Cursor], canvas: HTMLCanvasElement) {
   var frame = Frame.new(canvas)
   layout = Layout(F32(frame.width) / F32(frame.height))
   pixel_size = layout.view.size.y / F32(frame.height)
@@ -23,6 +24,8 @@ pub fn draw(world: World, canvas: HTMLCanvasElement) {
     draw_bench(edit pass, world, layout, pixel_size)
     pass.camera = layout.camera_for(layout.toaster)
     toaster_art.draw(edit pass, world.toaster, radiance, pixel_size / layout.toaster.scale)
+    pass.camera = layout.camera_for(layout.bench)
+    tool_art.draw(edit pass, cursors, pixel_size)
   })
 
   film.develop(frame, scene)

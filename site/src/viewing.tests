@@ -41,7 +41,19 @@ pub fn color(tab: BrowserTab, spot: Spot) -> TestColor {
   tab.color_at(css("canvas"), x, y)
 }
 
-pub type Hue = dark | gray | fiery | cream | brown | red | blue | other
+pub fn point(tab: BrowserTab, spot: Spot) {
+  (x, y) = pixel_of(tab, spot)
+  tab.point_at(css("canvas"), x, y)
+}
+
+pub fn drag(tab: BrowserTab, from: Spot, to: Spot) {
+  point(tab, from)
+  tab.pointer_down()
+  point(tab, to)
+  tab.pointer_up()
+}
+
+pub type Hue = dark | gray | fiery | cream | brown | red | blue | yellow | other
 
 pub fn hue(tab: BrowserTab, spot: Spot) -> Hue {
   seen = color(tab, spot)
@@ -50,6 +62,7 @@ pub fn hue(tab: BrowserTab, spot: Spot) -> Hue {
   if (r - g).abs() < 20 and (r - b).abs() < 30 { return :gray }
   if b > r + 40 and b > g { return :blue }
   if r > 250 and b < 170 { return :fiery }
+  if g > 140 and b < 70 { return :yellow }
   if r > 200 and g > 165 { return :cream }
   if r > 2 * g and g < b + 15 { return :red }
   if r > g > b { :brown } else { :other }

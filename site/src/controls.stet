@@ -1,0 +1,84 @@
+// What the page's controls are set to, and what they've asked of the world since the last frame.
+import shading { Vec2, vec2 }
+import ./layout { Layout }
+import ./toaster { Seconds, Stage, Watts }
+import ./toaster_art
+import ./tools { Tool }
+import ./world { Command, World }
+
+// The part of the world that the controls show.
+pub data Dials { watts: Watts = 700, timer: Seconds = 10, stage: Stage = :toasting }
+
+pub var dials = Dials {}
+pub var tool = Tool.knife
+pub var is_mirrored = false
+
+// Where the pointer is on the bench, while it's over the board.
+pub var cursor: Vec2? = none
+pub var is_over_toaster = false
+
+// Only one pointer cuts at a time, or a second finger would slash across to the first.
+var cutting_pointer: Int? = none
+var commands: List<Command> = []
+
+pub fn send(command: Command) { @commands.push(command) }
+
+// Has the world do what's been asked, and reads its dials back.
+pub fn exchange_with(edit world: World) {
+  for command in replace(edit @commands, []) { world.obey(command) }
+  toaster = world.toaster
+  latest = Dials { watts: toaster.watts, timer: toaster.timer, stage: toaster.stage }
+  if latest != @dials { @dials = latest }
+}
+
+pub fn choose(chosen: Tool) { @tool = chosen }
+
+pub fn toggle_mirror() { @is_mirrored = not @is_mirrored }
+
+pub fn set_watts(watts: Watts) {
+  @dials.watts = watts
+  send(:set_watts(watts))
+}
+
+pub fn set_timer(seconds: Seconds) {
+  @dials.timer = seconds
+  send(:set_timer(seconds))
+}
+
+// ## The pointer
+
+pub fn press(event: PointerEvent) {
+  if event.button != 0 or @cutting_pointer is not none { return }
+  at = follow(event)
+  if @is_over_toaster { return send(:pull_lever) }
+
+  // A stroke may start a little off the board, so that it's easy to cut in from an edge.
+  if distance_outside_foil(at) > 14 { return }
+  @cutting_pointer = event.id
+  send(:press(@tool, at, @is_mirrored))
+}
+
+pub fn move(event: PointerEvent) {
+  at = follow(event)
+  if @cutting_pointer == event.id { send(:drag(at)) }
+}
+
+pub fn release(event: PointerEvent) {
+  if @cutting_pointer != event.id { return }
+  @cutting_pointer = none
+  send(:release)
+}
+
+pub fn leave() { @cursor = none }
+
+// Notes what the pointer is over, and returns its place on the bench.
+fn follow(event: PointerEvent) -> Vec2 {
+  size = vec2(F32(max(event.width, 1.0)), F32(max(event.height, 1.0)))
+  (layout, uv) = (Layout(size.x / size.y), vec2(F32(event.x), F32(event.y)) / size)
+  at = layout.point_in(layout.bench, uv)
+  @cursor = if distance_outside_foil(at) < 4 { at } else { none }
+  @is_over_toaster = toaster_art.is_touched(layout.point_in(layout.toaster, uv))
+  at
+}
+
+fn distance_outside_foil(at: Vec2) -> F32 { (at - 40).max_abs_component() - 40 }

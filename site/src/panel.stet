@@ -1,0 +1,114 @@
+// The bar of tools and dials, and their keys.
+import icons { Icon }
+import widgets/shortcuts
+import ./controls
+import ./tools { Tool }
+
+table tip_for(tool: Tool) -> Str {
+  :knife      => "Drag to cut a thin slot"
+  :punch      => "Click or drag to take out a wide piece"
+  :perforator => "Drag to cut a dashed line, whose bridges run hot"
+  :tape       => "Lay new foil over a cut. It won't stick where the foil has melted"
+}
+
+type Shortcut = choose(Tool) | mirror | lever
+
+const keys: List<shortcuts.Command<Shortcut>> = [
+  shortcuts.Command { id: :choose(:knife), label: "Knife", keys: "1" },
+  shortcuts.Command { id: :choose(:punch), label: "Punch", keys: "2" },
+  shortcuts.Command { id: :choose(:perforator), label: "Perforator", keys: "3" },
+  shortcuts.Command { id: :choose(:tape), label: "Tape", keys: "4" },
+  shortcuts.Command { id: :mirror, label: "Mirror", keys: "m" },
+  shortcuts.Command { id: :lever, label: "Toast or pop", keys: "t" },
+]
+
+var listener = shortcuts.Listener()
+
+pub fn hear_key(event: KeyEvent) {
+  shortcut = @listener.press(event, keys) else return
+  match shortcut {
+    :choose(tool) => controls.choose(tool)
+    :mirror => controls.toggle_mirror()
+    :lever => controls.send(:pull_lever)
+  }
+}
+
+pub view Panel() {
+  <footer class="panel">
+    <Tools/>
+    <ToasterDials/>
+  </footer>
+}
+
+view Tools() {
+  <div class="group" role="group" aria-label="Tools">
+    <div class="segmented">
+      for tool in Tool.all {
+        <button
+          aria-label={tool.label}
+          aria-pressed={controls.tool == tool}
+          data-tip={tip_for(tool)}
+          data-tip-keys="{Int(tool) + 1}"
+          on.click={controls.choose(tool)}
+        >
+          <ToolIcon tool={tool}/>
+          <span class="wordy">{tool.label}</span>
+        </button>
+      }
+    </div>
+    <button
+      aria-label="Mirror"
+      aria-pressed={controls.is_mirrored}
+      data-tip="Mirror each stroke on the other half"
+      data-tip-keys="M"
+      on.click={controls.toggle_mirror()}
+    >
+      <Icon name={icons.flip_horizontal_2}/>
+    </button>
+  </div>
+}
+
+view ToolIcon(tool: Tool) {
+  match tool {
+    :knife => <Icon name={icons.slice}/>
+    :punch => <Icon name={icons.circle_dot}/>
+    :perforator => <Icon name={icons.ellipsis}/>
+    :tape => <Icon name={icons.bandage}/>
+  }
+}
+
+view ToasterDials() {
+  <div class="group" role="group" aria-label="Toaster">
+    <label class="dial">
+      <span>"Power " <b>"{controls.dials.watts} W"</b></span>
+      <input
+        type="range"
+        aria-label="Power"
+        min="100"
+        max="2500"
+        step="50"
+        value={controls.dials.watts}
+        on.input={controls.set_watts(value)}
+      />
+    </label>
+    <label class="dial">
+      <span>"Timer " <b>"{controls.dials.timer} s"</b></span>
+      <input
+        type="range"
+        aria-label="Timer"
+        min="2"
+        max="30"
+        value={controls.dials.timer}
+        on.input={controls.set_timer(value)}
+      />
+    </label>
+    <button
+      class="primary lever"
+      data-tip="Or click the toaster"
+      data-tip-keys="T"
+      on.click={controls.send(:pull_lever)}
+    >
+      if controls.dials.stage == :toasting { "Pop it up" } else { "Toast" }
+    </button>
+  </div>
+}
