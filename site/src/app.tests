@@ -23,7 +23,7 @@ test "it opens on a glowing heart, wired to a toaster with bread in it" {
   expect hue(tab, popped_up) != :cream
 }
 
-test "the toast pops up with the heart on it, and the foil cools" {
+test "the toast pops up with the heart on it, the foil cools, and the print is hung up" {
   set_time_limit(180s)
   tab = open_kitchen()
   look_after(tab, 12s)
@@ -32,6 +32,14 @@ test "the toast pops up with the heart on it, and the foil cools" {
   expect hue(tab, popped_up) == :cream
   expect hue(tab, in_window) == :dark
   expect color(tab, on_foil(53, 17.5)).r < 150
+
+  first_print = Spot { x: 114, y: 13.2 }
+  expect hue(tab, first_print) != :cream
+  tab.click("Toast")
+  look_after(tab, 3s)
+  expect hue(tab, first_print) == :cream
+  expect hue(tab, on_slice(first_print, 17, 53, 17.5)) == :brown
+  expect hue(tab, in_window) == :cream
 }
 
 test "lines and specks show the current, and the island has neither" {

@@ -5,6 +5,7 @@ import shading
 import ./cable_art
 import ./film
 import ./foil_art
+import ./gallery_art
 import ./layout { Layout }
 import ./room_art
 import ./toaster_art
@@ -21,6 +22,7 @@ pub fn draw(world: World, cursors: [Cursor], canvas: HTMLCanvasElement) {
     pass.camera = layout.view
     room_art.draw_room(edit pass, layout, radiance, pixel_size)
     cable_art.draw(edit pass, layout, pixel_size)
+    gallery_art.draw(edit pass, world.gallery, layout, pixel_size)
     draw_bench(edit pass, world, layout, pixel_size)
     pass.camera = layout.camera_for(layout.toaster)
     toaster_art.draw(edit pass, world.toaster, radiance, pixel_size / layout.toaster.scale)

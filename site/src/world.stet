@@ -3,6 +3,7 @@ import shading { Vec2 }
 import ./designs { Design }
 import ./dice { Dice }
 import ./element { Element }
+import ./gallery { Gallery }
 import ./player { Player }
 import ./toaster { Seconds, Toaster, Watts }
 import ./tools { Tool }
@@ -22,6 +23,7 @@ pub type World {
   pub readonly toaster: Toaster,
   pub readonly design: Design,
   pub readonly specks: List<Tracer> = [],
+  pub readonly gallery: Gallery = Gallery(),
   player: Player = Player(),
   dice: Dice,
 }
@@ -47,12 +49,17 @@ pub fn World.obey(edit self, command: Command) {
 
 fn World.pull_lever(edit self) {
   if @toaster.stage == :toasting { return @toaster.pop() }
-  _ = @toaster.reload()
+  @hang_up_toast()
   @toaster.push_down()
+}
+
+fn World.hang_up_toast(edit self) {
+  if @toaster.reload() is some(toast) { @gallery.hang(toast) }
 }
 
 pub fn World.step(edit self) {
   @element.step(@toaster.power())
   @toaster.step(@element)
+  @gallery.step()
   tracers.step(edit @specks, @element, edit @dice)
 }
