@@ -11,11 +11,7 @@ const most_volts: F32 = 400
 // Any foil with less resistance than this gets the same current, so a short circuit is harmless.
 const least_ohms: F32 = 2
 
-pub fn volts_across(sheet: Foil) -> F32 {
-  var total = 0
-  for index in 0..clamp_rows { total += sheet.charges[grid.inlet(index)] }
-  F32(total) / F32(clamp_rows) / charge_per_volt
-}
+pub fn volts_across(sheet: Foil) -> F32 { F32(sheet.voltage()) / charge_per_volt }
 
 // Each current's heat is shared by the two cells that it joins.
 pub fn watts_in(sheet: Foil, cell: Cell) -> F32 {

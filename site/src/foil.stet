@@ -3,7 +3,10 @@
 //
 // Once it settles, that's Ohm's law. The current's momentum is what lets it settle in a moment,
 // where charge that only diffused would take minutes to find its way through a maze.
-import ./grid { Cell, cell_count, clamp_rows, is_clamped, is_on_sheet, side }
+import ./grid {
+  Cell, cell_at, cell_count, clamp_rows, clamp_top, earth_column, is_clamped, is_on_sheet,
+  live_column, side,
+}
 
 pub type Material = metal | gap | melted
 
@@ -11,7 +14,7 @@ pub type Material = metal | gap | melted
 pub type Amounts = List<Int> where it.size == cell_count
 pub type Materials = List<Material> where it.size == cell_count
 
-// The supply brings each inlet toward `voltage`, but moves no more than `limit` in a tick.
+// The supply brings the left clamp toward `voltage`, but by no more than `limit` in a tick.
 pub data Supply { voltage: Size, limit: Size }
 
 // `east` and `south` are the charge that each cell passed to that neighbor in the last tick.
@@ -225,19 +228,31 @@ fn carry(edit charges: Amounts, flows: Amounts, stride: Cell) {
   }
 }
 
-// The supply feeds the inlets, or drains them if they're above its voltage. The outlets are
-// earthed.
+// The supply feeds the left clamp, or drains it if it's too high. The right clamp is earthed.
 fn Foil.exchange(edit self, supply: Supply) {
-  for index in 0..clamp_rows {
-    (inlet, outlet) = (grid.inlet(index), grid.outlet(index))
-    @admit(inlet, (supply.voltage - @charges[inlet]).clamp(-supply.limit, supply.limit))
-    @admit(outlet, -@charges[outlet])
-  }
+  voltage = @voltage()
+  @hold(live_column, supply.voltage.clamp(voltage - supply.limit, voltage + supply.limit))
+  @hold(earth_column, 0)
 }
 
-fn Foil.admit(edit self, cell: Cell, charge: Int) {
-  proved require is_clamped(cell)
+// The mean charge of the cells under the left clamp.
+pub fn Foil.voltage(self) -> Int {
+  var total = 0
+  for row in clamp_top..clamp_top + clamp_rows { total += @charges[cell_at(live_column, row)] }
+  total / clamp_rows
+}
 
-  @charges[cell] += charge
-  if charge > 0 { @entered += charge } else { @left -= charge }
+// Brings all the cells under a clamp to one voltage, and counts the charge that it took.
+fn Foil.hold(edit self, column: Int, voltage: Int) {
+  proved require column == live_column or column == earth_column
+
+  var added = 0
+  for row in clamp_top..clamp_top + clamp_rows {
+    invariant @charges.sum() == old @charges.sum() + added
+
+    added += voltage - @charges[cell_at(column, row)]
+    @charges[cell_at(column, row)] = voltage
+  }
+
+  if added > 0 { @entered += added } else { @left -= added }
 }

@@ -1,5 +1,3 @@
-import ./grid { cell_at }
-
 const mains = Supply { voltage: 2_000_000, limit: 100_000 }
 
 fn run(edit foil: Foil, ticks: Int, supply: Supply = mains) {
@@ -28,7 +26,10 @@ test "all the current gets round a slot, and crowds at its tip" {
 test "no charge crosses a slot that parts the sheet, and it drains when the supply is off" {
   var foil = slotted(side)
   run(edit foil, 300)
-  expect foil.entered == 300 * 1_600_000 and foil.stored() == foil.entered
+
+  // The clamp's voltage is rounded down, which costs less than one unit for each of its cells.
+  expect 300 * (1_600_000 - 16) < foil.entered <= 300 * 1_600_000
+  expect foil.stored() == foil.entered
   for cell in 0..cell_count { expect cell % side < 40 or foil.charges[cell] == 0 }
   run(edit foil, 2500, supply: Supply { ..mains, voltage: 0 })
   expect foil.stored().abs() < foil.entered / 500
@@ -53,6 +54,15 @@ test "a dead end takes current while it fills, and then none at all" {
     expect before.heating(cell) == 0 and foil.heating(cell) == 0
     expect foil.charges[cell] == before.charges[cell]
   }
+}
+
+test "a clamp is one conductor, so a pocket beside it takes none of the current" {
+  var foil = Foil()
+  for column in 0..=10 { foil.cut(cell_at(column, 36)) }
+  for row in 0..36 { foil.cut(cell_at(10, row)) }
+  run(edit foil, 3000)
+  expect (flow_across(foil, 40) - 1_600_000).abs() < 1000
+  expect foil.heating(cell_at(2, 34)) == 0
 }
 
 type Near = Int where 0 <= it < 4

@@ -10,6 +10,8 @@ pub type Cell = Int where 0 <= it < cell_count
 // The clamps grip these rows, at the left and right edges of the sheet.
 pub const clamp_top = 32
 pub const clamp_rows = 16
+pub const live_column = 1
+pub const earth_column = side - 2
 
 pub fn cell_at(column: Int, row: Int) -> Cell { row * side + column }
 
@@ -20,12 +22,8 @@ pub fn is_on_sheet(cell: Int) -> Bool {
 
 pub fn is_clamped(cell: Int) -> Bool {
   clamp_top <= cell / side < clamp_top + clamp_rows
-    and (cell % side == 1 or cell % side == side - 2)
+    and (cell % side == live_column or cell % side == earth_column)
 }
-
-// The cells under the left clamp, where charge enters, and under the right, where it leaves.
-pub fn inlet(index: Int) -> Cell { cell_at(1, clamp_top + index) }
-pub fn outlet(index: Int) -> Cell { cell_at(side - 2, clamp_top + index) }
 
 // A point is measured in cells from the grid's top left corner.
 pub fn center_of(cell: Cell) -> Vec2 { vec2(F32(cell % side) + 0.5, F32(cell / side) + 0.5) }
