@@ -51,7 +51,7 @@ task play {
 
 fn cursors() -> List<Cursor> {
   tip = controls.cursor else return []
-  cursor = Cursor.of_player(controls.tool, tip)
+  cursor = Cursor(controls.tool, tip, tool_art.player_color)
   if not controls.is_mirrored { return [cursor] }
   [cursor, Cursor { ..cursor, tip: tools.mirrored(tip), has_blade: false }]
 }

@@ -1,6 +1,7 @@
 import test_tabs { css, open_tab, wait }
 import ./viewing {
-  Spot, color, colors_down, drag, hue, look_after, on_foil, on_slice, open_kitchen, point,
+  Spot, choose_design, color, colors_down, drag, hue, look_after, on_foil, on_slice, open_kitchen,
+  point,
 }
 
 with test_tabs
@@ -91,4 +92,19 @@ test "the timer pops the toast, and the button, the key and the toaster all work
   drag(tab, in_window, in_window)
   wait(100ms)
   expect tab.is_visible("Pop it up")
+}
+
+test "the inventor cuts the design that's chosen, and then toasts it" {
+  set_time_limit(180s)
+  tab = open_kitchen()
+  expect tab.attribute("Watch", "aria-pressed") == "true"
+  choose_design(tab, "Switchback")
+
+  // She cuts two cells in each step, so she's about 30 cells down the first slot.
+  look_after(tab, 150ms)
+  expect [10.0, 50.0].map(y => hue(tab, on_foil(13.5, y))) == [:dark, :gray]
+  expect colors_down(tab, 22, 10, 16).any(seen => seen.b > 190 and seen.r < 100)
+  expect tab.attribute("Watch", "aria-pressed") == "false"
+  look_after(tab, 6s)
+  expect hue(tab, on_foil(13.5, 62)) == :fiery
 }

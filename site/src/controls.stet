@@ -7,7 +7,12 @@ import ./tools { Tool }
 import ./world { Command, World }
 
 // The part of the world that the controls show.
-pub data Dials { watts: Watts = 700, timer: Seconds = 10, stage: Stage = :toasting }
+pub data Dials {
+  watts: Watts = 700,
+  timer: Seconds = 10,
+  stage: Stage = :toasting,
+  is_touring: Bool = true,
+}
 
 pub var dials = Dials {}
 pub var tool = Tool.knife
@@ -27,7 +32,13 @@ pub fn send(command: Command) { @commands.push(command) }
 pub fn exchange_with(edit world: World) {
   for command in replace(edit @commands, []) { world.obey(command) }
   toaster = world.toaster
-  latest = Dials { watts: toaster.watts, timer: toaster.timer, stage: toaster.stage }
+  latest = Dials {
+    watts: toaster.watts,
+    timer: toaster.timer,
+    stage: toaster.stage,
+    is_touring: world.is_touring,
+  }
+
   if latest != @dials { @dials = latest }
 }
 

@@ -1,3 +1,4 @@
+import ./bread { Slice }
 import ./element { Element }
 import ./grid { cell_at }
 
@@ -8,13 +9,23 @@ fn heated(design: Design, seconds: Int) -> Element {
   element
 }
 
-test "at its own power, every design but the zipper glows and doesn't melt" {
-  set_time_limit(120s)
+test "at its own power, each picture but the zipper makes a fine print, and doesn't melt" {
+  set_time_limit(180s)
   for design in Design.all {
-    if design == :zipper { continue }
-    element = heated(design, 5)
-    expect (design, element.melted_count(), element.hottest() > 750) == (design, 0, true)
+    if design == :zipper or not design.is_picture() { continue }
+    var element = heated(design, 0), slice = Slice()
+    for _ in 0..600 {
+      element.step(F32(design.watts))
+      slice.toast(element)
+    }
+
+    expect (design, element.melted_count(), slice.verdict()) == (design, 0, :good)
   }
+}
+
+test "a blank sheet glows beside its clamps, and doesn't melt" {
+  element = heated(:blank, 5)
+  expect element.melted_count() == 0 and element.hottest() > 750
 }
 
 test "the zipper comes apart from the top down" {

@@ -1,7 +1,9 @@
 // The bar of tools and dials, and their keys.
 import icons { Icon }
+import widgets/menus
 import widgets/shortcuts
 import ./controls
+import ./designs { Design }
 import ./tools { Tool }
 
 table tip_for(tool: Tool) -> Str {
@@ -36,6 +38,7 @@ pub fn hear_key(event: KeyEvent) {
 pub view Panel() {
   <footer class="panel">
     <Tools/>
+    <Sheets/>
     <ToasterDials/>
   </footer>
 }
@@ -75,6 +78,33 @@ view ToolIcon(tool: Tool) {
     :perforator => <Icon name={icons.ellipsis}/>
     :tape => <Icon name={icons.bandage}/>
   }
+}
+
+view Sheets() {
+  <div class="group" role="group" aria-label="Sheets">
+    <menus.Menu>
+      view label() { <Icon name={icons.notebook_pen}/>"New design" }
+      for design in Design.all.sorted_by(design => design.is_picture()) {
+        <menus.MenuItem on.click={controls.send(:begin(design))}>{design.title}</menus.MenuItem>
+      }
+    </menus.Menu>
+    <button
+      aria-label="Fresh foil"
+      data-tip="The same cuts, on a sheet that hasn't melted"
+      on.click={controls.send(:renew_foil)}
+    >
+      <Icon name={icons.rotate_ccw}/>
+      <span class="wordy">"Fresh foil"</span>
+    </button>
+    <button
+      aria-pressed={controls.dials.is_touring}
+      data-tip="Watch the inventor try her designs"
+      on.click={controls.send(:set_touring(not controls.dials.is_touring))}
+    >
+      <Icon name={icons.play}/>
+      "Watch"
+    </button>
+  </div>
 }
 
 view ToasterDials() {

@@ -27,7 +27,7 @@ pub fn draw(world: World, cursors: [Cursor], canvas: HTMLCanvasElement) {
     pass.camera = layout.camera_for(layout.toaster)
     toaster_art.draw(edit pass, world.toaster, radiance, pixel_size / layout.toaster.scale)
     pass.camera = layout.camera_for(layout.bench)
-    tool_art.draw(edit pass, cursors, pixel_size)
+    tool_art.draw(edit pass, inventors_knife(world) + cursors, pixel_size)
   })
 
   film.develop(frame, scene)
@@ -39,4 +39,9 @@ fn draw_bench(edit pass: RenderPass, world: World, layout: Layout, pixel_size: F
   foil_art.draw(edit pass, world.element, pixel_size)
   tracer_art.draw(edit pass, world.specks)
   room_art.draw_clamps(edit pass, pixel_size)
+}
+
+fn inventors_knife(world: World) -> List<Cursor> {
+  hand = world.inventor.hand else return []
+  [Cursor(hand.tool, hand.at, tool_art.inventor_color)]
 }

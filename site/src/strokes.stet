@@ -61,10 +61,22 @@ pub fn with_mirror_image(half: List<Stroke>) -> List<Stroke> {
   half + half.map(stroke => Stroke { ..stroke, points: stroke.points.map(tools.mirrored) })
 }
 
+// The stroke's points, with more between them so that they're at most a cell apart.
+pub fn Stroke.waypoints(self) -> Line {
+  var waypoints = Line()
+  for point in @points {
+    from = waypoints.last() else point
+    hops = (point - from).length().ceil().to_int_clamped(1, 1000)
+    for hop in 1..=hops { waypoints.push(from.mix(point, F32(hop) / F32(hops))) }
+  }
+
+  waypoints
+}
+
 pub fn Stroke.apply(self, edit foil: Foil) {
   start = @points.first() else return
   var hand = Hand.press(edit foil, @tool, start)
-  for point in @points { hand.drag(edit foil, point) }
+  for point in @waypoints() { hand.drag(edit foil, point) }
 }
 
 test "a corner is measured, trimmed and followed" {

@@ -7,13 +7,11 @@ import ./tools { Tool }
 
 pub data Cursor { tip: Vec2, radius: F32, color: Rgb, has_blade: Bool }
 
-pub fn Cursor.of_player(tool: Tool, tip: Vec2) -> Cursor {
-  Cursor {
-    tip,
-    radius: tool.radius,
-    color: rgb(0.9, 0.5, 0.03),
-    has_blade: tool is :knife | :perforator,
-  }
+pub const player_color = rgb(0.9, 0.5, 0.03)
+pub const inventor_color = rgb(0.08, 0.3, 0.9)
+
+pub fn Cursor.new(tool: Tool, tip: Vec2, color: Rgb) -> Cursor {
+  Cursor { tip, radius: tool.radius, color, has_blade: tool is :knife | :perforator }
 }
 
 // The knife leans up and to the right from its tip.

@@ -20,6 +20,11 @@ pub fn look_after(tab: BrowserTab, time: Duration) {
   wait(100ms)
 }
 
+pub fn choose_design(tab: BrowserTab, title: Str) {
+  tab.click("New design")
+  tab.click(title)
+}
+
 // A point in the room, which is 184 by 104 and is centered in the canvas.
 pub data Spot { x: F64, y: F64 }
 

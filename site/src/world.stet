@@ -4,6 +4,7 @@ import ./designs { Design }
 import ./dice { Dice }
 import ./element { Element }
 import ./gallery { Gallery }
+import ./inventor { Inventor }
 import ./player { Player }
 import ./toaster { Seconds, Toaster, Watts }
 import ./tools { Tool }
@@ -17,13 +18,21 @@ pub type Command =
   | pull_lever
   | set_watts(Watts)
   | set_timer(Seconds)
+  | begin(Design)
+  | renew_foil
+  | set_touring(Bool)
 
+const seconds_to_admire: F32 = 3.5
+
+// While `is_touring`, the inventor goes through her designs by herself.
 pub type World {
   pub readonly element: Element,
   pub readonly toaster: Toaster,
   pub readonly design: Design,
   pub readonly specks: List<Tracer> = [],
   pub readonly gallery: Gallery = Gallery(),
+  pub readonly inventor: Inventor = Inventor([]),
+  pub readonly is_touring: Bool = true,
   player: Player = Player(),
   dice: Dice,
 }
@@ -37,6 +46,8 @@ pub fn World.new(seed: u32) -> World {
 }
 
 pub fn World.obey(edit self, command: Command) {
+  // Whatever else the player does, she stands back.
+  @is_touring = false
   match command {
     :press(tool, at, is_mirrored) => @player.press(edit @element.foil, tool, at, is_mirrored)
     :drag(to) => @player.drag(edit @element.foil, to)
@@ -44,6 +55,9 @@ pub fn World.obey(edit self, command: Command) {
     :pull_lever => @pull_lever()
     :set_watts(watts) => @toaster.watts = watts
     :set_timer(seconds) => @toaster.timer = seconds
+    :begin(design) => @begin(design)
+    :renew_foil => @renew_foil()
+    :set_touring(is_on) => @is_touring = is_on
   }
 }
 
@@ -54,10 +68,43 @@ fn World.pull_lever(edit self) {
 }
 
 fn World.hang_up_toast(edit self) {
-  if @toaster.reload() is some(toast) { @gallery.hang(toast) }
+  if @toaster.reload() is some(toast) and toast.verdict() != :raw { @gallery.hang(toast) }
+}
+
+fn World.change_sheet(edit self, take element: Element) {
+  @toaster.pop()
+  @hang_up_toast()
+  @element = element
+}
+
+fn World.begin(edit self, design: Design) {
+  @change_sheet(Element())
+  @design = design
+  @toaster.watts = design.watts
+  @inventor = Inventor(design.strokes())
+}
+
+// Melted cells can't be mended, so this copies the cuts onto a new sheet.
+fn World.renew_foil(edit self) {
+  var fresh = Element()
+  for cell, material in @element.foil.materials {
+    if material == :gap { fresh.foil.cut(cell) }
+  }
+
+  @change_sheet(fresh)
+}
+
+fn World.let_inventor_work(edit self) {
+  if @inventor.is_busy() {
+    @inventor.step(edit @element.foil)
+    if not @inventor.is_busy() and @design.is_picture() { @toaster.push_down() }
+  } else if @is_touring and @toaster.stage != :toasting {
+    if @toaster.seconds_in_stage > seconds_to_admire { @begin(@design.next()) }
+  }
 }
 
 pub fn World.step(edit self) {
+  @let_inventor_work()
   @element.step(@toaster.power())
   @toaster.step(@element)
   @gallery.step()

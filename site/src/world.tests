@@ -1,0 +1,61 @@
+import shading { vec2 }
+import ./foil { Foil }
+
+fn run(edit world: World, seconds: Int) {
+  for _ in 0..seconds * 60 { world.step() }
+}
+
+test "left alone, the inventor prints one design after another" {
+  set_time_limit(120s)
+  var world = World(1)
+  run(edit world, 20)
+  var smile = Foil()
+  for stroke in Design.smile.strokes() { stroke.apply(edit smile) }
+  expect world.element.foil.materials == smile.materials
+  expect world.toaster.stage == :toasting and world.toaster.watts == Design.smile.watts
+  run(edit world, 13)
+  expect world.design == :zipper
+  expect world.gallery.hanging.map(print => print.slice.verdict()) == [:good, :good]
+}
+
+test "her tour comes round again, and leaves out the sheets that are for drawing on" {
+  var design = Design.heart, seen = List<Design>()
+  while not seen.has(design) {
+    seen.push(design)
+    design = design.next()
+  }
+
+  expect design == :heart and seen == Design.all.filter(other => other.is_picture())
+}
+
+test "once the player cuts, she leaves the sheet alone" {
+  var world = World(1)
+  world.obey(:press(:knife, vec2(10, 70), false))
+  run(edit world, 16)
+  expect world.design == :heart and world.toaster.stage == :popped
+  world.obey(:set_touring(true))
+  run(edit world, 1)
+  expect world.design == :smile
+}
+
+test "a blank sheet waits for the lever, and untoasted bread isn't hung up" {
+  var world = World(1)
+  world.obey(:begin(:blank))
+  run(edit world, 2)
+  expect world.element.foil.materials == Foil().materials
+  expect world.toaster.stage == :ready and world.gallery.hanging.is_empty()
+  world.obey(:set_touring(true))
+  run(edit world, 3)
+  expect world.design == :heart
+}
+
+test "too much power melts the heart, and fresh foil has its cuts without the damage" {
+  var world = World(1)
+  whole = copy world.element.foil.materials
+  world.obey(:set_watts(2500))
+  run(edit world, 5)
+  expect world.element.melted_count() > 0
+  world.obey(:renew_foil)
+  expect world.element.foil.materials == whole
+  expect world.element.hottest() == 0 and world.toaster.stage == :ready
+}
