@@ -108,3 +108,33 @@ test "the inventor cuts the design that's chosen, and then toasts it" {
   look_after(tab, 6s)
   expect hue(tab, on_foil(13.5, 62)) == :fiery
 }
+
+test "melting foil throws sparks, and leaves slag" {
+  set_time_limit(180s)
+  tab = open_kitchen()
+  choose_design(tab, "Zipper")
+  look_after(tab, 6500ms)
+
+  // This foil is beside the seam, and never gets hot enough to glow.
+  beside_seam = [31.0, 33.0, 35.0].flat_map(x => colors_down(tab, x, 24, 20))
+  expect beside_seam.any(seen => seen.r > 240 and seen.b < 200)
+
+  // The top bridge has melted, and the bottom one is still bluish steel.
+  expect hue(tab, on_foil(40, 4.5)) == :brown
+  whole = color(tab, on_foil(40, 76.5))
+  expect whole.b > whole.r > 70
+}
+
+test "burning toast sends smoke up over the green wall" {
+  set_time_limit(180s)
+  tab = open_kitchen()
+  tab.type("Power", "1000")
+  tab.type("Timer", "30")
+
+  // These spots miss the grout between the tiles.
+  over_slot = List.filled_by(12, k => Spot { x: 131 + 2 * F64(k), y: 48 })
+  look_after(tab, 100ms)
+  expect over_slot.all(spot => hue(tab, spot) == :green)
+  look_after(tab, 15s)
+  expect over_slot.count(spot => hue(tab, spot) is :gray | :dark) > 6
+}

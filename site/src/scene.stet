@@ -7,6 +7,7 @@ import ./film
 import ./foil_art
 import ./gallery_art
 import ./layout { Layout }
+import ./mote_art
 import ./room_art
 import ./toaster_art
 import ./tool_art { Cursor }
@@ -26,7 +27,9 @@ pub fn draw(world: World, cursors: [Cursor], canvas: HTMLCanvasElement) {
     draw_bench(edit pass, world, layout, pixel_size)
     pass.camera = layout.camera_for(layout.toaster)
     toaster_art.draw(edit pass, world.toaster, radiance, pixel_size / layout.toaster.scale)
+    mote_art.draw(edit pass, world.air.over_toaster)
     pass.camera = layout.camera_for(layout.bench)
+    mote_art.draw(edit pass, world.air.over_foil)
     tool_art.draw(edit pass, inventors_knife(world) + cursors, pixel_size)
   })
 

@@ -58,13 +58,14 @@ pub fn drag(tab: BrowserTab, from: Spot, to: Spot) {
   tab.pointer_up()
 }
 
-pub type Hue = dark | gray | fiery | cream | brown | red | blue | yellow | other
+pub type Hue = dark | gray | fiery | cream | brown | red | blue | yellow | green | other
 
 pub fn hue(tab: BrowserTab, spot: Spot) -> Hue {
   seen = color(tab, spot)
   (r, g, b) = (Int(seen.r), Int(seen.g), Int(seen.b))
   if max(r, max(g, b)) < 70 { return :dark }
   if (r - g).abs() < 20 and (r - b).abs() < 30 { return :gray }
+  if g > r + 20 and g >= b { return :green }
   if b > r + 40 and b > g { return :blue }
   if r > 250 and b < 170 { return :fiery }
   if g > 140 and b < 70 { return :yellow }

@@ -5,6 +5,7 @@ import ./dice { Dice }
 import ./element { Element }
 import ./gallery { Gallery }
 import ./inventor { Inventor }
+import ./motes { Air }
 import ./player { Player }
 import ./toaster { Seconds, Toaster, Watts }
 import ./tools { Tool }
@@ -30,6 +31,7 @@ pub type World {
   pub readonly toaster: Toaster,
   pub readonly design: Design,
   pub readonly specks: List<Tracer> = [],
+  pub readonly air: Air = Air(),
   pub readonly gallery: Gallery = Gallery(),
   pub readonly inventor: Inventor = Inventor([]),
   pub readonly is_touring: Bool = true,
@@ -108,5 +110,6 @@ pub fn World.step(edit self) {
   @element.step(@toaster.power())
   @toaster.step(@element)
   @gallery.step()
+  @air.step(@element, @toaster, edit @dice)
   tracers.step(edit @specks, @element, edit @dice)
 }
