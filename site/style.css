@@ -7,7 +7,16 @@ html, body { margin: 0; height: 100%; }
 .top { display: flex; align-items: center; justify-content: space-between; gap: 0.25rem 1.5rem; padding: 0.5rem 1.25rem; }
 .top hgroup { flex: 1; min-width: 0; }
 .top h1 { margin: 0; font: italic 700 1.4rem/1.25 Georgia, serif; color: #ffd9a0; }
-.top p { margin: 0; }
+.caption { margin: 0; font-size: 0.9rem; line-height: 1.3; }
+
+.meters { display: flex; margin: 0; text-align: right; }
+.meters div { width: 4.6rem; }
+.meters dt { font-size: 0.7rem; }
+.meters dd { margin: 0; font-weight: 600; font-variant-numeric: tabular-nums; white-space: nowrap; color: #ffd9a0; }
+.ledger div { width: 5.2rem; }
+.ledger dd { color: #a8dcff; }
+.ledger div:nth-child(2) dd::before { content: "="; float: left; margin-left: 0.5rem; }
+.ledger div:nth-child(3) dd::before { content: "+"; float: left; margin-left: 1rem; }
 
 .stage { position: relative; background: #0d1b1d; }
 .stage canvas { position: absolute; inset: 0; width: 100%; height: 100%; touch-action: none; }
@@ -26,7 +35,18 @@ html, body { margin: 0; height: 100%; }
   .wordy { display: none; }
 }
 
+@media (max-width: 1100px) {
+  /* The caption keeps room for two lines, so that the foil doesn't move under a stroke. */
+  .caption { height: 2.6em; overflow: hidden; }
+}
+
 @media (max-width: 800px) {
+  .top { flex-wrap: wrap; gap: 0; }
+  .top hgroup { flex-basis: 100%; }
+  .meters { flex: 1; justify-content: space-between; font-size: 0.75rem; }
+  .meters div { flex: 1; width: auto; }
+  .ledger { flex: 1.2; }
+  .ledger div:nth-child(n) dd::before { margin-left: 0.3rem; }
   .top, .panel { padding-inline: 0.6rem; }
   .panel { justify-content: center; column-gap: 0.5rem; }
 }

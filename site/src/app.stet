@@ -5,6 +5,7 @@ import graphics
 import widgets/tooltips
 import ./controls
 import ./element { step_seconds }
+import ./meters
 import ./panel { Panel }
 import ./scene
 import ./tool_art { Cursor }
@@ -29,7 +30,7 @@ task find_gpu {
 
 task play {
   var world = World(u32(Random.below(1_000_000)))
-  var last_frame = await Window.next_frame(), unspent = step_seconds / 4
+  var last_frame = await Window.next_frame(), unspent = step_seconds / 4, next_reading = 0.0
   loop {
     now = await Window.next_frame()
 
@@ -40,6 +41,12 @@ task play {
     while unspent >= step_seconds {
       world.step()
       unspent -= step_seconds
+    }
+
+    // Figures that changed on every frame would be a blur.
+    if now >= next_reading {
+      meters.read(world)
+      next_reading = now + 200
     }
 
     if @has_gpu == true and @screen is some(canvas) {
@@ -58,11 +65,7 @@ fn cursors() -> List<Cursor> {
 
 view Page() {
   <main class="kitchen dark" on.keydown={panel.hear_key(event)}>
-    <header class="top">
-      <hgroup>
-        <h1>"Draw Your Own Toaster"</h1>
-      </hgroup>
-    </header>
+    <meters.Heading/>
     <div class="stage">
       <canvas
         role="img"

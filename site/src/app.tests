@@ -138,3 +138,19 @@ test "burning toast sends smoke up over the green wall" {
   look_after(tab, 15s)
   expect over_slot.count(spot => hue(tab, spot) is :gray | :dark) > 6
 }
+
+test "the meters show the heart's figures, and the caption ends with the verdict" {
+  set_time_limit(120s)
+  tab = open_tab("/")
+  tab.set_frame_rate(20)
+  wait(5s)
+  expect tab.texts(css(".caption"))
+    == ["Heart. Two ribbons share the current. The island between them gets none."]
+  expect tab.texts(css(".meters dt"))
+    == ["Voltage", "Current", "Hottest", "Charge in", "Out", "Stored"]
+
+  // These volts and amps make 700 watts, and the current has been running for about 4.7 seconds.
+  expect tab.texts(css(".meters dd")) == ["99 V", "7.1 A", "1078 °C", "36.4 C", "33.3 C", "3.1 C"]
+  wait(6s)
+  expect tab.texts(css(".caption")) == ["A fine print."]
+}

@@ -6,6 +6,7 @@ import ./grid { Cell, cell_count, side }
 // Everything in the world moves in steps of this length.
 pub const step_seconds: F32 = 1.0 / 60.0
 const ticks_per_step = 20
+pub const charge_per_coulomb = dimmer.flow_per_amp.to_int_clamped() * ticks_per_step * 60
 
 // Temperatures are in degrees above the room's.
 pub const melting_point: F32 = 1400

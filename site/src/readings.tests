@@ -1,0 +1,45 @@
+import shading { vec2 }
+
+fn run(edit world: World, seconds: Int) {
+  for _ in 0..seconds * 60 { world.step() }
+}
+
+test "the meters agree with the dial, and a steady amp adds a coulomb in each second" {
+  var world = World(1)
+  run(edit world, 4)
+  before = of(world.element)
+  run(edit world, 1)
+  now = of(world.element)
+  expect (now.volts * now.amps).is_near(700, 2) and 1000 < now.degrees < 1100
+  expect F32(now.charge_out - before.charge_out).is_near(now.amps * 10, 2)
+  expect now.charge_stored > 10
+  expect (now.charge_out - tenths(world.element.foil.left)).abs() <= 1
+}
+
+test "the caption tells a cut from a melt, and knows when tape has mended it" {
+  var world = World(1)
+  world.obey(:press(:knife, vec2(8, -1), false))
+  world.obey(:drag(vec2(8, 81)))
+  expect caption(world) == "No metal joins the clamps. Lay tape from one to the other."
+  world.obey(:press(:tape, vec2(8, 40), false))
+  expect caption(world).starts_with("Heart. Two ribbons")
+  world.obey(:set_watts(2500))
+  run(edit world, 3)
+  expect caption(world).starts_with("It melted right through.")
+}
+
+test "the caption counts the melted cells while the zipper holds" {
+  var world = World(1)
+  world.obey(:begin(:zipper))
+  while world.element.melted_count() < 2 { world.step() }
+  expect caption(world) == "2 cells have melted."
+}
+
+test "cells that only meet at a corner aren't joined" {
+  var sheet = Foil()
+  for row in 0..side {
+    sheet.cut(grid.cell_at(if row < 30 { 40 } else { 41 }, row))
+  }
+
+  expect not joins_clamps(sheet)
+}
