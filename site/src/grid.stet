@@ -35,3 +35,22 @@ pub fn cell_near(point: Vec2) -> Cell {
 
 expect cell_near(center_of(cell_at(3, 70))) == cell_at(3, 70)
 expect cell_near(vec2(-5, 900)) == cell_at(0, 79)
+
+// How many moves a king would take to go between two cells.
+pub fn moves_between(a: Cell, b: Cell) -> Int {
+  max((a % side - b % side).abs(), (a / side - b / side).abs())
+}
+
+// The square of cells within this many moves of one, as far as the grid goes.
+pub fn around(cell: Cell, moves: Int) -> List<Cell> {
+  var cells = List<Cell>()
+  for row in max(cell / side - moves, 0)..=min(cell / side + moves, side - 1) {
+    for column in max(cell % side - moves, 0)..=min(cell % side + moves, side - 1) {
+      cells.push(cell_at(column, row))
+    }
+  }
+
+  cells
+}
+
+expect around(cell_at(0, 79), 1) == [cell_at(0, 78), cell_at(1, 78), cell_at(0, 79), cell_at(1, 79)]

@@ -1,0 +1,73 @@
+import shading { vec2 }
+import ./bread { Slice }
+import ./chains
+import ./dice { Dice }
+import ./element { Element }
+import ./foil { Foil }
+import ./grid { cell_at }
+import ./strokes { Line, arc, through }
+import ./wiring
+
+fn best_wire(drawing: [Line], tries: Size) -> List<Link> {
+  var dice = Dice(1)
+  wires = List.filled_by(tries, _ => wiring.attempt(drawing.map(chains.of), edit dice))
+  wires.max_by(wire => wiring.merit(wire)) else panic("there was a try")
+}
+
+fn cut(edit foil: Foil, wire: [Link]) {
+  for stroke in strokes_for(slots_for(wire)) { stroke.apply(edit foil) }
+}
+
+test "a face is printed where it was drawn, and the leads that join its parts don't show" {
+  set_time_limit(120s)
+  eyes = [through([(30, 26), (30, 35)]), through([(50, 26), (50, 35)])].list()
+  wire = best_wire(eyes + [arc(vec2(40, 40), 29, -90, 270), arc(vec2(40, 41), 15, 20, 160)], 6)
+  var element = Element(), slice = Slice()
+  cut(edit element.foil, wire)
+  for _ in 0..600 {
+    element.step(F32(watts_for(wire)))
+    slice.toast(element)
+  }
+
+  expect element.melted_count() == 0
+  for (column, row) in [(30, 30), (50, 30), (40, 56), (40, 11), (60, 60), (19, 19)] {
+    expect slice.browning[cell_at(column, row)] > 0.4
+  }
+
+  for (column, row) in [(40, 20), (36, 30), (60, 40), (32, 44), (70, 70), (8, 8)] {
+    expect slice.browning[cell_at(column, row)] < 0.1
+  }
+}
+
+test "lines that cross are both followed, but for a gap where they meet" {
+  wire = best_wire([through([(15, 25), (65, 55)]), through([(15, 55), (65, 25)])], 6)
+  for (column, row) in [(25, 31), (55, 49), (25, 49), (55, 31)] {
+    expect wire.any(
+      link => link.is_drawn() and grid.moves_between(link.cell, cell_at(column, row)) <= 1
+    )
+  }
+}
+
+test "an empty drawing needs no slots" {
+  expect strokes_for(slots_for(best_wire([], 1))).is_empty()
+}
+
+type Coordinate = Int where 0 <= it < side
+type Scribble = List<(Coordinate, Coordinate)> where it.size <= 6
+
+test "any scribble gives an unbroken wire from clamp to clamp, which the knife leaves whole" (
+  first: Scribble,
+  second: Scribble,
+) {
+  set_time_limit(180s)
+  drawing = [first, second].map(corners => corners.map(((x, y)) => vec2(F32(x), F32(y))))
+  wire = best_wire(drawing, 1)
+  expect wire[0].cell == cell_at(2, 40) and wire[wire.size - 1].cell == cell_at(77, 40)
+  for k in 1..wire.size {
+    expect grid.moves_between(wire[k - 1].cell, wire[k].cell) <= 1
+  }
+
+  var foil = Foil()
+  cut(edit foil, wire)
+  expect wire.all(link => grid.around(link.cell, 1).all(cell => foil.is_metal(cell)))
+}
