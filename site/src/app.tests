@@ -1,7 +1,7 @@
 import test_tabs { css, open_tab, wait }
 import ./viewing {
-  Spot, choose_design, color, colors_down, drag, hue, look_after, on_foil, on_slice, open_kitchen,
-  point,
+  Spot, choose_design, color, colors_down, drag, hue, look_after, main_hue, on_foil, on_slice,
+  open_kitchen, point,
 }
 
 with test_tabs
@@ -13,7 +13,7 @@ test "it opens on a glowing heart, wired to a toaster with bread in it" {
   set_time_limit(180s)
   tab = open_kitchen()
   look_after(tab, 2s)
-  expect hue(tab, on_foil(53, 17.5)) == :fiery
+  expect main_hue(tab, on_foil(53, 17.5)) == :fiery
   expect hue(tab, on_foil(40, 4)) == :dark
   expect hue(tab, on_foil(40, 42)) == :gray
   expect hue(tab, on_foil(-2.8, 41.2)) == :red

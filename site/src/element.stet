@@ -42,7 +42,7 @@ pub fn Element.step(edit self, watts: F32) {
 }
 
 fn Element.conduct(edit self, watts: F32) {
-  supply = @dimmer.regulate(@foil, watts)
+  supply = @dimmer.regulate(@foil, watts, @amps, @hottest())
   @recent_watts += (watts - @recent_watts) * 0.07
   left_before = @foil.left
   for _ in 0..ticks_per_step { @foil.tick(supply) }

@@ -64,3 +64,38 @@ test "a bridge that melts sends its current to the next, until the sheet has unz
   expect order.any(row => row <= 5)
   expect element.amps < 0.01
 }
+
+test "tape across a break that has had the power on doesn't blow at once" {
+  var element = bridged([])
+  run(edit element, 8, 700)
+  run(edit element, 2, 12)
+  for row in 38..42 {
+    element.foil.patch(cell_at(40, row))
+    for _ in 0..6 { element.step(12) }
+  }
+
+  run(edit element, 2, 12)
+  expect element.melted_count() == 0 and element.amps > 1
+}
+
+test "a long ribbon's first stretch isn't melted by the rush to charge the rest" {
+  set_time_limit(120s)
+
+  // A short ribbon leads to a wide plate, which drains through five lanes on the right.
+  var element = Element()
+  for column in 6..20 {
+    for row in 0..side {
+      if row < 39 or row > 41 { element.foil.cut(cell_at(column, row)) }
+    }
+  }
+
+  for lane in 0..=5 {
+    for row in 0..side {
+      is_turn = if lane % 2 == 0 { row >= 74 } else { row <= 5 }
+      if not is_turn { element.foil.cut(cell_at(54 + 4 * lane, row)) }
+    }
+  }
+
+  run(edit element, 10, 1250)
+  expect element.melted_count() == 0 and element.at(64, 40) > 700
+}

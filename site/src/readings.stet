@@ -1,8 +1,6 @@
 // What the page says about the world, in numbers and in words.
 import ./dimmer
 import ./element { Element }
-import ./foil { Foil }
-import ./grid { Cell, cell_count, side }
 import ./world { World }
 
 const room_degrees: F32 = 20
@@ -35,7 +33,7 @@ fn tenths(charge: Int) -> Int { charge * 10 / element.charge_per_coulomb }
 pub fn caption(world: World) -> Text {
   if world.inventor.is_busy() { return "{world.design.title}. {world.design.note}" }
   melted = world.element.melted_count()
-  if not joins_clamps(world.element.foil) {
+  if not dimmer.joins_clamps(world.element.foil) {
     if melted > 0 {
       return "It melted right through. Tape round the break, or take fresh foil."
     }
@@ -49,17 +47,4 @@ pub fn caption(world: World) -> Text {
   }
 
   "{world.design.title}. {world.design.note}"
-}
-
-// Whether there's a way through the metal from the left clamp to the right.
-fn joins_clamps(sheet: Foil) -> Bool {
-  var is_seen = List.filled(cell_count, false)
-  var frontier: List<Cell> = [grid.cell_at(grid.live_column, grid.clamp_top)]
-  while frontier.pop() is some(cell) {
-    if is_seen[cell] or not sheet.is_metal(cell) { continue }
-    is_seen[cell] = true
-    frontier.extend([cell - 1, cell + 1, cell - side, cell + side])
-  }
-
-  is_seen[grid.cell_at(grid.earth_column, grid.clamp_top)]
 }

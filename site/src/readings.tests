@@ -34,12 +34,3 @@ test "the caption counts the melted cells while the zipper holds" {
   while world.element.melted_count() < 2 { world.step() }
   expect caption(world) == "2 cells have melted."
 }
-
-test "cells that only meet at a corner aren't joined" {
-  var sheet = Foil()
-  for row in 0..side {
-    sheet.cut(grid.cell_at(if row < 30 { 40 } else { 41 }, row))
-  }
-
-  expect not joins_clamps(sheet)
-}
