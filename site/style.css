@@ -31,7 +31,7 @@ html, body { margin: 0; height: 100%; }
 .dial span { display: flex; justify-content: space-between; }
 .lever { width: 6rem; }
 
-@media (max-width: 1250px) {
+@media (max-width: 1380px) {
   .wordy { display: none; }
 }
 

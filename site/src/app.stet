@@ -58,9 +58,14 @@ task play {
 
 fn cursors() -> List<Cursor> {
   tip = controls.cursor else return []
-  cursor = Cursor(controls.tool, tip, tool_art.player_color)
+  cursor = if controls.dials.is_sketching {
+    Cursor.pencil(tip)
+  } else {
+    Cursor(controls.tool, tip, tool_art.player_color)
+  }
+
   if not controls.is_mirrored { return [cursor] }
-  [cursor, Cursor { ..cursor, tip: tools.mirrored(tip), has_blade: false }]
+  [cursor, Cursor { ..cursor, tip: tools.mirrored(tip), shape: :ring }]
 }
 
 view Page() {

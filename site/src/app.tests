@@ -154,3 +154,28 @@ test "the meters show the heart's figures, and the caption ends with the verdict
   wait(6s)
   expect tab.texts(css(".caption")) == ["A fine print."]
 }
+
+test "a pencil line is drawn on paper, wired up, and cut into a ribbon that glows" {
+  set_time_limit(180s)
+  tab = open_kitchen()
+  tab.click("Draw")
+  wait(100ms)
+  expect tab.is_disabled("Cut it out") and tab.is_disabled("Knife")
+  drag(tab, on_foil(27.5, 20), on_foil(27.5, 60))
+  point(tab, on_foil(47, 47))
+  look_after(tab, 100ms)
+  expect hue(tab, on_foil(27.5, 42.5)) == :dark and color(tab, on_foil(22.5, 42.5)).r > 210
+  expect hue(tab, on_foil(53, 39)) == :yellow
+
+  // She has made up her mind, and is showing the wire.
+  tab.click("Cut it out")
+  look_after(tab, 2200ms)
+  expect color(tab, on_foil(28.4, 42.5)).b < 70 and color(tab, on_foil(28.4, 42.5)).r > 210
+  expect hue(tab, on_foil(76, 40.5)) == :blue
+  look_after(tab, 6s)
+  expect main_hue(tab, on_foil(27.5, 42.5)) == :fiery
+  expect [25.5, 29.5].map(x => color(tab, on_foil(x, 42.5)).r < 200) == [true, true]
+
+  // She sets the power for 40 cells of ribbon and about 80 of lead.
+  expect tab.texts(css(".dial b")) == ["200 W", "10 s"]
+}

@@ -12,6 +12,8 @@ pub data Dials {
   timer: Seconds = 10,
   stage: Stage = :toasting,
   is_touring: Bool = true,
+  is_sketching: Bool = false,
+  can_pull_lever: Bool = true,
 }
 
 pub var dials = Dials {}
@@ -37,6 +39,8 @@ pub fn exchange_with(edit world: World) {
     timer: toaster.timer,
     stage: toaster.stage,
     is_touring: world.is_touring,
+    is_sketching: world.paper is :sketch(_),
+    can_pull_lever: world.can_pull_lever(),
   }
 
   if latest != @dials { @dials = latest }

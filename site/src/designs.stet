@@ -8,20 +8,21 @@ import ./strokes {
 import ./tools
 
 // `watts` is the power that suits the design.
-pub table Design | title: Str    | watts: Int | note: Str {
-  heart          | "Heart"       | 700        | "Two ribbons share the current. The island between them gets none."
-  smile          | "Smile"       | 600        | "One current runs through it all, but only the narrow parts glow."
-  zipper         | "Zipper"      | 450        | "When one bridge melts, the rest have to carry its current."
-  cat            | "Cat"         | 750        | "Current hugs the inside of each corner, and skips the tips of the ears."
-  spiral         | "Spiral"      | 1500       | "It winds in to the middle, turns round, and winds out again."
-  switchback     | "Switchback"  | 1400       | "Wide lanes stay cool, but current crowds round the end of each slot."
-  star           | "Star"        | 750        | "Ten corners, and a hot spot inside each of them."
-  blank          | "Blank sheet" | 700        | "Cut slots to squeeze the current on its way from left to right."
-  bare           | "Bare board"  | 400        | "Draw a line of tape from one clamp to the other."
+pub table Design | title: Str     | watts: Int | note: Str {
+  heart          | "Heart"        | 700        | "Two ribbons share the current. The island between them gets none."
+  smile          | "Smile"        | 600        | "One current runs through it all, but only the narrow parts glow."
+  zipper         | "Zipper"       | 450        | "When one bridge melts, the rest have to carry its current."
+  cat            | "Cat"          | 750        | "Current hugs the inside of each corner, and skips the tips of the ears."
+  spiral         | "Spiral"       | 1500       | "It winds in to the middle, turns round, and winds out again."
+  switchback     | "Switchback"   | 1400       | "Wide lanes stay cool, but current crowds round the end of each slot."
+  star           | "Star"         | 750        | "Ten corners, and a hot spot inside each of them."
+  drawing        | "Your drawing" | 700        | "Its lines are narrow ribbons, and the leads between them are too wide to glow."
+  blank          | "Blank sheet"  | 700        | "Cut slots to squeeze the current on its way from left to right."
+  bare           | "Bare board"   | 400        | "Draw a line of tape from one clamp to the other."
 }
 
 // The other designs are only something for the player to start from.
-pub fn Design.is_picture(self) -> Bool { self is not :blank | :bare }
+pub fn Design.is_picture(self) -> Bool { self is not :drawing | :blank | :bare }
 
 pub fn Design.next(self) -> Design {
   Design.all.first_where(other => Int(other) > Int(self) and other.is_picture()) else :heart
@@ -36,7 +37,7 @@ pub fn Design.strokes(self) -> List<Stroke> {
     :spiral => spiral()
     :switchback => switchback()
     :star => outline(star())
-    :blank => []
+    :drawing | :blank => []
     :bare => bare_board()
   }
 }

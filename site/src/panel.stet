@@ -4,6 +4,7 @@ import widgets/menus
 import widgets/shortcuts
 import ./controls
 import ./designs { Design }
+import ./toaster { Stage }
 import ./tools { Tool }
 
 table tip_for(tool: Tool) -> Str {
@@ -11,6 +12,12 @@ table tip_for(tool: Tool) -> Str {
   :punch      => "Click or drag to take out a wide piece"
   :perforator => "Drag to cut a dashed line, whose bridges run hot"
   :tape       => "Lay new foil over a cut. It won't stick where the foil has melted"
+}
+
+table lever_label(is_sketching: Bool, stage: Stage) -> Str {
+  true  | _         => "Cut it out"
+  false | :toasting => "Pop it up"
+  false | _         => "Toast"
 }
 
 type Shortcut = choose(Tool) | mirror | lever
@@ -49,7 +56,8 @@ view Tools() {
       for tool in Tool.all {
         <button
           aria-label={tool.label}
-          aria-pressed={controls.tool == tool}
+          aria-pressed={controls.tool == tool and not controls.dials.is_sketching}
+          disabled={controls.dials.is_sketching}
           data-tip={tip_for(tool)}
           data-tip-keys="{Int(tool) + 1}"
           on.click={controls.choose(tool)}
@@ -82,9 +90,18 @@ view ToolIcon(tool: Tool) {
 
 view Sheets() {
   <div class="group" role="group" aria-label="Sheets">
+    <button
+      aria-pressed={controls.dials.is_sketching}
+      data-tip="Draw any picture, and the inventor will cut an element that prints it"
+      on.click={if not controls.dials.is_sketching { controls.send(:begin(:drawing)) }}
+    >
+      <Icon name={icons.pencil}/>
+      "Draw"
+    </button>
     <menus.Menu>
       view label() { <Icon name={icons.notebook_pen}/>"New design" }
       for design in Design.all.sorted_by(design => design.is_picture()) {
+        if design == :drawing { continue }
         <menus.MenuItem on.click={controls.send(:begin(design))}>{design.title}</menus.MenuItem>
       }
     </menus.Menu>
@@ -136,9 +153,10 @@ view ToasterDials() {
       class="primary lever"
       data-tip="Or click the toaster"
       data-tip-keys="T"
+      disabled={not controls.dials.can_pull_lever}
       on.click={controls.send(:pull_lever)}
     >
-      if controls.dials.stage == :toasting { "Pop it up" } else { "Toast" }
+      {lever_label(controls.dials.is_sketching, controls.dials.stage)}
     </button>
   </div>
 }

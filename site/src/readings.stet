@@ -31,6 +31,13 @@ pub fn of(sheet: Element) -> Readings {
 fn tenths(charge: Int) -> Int { charge * 10 / element.charge_per_coulomb }
 
 pub fn caption(world: World) -> Text {
+  match world.paper {
+    :sketch(sketch) if sketch.is_full() => return "The pencil is worn out. That's plenty to cut."
+    :sketch(_) => return "Draw a few bold lines, and the inventor will work out the slots."
+    :plan(_) => return "She's looking for one path from clamp to clamp that takes in every line."
+    :bare => {}
+  }
+
   if world.inventor.is_busy() { return "{world.design.title}. {world.design.note}" }
   melted = world.element.melted_count()
   if not dimmer.joins_clamps(world.element.foil) {

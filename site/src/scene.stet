@@ -9,6 +9,7 @@ import ./gallery_art
 import ./layout { Layout }
 import ./mote_art
 import ./room_art
+import ./sketch_art
 import ./toaster_art
 import ./tool_art { Cursor }
 import ./tracer_art
@@ -41,6 +42,12 @@ fn draw_bench(edit pass: RenderPass, world: World, layout: Layout, pixel_size: F
   room_art.draw_board(edit pass, pixel_size)
   foil_art.draw(edit pass, world.element, pixel_size)
   tracer_art.draw(edit pass, world.specks)
+  match world.paper {
+    :sketch(sketch) => sketch_art.draw(edit pass, sketch.lines(), [], pixel_size)
+    :plan(plan) => sketch_art.draw(edit pass, plan.drawing, plan.shown, pixel_size)
+    :bare => {}
+  }
+
   room_art.draw_clamps(edit pass, pixel_size)
 }
 

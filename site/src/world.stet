@@ -6,10 +6,14 @@ import ./element { Element }
 import ./gallery { Gallery }
 import ./inventor { Inventor }
 import ./motes { Air }
+import ./plan { Plan }
 import ./player { Player }
+import ./sketch { Sketch }
+import ./stencil
 import ./toaster { Seconds, Toaster, Watts }
 import ./tools { Tool }
 import ./tracers { Tracer }
+import ./wire { Link }
 
 // What the player can do. Points are in cells, from the foil's top left corner.
 pub type Command =
@@ -23,6 +27,9 @@ pub type Command =
   | renew_foil
   | set_touring(Bool)
 
+// What's lying on top of the foil.
+pub type Paper = bare | sketch(Sketch) | plan(Plan)
+
 const seconds_to_admire: F32 = 3.5
 
 // While `is_touring`, the inventor goes through her designs by herself.
@@ -34,6 +41,7 @@ pub type World {
   pub readonly air: Air = Air(),
   pub readonly gallery: Gallery = Gallery(),
   pub readonly inventor: Inventor = Inventor([]),
+  pub readonly paper: Paper = :bare,
   pub readonly is_touring: Bool = true,
   player: Player = Player(),
   dice: Dice,
@@ -51,9 +59,9 @@ pub fn World.obey(edit self, command: Command) {
   // Whatever else the player does, she stands back.
   @is_touring = false
   match command {
-    :press(tool, at, is_mirrored) => @player.press(edit @element.foil, tool, at, is_mirrored)
-    :drag(to) => @player.drag(edit @element.foil, to)
-    :release => @player.release()
+    :press(tool, at, is_mirrored) => @press(tool, at, is_mirrored)
+    :drag(to) => @drag(to)
+    :release => @release()
     :pull_lever => @pull_lever()
     :set_watts(watts) => @toaster.watts = watts
     :set_timer(seconds) => @toaster.timer = seconds
@@ -63,7 +71,33 @@ pub fn World.obey(edit self, command: Command) {
   }
 }
 
+fn World.press(edit self, tool: Tool, at: Vec2, is_mirrored: Bool) {
+  if edit @paper is :sketch(sketch) { sketch.press(at, is_mirrored) }
+  if @paper is :bare { @player.press(edit @element.foil, tool, at, is_mirrored) }
+}
+
+fn World.drag(edit self, to: Vec2) {
+  if edit @paper is :sketch(sketch) { sketch.drag(to) }
+  @player.drag(edit @element.foil, to)
+}
+
+fn World.release(edit self) {
+  if edit @paper is :sketch(sketch) { sketch.release() }
+  @player.release()
+}
+
+pub fn World.can_pull_lever(self) -> Bool {
+  @paper is :bare or (@paper is :sketch(sketch) and not sketch.is_empty())
+}
+
+// A drawing has to be cut out before it can be toasted.
 fn World.pull_lever(edit self) {
+  if not @can_pull_lever() { return }
+  if @paper is :sketch(sketch) {
+    @paper = :plan(Plan(sketch.lines()))
+    return
+  }
+
   if @toaster.stage == :toasting { return @toaster.pop() }
   @hang_up_toast()
   @toaster.push_down()
@@ -77,6 +111,7 @@ fn World.change_sheet(edit self, take element: Element) {
   @toaster.pop()
   @hang_up_toast()
   @element = element
+  @player.release()
 }
 
 fn World.begin(edit self, design: Design) {
@@ -84,10 +119,12 @@ fn World.begin(edit self, design: Design) {
   @design = design
   @toaster.watts = design.watts
   @inventor = Inventor(design.strokes())
+  @paper = if design == :drawing { :sketch(Sketch()) } else { :bare }
 }
 
 // Melted cells can't be mended, so this copies the cuts onto a new sheet.
 fn World.renew_foil(edit self) {
+  if @paper is :sketch(_) { @paper = :sketch(Sketch()) }
   var fresh = Element()
   for cell, material in @element.foil.materials {
     if material == :gap { fresh.foil.cut(cell) }
@@ -97,12 +134,20 @@ fn World.renew_foil(edit self) {
 }
 
 fn World.let_inventor_work(edit self) {
-  if @inventor.is_busy() {
+  if edit @paper is :plan(plan) {
+    if plan.step(edit @dice) is some(wire) { @cut_out(wire) }
+  } else if @inventor.is_busy() {
     @inventor.step(edit @element.foil)
-    if not @inventor.is_busy() and @design.is_picture() { @toaster.push_down() }
+    if not @inventor.is_busy() and @design != :bare { @toaster.push_down() }
   } else if @is_touring and @toaster.stage != :toasting {
     if @toaster.seconds_in_stage > seconds_to_admire { @begin(@design.next()) }
   }
+}
+
+fn World.cut_out(edit self, wire: [Link]) {
+  @paper = :bare
+  @inventor = Inventor(stencil.strokes_for(stencil.slots_for(wire)))
+  @toaster.watts = (stencil.watts_for(wire).ceil_div(50) * 50).clamp(100, 2500)
 }
 
 pub fn World.step(edit self) {

@@ -1,5 +1,6 @@
 import shading { vec2 }
 import ./foil { Foil }
+import ./grid
 
 fn run(edit world: World, seconds: Int) {
   for _ in 0..seconds * 60 { world.step() }
@@ -58,4 +59,22 @@ test "too much power melts the heart, and fresh foil has its cuts without the da
   world.obey(:renew_foil)
   expect world.element.foil.materials == whole
   expect world.element.hottest() == 0 and world.toaster.stage == :ready
+}
+
+test "a drawing doesn't cut the foil until the lever is pulled, and is then wired up and toasted" {
+  set_time_limit(120s)
+  var world = World(1)
+  world.obey(:begin(:drawing))
+  world.obey(:pull_lever)
+  expect world.paper is :sketch(_)
+  world.obey(:press(:knife, vec2(30.5, 20), true))
+  world.obey(:drag(vec2(30.5, 60)))
+  world.obey(:release)
+  world.obey(:pull_lever)
+  run(edit world, 1)
+  expect world.element.foil.materials == Foil().materials and world.toaster.stage == :ready
+  run(edit world, 16)
+  expect world.toaster.stage == :popped and world.toaster.slice.verdict() == :good
+  marks = [20, 30, 40, 49, 60].map(x => world.toaster.slice.browning[grid.cell_at(x, 40)] > 0.3)
+  expect marks == [false, true, false, true, false]
 }

@@ -1,0 +1,64 @@
+// A pencil drawing, on tracing paper that lies over the foil.
+import shading { Vec2, vec2 }
+import ./chains { Chain }
+import ./grid
+import ./strokes { Line, Stroke }
+import ./tools
+
+// The paper leaves a border of foil, where leads can get round the drawing.
+pub const paper_middle = vec2(40, 40)
+pub const paper_reach: F32 = 30
+
+// The pencil wears out after this many cells, which is more than the sheet has room to wire up.
+const pencil_length = 1500
+
+data Mark { line: Line, is_mirrored: Bool }
+
+pub type Sketch { marks: List<Mark> = [], is_pressed: Bool = false }
+
+pub fn Sketch.new() -> Sketch { Sketch {} }
+
+pub fn Sketch.is_empty(self) -> Bool { @marks.is_empty() }
+
+pub fn Sketch.is_full(self) -> Bool {
+  @marks.sum(mark => mark.line.size * (if mark.is_mirrored { 2 } else { 1 })) >= pencil_length
+}
+
+pub fn Sketch.press(edit self, at: Vec2, is_mirrored: Bool) {
+  @is_pressed = not @is_full() and (at - on_paper(at)).length() < 4
+  if @is_pressed { @marks.push(Mark { line: [on_paper(at)], is_mirrored }) }
+}
+
+pub fn Sketch.drag(edit self, to: Vec2) {
+  if not @is_pressed or @is_full() { return }
+  edit line = @marks[@marks.size - 1].line
+  from = line[line.size - 1]
+
+  // Ignoring the smallest moves steadies a shaky hand.
+  if (on_paper(to) - from).length() < 0.8 { return }
+  line.extend((Stroke { points: [from, on_paper(to)] }).waypoints()[1..])
+}
+
+pub fn Sketch.release(edit self) { @is_pressed = false }
+
+fn on_paper(at: Vec2) -> Vec2 {
+  at.max(paper_middle - paper_reach).min(paper_middle + paper_reach)
+}
+
+pub fn Sketch.lines(self) -> List<Line> {
+  twins = @marks.filter(mark => mark.is_mirrored).map(mark => mark.line.map(tools.mirrored))
+  @marks.map(mark => mark.line) + twins
+}
+
+// What a line was probably meant to be: a dot if it's tiny, or a ring if it nearly closes.
+pub fn tidied(line: Line) -> Chain {
+  chain = chains.of(line)
+  box = chains.bounds_of(chain)
+  if box.right - box.left <= 5 and box.bottom - box.top <= 5 {
+    middle = grid.cell_at((box.left + box.right) / 2, (box.top + box.bottom) / 2)
+    return List.filled_by(5, k => middle + (k - 2) * grid.side)
+  }
+
+  is_nearly_closed = chain.size > 16 and (line[0] - line[line.size - 1]).length() < 5
+  if is_nearly_closed { chains.of(line + [line[0]]) } else { chain }
+}

@@ -1,0 +1,27 @@
+test "the pencil stays on the paper, and the mirror doubles its line" {
+  var sketch = Sketch()
+  sketch.press(vec2(2, 2), false)
+  sketch.drag(vec2(30, 30))
+  expect sketch.is_empty()
+  sketch.press(vec2(12, 20), true)
+  sketch.drag(vec2(-50, 20))
+  sketch.release()
+  sketch.drag(vec2(30, 30))
+  expect sketch.lines() == [
+    strokes.through([(12, 20), (11, 20), (10, 20)]),
+    strokes.through([(68, 20), (69, 20), (70, 20)]),
+  ]
+}
+
+test "the pencil wears out" {
+  var sketch = Sketch()
+  sketch.press(vec2(10, 10), false)
+  for k in 1..100 { sketch.drag(vec2(F32(k % 2) * 60 + 10, 10)) }
+  expect sketch.is_full() and sketch.lines()[0].size == 1501
+}
+
+test "a tap is a short dash, and a circle that's nearly closed is a ring" {
+  expect tidied([vec2(20.5, 30.5)]) == List.filled_by(5, k => grid.cell_at(20, 28 + k))
+  expect chains.is_ring(tidied(strokes.arc(paper_middle, 20, 0, 350)))
+  expect not chains.is_ring(tidied(strokes.arc(paper_middle, 20, 0, 330)))
+}
