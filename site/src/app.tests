@@ -160,7 +160,10 @@ test "a pencil line is drawn on paper, wired up, and cut into a ribbon that glow
   tab = open_kitchen()
   tab.click("Draw")
   wait(100ms)
-  expect tab.is_disabled("Cut it out") and tab.is_disabled("Knife")
+  expect tab.is_disabled("Cut it out") and tab.is_disabled("Knife") and tab.is_disabled("Undo")
+  drag(tab, on_foil(15, 42.5), on_foil(25, 42.5))
+  wait(100ms)
+  tab.click("Undo")
   drag(tab, on_foil(27.5, 20), on_foil(27.5, 60))
   point(tab, on_foil(47, 47))
   look_after(tab, 100ms)

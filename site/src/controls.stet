@@ -14,6 +14,7 @@ pub data Dials {
   is_touring: Bool = true,
   is_sketching: Bool = false,
   can_pull_lever: Bool = true,
+  can_undo: Bool = false,
 }
 
 pub var dials = Dials {}
@@ -41,6 +42,7 @@ pub fn exchange_with(edit world: World) {
     is_touring: world.is_touring,
     is_sketching: world.paper is :sketch(_),
     can_pull_lever: world.can_pull_lever(),
+    can_undo: world.can_undo(),
   }
 
   if latest != @dials { @dials = latest }

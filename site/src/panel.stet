@@ -20,7 +20,7 @@ table lever_label(is_sketching: Bool, stage: Stage) -> Str {
   false | _         => "Toast"
 }
 
-type Shortcut = choose(Tool) | mirror | lever
+type Shortcut = choose(Tool) | mirror | undo | lever
 
 const keys: List<shortcuts.Command<Shortcut>> = [
   shortcuts.Command { id: :choose(:knife), label: "Knife", keys: "1" },
@@ -28,6 +28,7 @@ const keys: List<shortcuts.Command<Shortcut>> = [
   shortcuts.Command { id: :choose(:perforator), label: "Perforator", keys: "3" },
   shortcuts.Command { id: :choose(:tape), label: "Tape", keys: "4" },
   shortcuts.Command { id: :mirror, label: "Mirror", keys: "m" },
+  shortcuts.Command { id: :undo, label: "Undo", keys: "mod+z" },
   shortcuts.Command { id: :lever, label: "Toast or pop", keys: "t" },
 ]
 
@@ -38,6 +39,7 @@ pub fn hear_key(event: KeyEvent) {
   match shortcut {
     :choose(tool) => controls.choose(tool)
     :mirror => controls.toggle_mirror()
+    :undo => controls.send(:undo)
     :lever => controls.send(:pull_lever)
   }
 }
@@ -76,6 +78,14 @@ view Tools() {
     >
       <Icon name={icons.flip_horizontal_2}/>
     </button>
+    <button
+      aria-label="Undo"
+      disabled={not controls.dials.can_undo}
+      data-tip="Take back a stroke. What has melted stays melted"
+      on.click={controls.send(:undo)}
+    >
+      <Icon name={icons.undo_2}/>
+    </button>
   </div>
 }
 
@@ -110,7 +120,7 @@ view Sheets() {
       data-tip="The same cuts, on a sheet that hasn't melted"
       on.click={controls.send(:renew_foil)}
     >
-      <Icon name={icons.rotate_ccw}/>
+      <Icon name={icons.sparkles}/>
       <span class="wordy">"Fresh foil"</span>
     </button>
     <button

@@ -1,14 +1,17 @@
 // The player's hold on the foil.
 import shading { Vec2 }
-import ./foil { Foil }
+import extra/undo { History }
+import ./foil { Foil, Materials }
 import ./tools { Hand, Tool, mirrored }
 
-// With the mirror on, `twin` makes the same stroke on the other half of the sheet.
-pub type Player { hand: Hand? = none, twin: Hand? = none }
+// With the mirror on, `twin` makes the same stroke on the other half of the sheet. `shapes` has the
+// sheet as it was before each stroke.
+pub type Player { hand: Hand? = none, twin: Hand? = none, shapes: History<Materials> }
 
-pub fn Player.new() -> Player { Player {} }
+pub fn Player.new() -> Player { Player { shapes: History<Materials>.new(max_steps: 100) } }
 
 pub fn Player.press(edit self, edit foil: Foil, tool: Tool, at: Vec2, is_mirrored: Bool) {
+  @shapes.record(foil.materials)
   @hand = Hand.press(edit foil, tool, at)
   @twin = if is_mirrored { Hand.press(edit foil, tool, mirrored(at)) } else { none }
 }
@@ -18,4 +21,18 @@ pub fn Player.drag(edit self, edit foil: Foil, to: Vec2) {
   if edit @twin is some(twin) { twin.drag(edit foil, mirrored(to)) }
 }
 
-pub fn Player.release(edit self) { self = Player() }
+pub fn Player.release(edit self) { (@hand, @twin) = (none, none) }
+
+pub fn Player.can_undo(self) -> Bool { @shapes.can_undo() }
+
+pub fn Player.forget_strokes(edit self) { @shapes.clear() }
+
+// It only patches and cuts, as a tool would, so whatever has melted since then stays melted.
+pub fn Player.undo(edit self, edit foil: Foil) {
+  @release()
+  var shape: Materials = copy foil.materials
+  @shapes.undo(edit shape)
+  for cell, material in shape {
+    if material == :gap { foil.cut(cell) } else { foil.patch(cell) }
+  }
+}

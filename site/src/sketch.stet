@@ -41,6 +41,11 @@ pub fn Sketch.drag(edit self, to: Vec2) {
 
 pub fn Sketch.release(edit self) { @is_pressed = false }
 
+pub fn Sketch.undo(edit self) {
+  @release()
+  _ = @marks.pop()
+}
+
 fn on_paper(at: Vec2) -> Vec2 {
   at.max(paper_middle - paper_reach).min(paper_middle + paper_reach)
 }

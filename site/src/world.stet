@@ -20,6 +20,7 @@ pub type Command =
   | press(tool: Tool, at: Vec2, is_mirrored: Bool)
   | drag(Vec2)
   | release
+  | undo
   | pull_lever
   | set_watts(Watts)
   | set_timer(Seconds)
@@ -62,6 +63,7 @@ pub fn World.obey(edit self, command: Command) {
     :press(tool, at, is_mirrored) => @press(tool, at, is_mirrored)
     :drag(to) => @drag(to)
     :release => @release()
+    :undo => @undo()
     :pull_lever => @pull_lever()
     :set_watts(watts) => @toaster.watts = watts
     :set_timer(seconds) => @toaster.timer = seconds
@@ -84,6 +86,14 @@ fn World.drag(edit self, to: Vec2) {
 fn World.release(edit self) {
   if edit @paper is :sketch(sketch) { sketch.release() }
   @player.release()
+}
+
+pub fn World.can_undo(self) -> Bool {
+  if @paper is :sketch(sketch) { not sketch.is_empty() } else { @player.can_undo() }
+}
+
+fn World.undo(edit self) {
+  if edit @paper is :sketch(sketch) { sketch.undo() } else { @player.undo(edit @element.foil) }
 }
 
 pub fn World.can_pull_lever(self) -> Bool {
@@ -117,6 +127,7 @@ fn World.change_sheet(edit self, take element: Element) {
 fn World.begin(edit self, design: Design) {
   @change_sheet(Element())
   @design = design
+  @player.forget_strokes()
   @toaster.watts = design.watts
   @inventor = Inventor(design.strokes())
   @paper = if design == :drawing { :sketch(Sketch()) } else { :bare }
@@ -138,6 +149,9 @@ fn World.let_inventor_work(edit self) {
     if plan.step(edit @dice) is some(wire) { @cut_out(wire) }
   } else if @inventor.is_busy() {
     @inventor.step(edit @element.foil)
+
+    // Going back to an earlier shape would take back her cuts too.
+    @player.forget_strokes()
     if not @inventor.is_busy() and @design != :bare { @toaster.push_down() }
   } else if @is_touring and @toaster.stage != :toasting {
     if @toaster.seconds_in_stage > seconds_to_admire { @begin(@design.next()) }

@@ -78,3 +78,24 @@ test "a drawing doesn't cut the foil until the lever is pulled, and is then wire
   marks = [20, 30, 40, 49, 60].map(x => world.toaster.slice.browning[grid.cell_at(x, 40)] > 0.3)
   expect marks == [false, true, false, true, false]
 }
+
+test "undo takes back one stroke at a time, but not the melting that followed" {
+  var world = World(1)
+  heart = copy world.element.foil.materials
+  world.obey(:press(:tape, vec2(40, 5), false))
+  taped = copy world.element.foil.materials
+  world.obey(:press(:punch, vec2(10, 70), true))
+  world.obey(:undo)
+  expect world.element.foil.materials == taped
+  world.obey(:undo)
+  expect world.element.foil.materials == heart and not world.can_undo()
+
+  // With its top ribbon cut, the heart's bottom one takes all the power.
+  world.obey(:press(:punch, vec2(53, 17.5), false))
+  world.obey(:set_watts(1500))
+  run(edit world, 3)
+  melted = world.element.melted_count()
+  world.obey(:undo)
+  expect world.element.foil.is_metal(grid.cell_at(53, 17))
+  expect melted > 0 and world.element.melted_count() == melted
+}
