@@ -2,6 +2,7 @@
 // ribbon between two slots, with the rest of the sheet for its leads.
 import math { tau }
 import shading { Vec2, direction, vec2 }
+import ./doodles
 import ./strokes {
   Line, Stroke, arc, beside, curve, length_of, part_of, slot, through, with_mirror_image,
 }
@@ -12,10 +13,13 @@ pub table Design | title: Str     | watts: Int | note: Str {
   heart          | "Heart"        | 700        | "Two ribbons share the current. The island between them gets none."
   smile          | "Smile"        | 600        | "One current runs through it all, but only the narrow parts glow."
   zipper         | "Zipper"       | 450        | "When one bridge melts, the rest have to carry its current."
+  teacup         | "Teacup"       | 700        | "Each line is a narrow ribbon, and the wide plates between them stay cool."
   cat            | "Cat"          | 750        | "Current hugs the inside of each corner, and skips the tips of the ears."
   spiral         | "Spiral"       | 1500       | "It winds in to the middle, turns round, and winds out again."
+  sailboat       | "Sailboat"     | 700        | "Lines that touch are parted, or the current would take a short cut."
   switchback     | "Switchback"   | 1400       | "Wide lanes stay cool, but current crowds round the end of each slot."
   star           | "Star"         | 750        | "Ten corners, and a hot spot inside each of them."
+  fish           | "Fish"         | 700        | "Current has to get in to the eye, and then find another way out."
   drawing        | "Your drawing" | 700        | "Its lines are narrow ribbons, and the leads between them are too wide to glow."
   blank          | "Blank sheet"  | 700        | "Cut slots to squeeze the current on its way from left to right."
   bare           | "Bare board"   | 400        | "Draw a line of tape from one clamp to the other."
@@ -37,8 +41,18 @@ pub fn Design.strokes(self) -> List<Stroke> {
     :spiral => spiral()
     :switchback => switchback()
     :star => outline(star())
-    :drawing | :blank => []
+    :teacup | :sailboat | :fish | :drawing | :blank => []
     :bare => bare_board()
+  }
+}
+
+// Some designs are only a drawing, whose slots and power she works out afresh.
+pub fn Design.doodle(self) -> List<Line>? {
+  match self {
+    :teacup => doodles.teacup()
+    :sailboat => doodles.sailboat()
+    :fish => doodles.fish()
+    else => none
   }
 }
 

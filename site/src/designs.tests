@@ -9,10 +9,10 @@ fn heated(design: Design, seconds: Int) -> Element {
   element
 }
 
-test "at its own power, each picture but the zipper makes a fine print, and doesn't melt" {
+test "at its own power, each set of slots but the zipper makes a fine print without melting" {
   set_time_limit(180s)
   for design in Design.all {
-    if design == :zipper or not design.is_picture() { continue }
+    if design == :zipper or not design.is_picture() or design.doodle() is not none { continue }
     var element = heated(design, 0), slice = Slice()
     for _ in 0..600 {
       element.step(F32(design.watts))

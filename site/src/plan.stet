@@ -3,6 +3,7 @@
 import ./chains { Chain }
 import ./dice { Dice }
 import ./sketch
+import ./stencil
 import ./strokes { Line }
 import ./wire { Link }
 import ./wiring
@@ -19,6 +20,7 @@ pub type Plan {
   pub readonly shown: List<Link> = [],
   lines: List<Chain>,
   best: List<Link> = [],
+  best_merit: Int = Int.min_value(),
   steps: Int = 0,
 }
 
@@ -32,7 +34,8 @@ pub fn Plan.step(edit self, edit dice: Dice) -> List<Link>? {
     @shown = @best
   } else if @steps % steps_per_try == 0 {
     @shown = wiring.attempt(@lines, edit dice)
-    if @best.is_empty() or wiring.merit(@shown) > wiring.merit(@best) { @best = @shown }
+    merit = stencil.merit(@shown)
+    if merit > @best_merit { (@best, @best_merit) = (@shown, merit) }
   }
 
   @steps += 1

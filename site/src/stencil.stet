@@ -64,3 +64,14 @@ pub fn strokes_for(take slots: List<Bool>) -> List<Stroke> {
 pub fn watts_for(wire: [Link]) -> Int {
   wire.sum(link => if link.is_drawn() { 32 } else { 9 }) / 10
 }
+
+// A good wire follows most of the drawing, and has short leads. A lead that's squeezed between
+// slots counts heavily against it, since that would show on the toast.
+pub fn merit(wire: [Link]) -> Int {
+  slots = slots_for(wire)
+  wire.sum(link => {
+    if link.is_drawn() { return 12 }
+    squeeze = grid.around(link.cell, 3).count(cell => slots[cell])
+    -1 - squeeze * squeeze / 20
+  })
+}

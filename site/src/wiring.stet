@@ -24,11 +24,6 @@ pub fn attempt(lines: [Chain], edit dice: Dice) -> List<Link> {
   wire.finish()
 }
 
-// A good wire follows most of the drawing, and has short leads.
-pub fn merit(links: [Link]) -> Int {
-  links.sum(link => if link.is_drawn() { 12 } else { -1 })
-}
-
 // A line that surrounds another has to wait for it, or it would shut the wire out.
 fn ends_to_try(pieces: [Chain]) -> List<Cell> {
   boxes = pieces.map(chains.bounds_of)

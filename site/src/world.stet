@@ -130,7 +130,12 @@ fn World.begin(edit self, design: Design) {
   @player.forget_strokes()
   @toaster.watts = design.watts
   @inventor = Inventor(design.strokes())
-  @paper = if design == :drawing { :sketch(Sketch()) } else { :bare }
+  @paper = paper_for(design)
+}
+
+fn paper_for(design: Design) -> Paper {
+  if design.doodle() is some(drawing) { return :plan(Plan(drawing)) }
+  if design == :drawing { :sketch(Sketch()) } else { :bare }
 }
 
 // Melted cells can't be mended, so this copies the cuts onto a new sheet.

@@ -99,3 +99,15 @@ test "undo takes back one stroke at a time, but not the melting that followed" {
   expect world.element.foil.is_metal(grid.cell_at(53, 17))
   expect melted > 0 and world.element.melted_count() == melted
 }
+
+test "she wires up each of her doodles, and it prints without melting" {
+  set_time_limit(180s)
+  (design, column, row) =
+    each((Design.teacup, 34, 62), (Design.sailboat, 36, 30), (Design.fish, 67, 40))
+  var world = World(7)
+  world.obey(:begin(design))
+  run(edit world, 17)
+  expect world.toaster.stage == :popped and world.element.melted_count() == 0
+  expect world.toaster.slice.verdict() == :good
+  expect world.toaster.slice.browning[grid.cell_at(column, row)] > 0.4
+}
