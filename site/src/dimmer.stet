@@ -22,6 +22,16 @@ const least_ohms: F32 = 2
 
 pub fn volts_across(sheet: Foil) -> F32 { F32(sheet.voltage()) / charge_per_volt }
 
+// The current that gets through to the right clamp.
+pub fn amps_through(sheet: Foil) -> F32 {
+  var flow = 0
+  for row in grid.clamp_top..grid.clamp_top + clamp_rows {
+    flow -= sheet.outflow(grid.cell_at(grid.earth_column, row))
+  }
+
+  F32(flow) / flow_per_amp
+}
+
 // Each current's heat is shared by the two cells that it joins.
 pub fn watts_in(sheet: Foil, cell: Cell) -> F32 {
   F32(sheet.heating(cell)) / (2 * flow_per_amp * flow_per_amp)
@@ -33,8 +43,9 @@ pub type Dimmer { amps: F32 = 0 }
 
 pub fn Dimmer.new() -> Dimmer { Dimmer {} }
 
-// Eases the current toward what gives these watts. `amps_out` is what's reaching the right clamp.
-pub fn Dimmer.regulate(edit self, sheet: Foil, watts: F32, amps_out: F32, hottest: F32) -> Supply {
+// Eases the current toward what gives these watts.
+pub fn Dimmer.regulate(edit self, sheet: Foil, watts: F32, hottest: F32) -> Supply {
+  amps_out = amps_through(sheet)
   (volts, amps) = if not joins_clamps(sheet) {
     (idle_volts, draining_amps)
   } else if hottest > wary_degrees and @amps > amps_out * 1.4 {

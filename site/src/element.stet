@@ -17,8 +17,8 @@ const steps_to_melt = 18
 const degrees_per_joule: F32 = 1450
 const spreading: F32 = 2.4
 
-// `peaks` has the hottest that each cell has been. `amps` is the current that left the foil during
-// the last step, and `just_melted` has the cells that melted then.
+// `peaks` has the hottest that each cell has been. `amps` is the current that reaches the right
+// clamp, and `just_melted` has the cells that melted in the last step.
 pub type Element {
   pub foil: Foil,
   pub readonly temperatures: List<F32>,
@@ -42,11 +42,10 @@ pub fn Element.step(edit self, watts: F32) {
 }
 
 fn Element.conduct(edit self, watts: F32) {
-  supply = @dimmer.regulate(@foil, watts, @amps, @hottest())
+  supply = @dimmer.regulate(@foil, watts, @hottest())
   @recent_watts += (watts - @recent_watts) * 0.07
-  left_before = @foil.left
   for _ in 0..ticks_per_step { @foil.tick(supply) }
-  @amps = F32(@foil.left - left_before) / F32(ticks_per_step) / dimmer.flow_per_amp
+  @amps = dimmer.amps_through(@foil)
 }
 
 fn Element.heat(edit self) {

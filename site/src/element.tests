@@ -99,3 +99,13 @@ test "a long ribbon's first stretch isn't melted by the rush to charge the rest"
   run(edit element, 10, 1250)
   expect element.melted_count() == 0 and element.at(64, 40) > 700
 }
+
+test "charge that drains back out of a broken foil isn't counted as current through it" {
+  var element = bridged([36, 37, 38, 39, 40, 41, 42, 43])
+  run(edit element, 2, 300)
+  for row in 0..side { element.foil.cut(cell_at(77, row)) }
+  for _ in 0..20 { element.step(300) }
+  left_before = element.foil.left
+  element.step(300)
+  expect element.foil.left - left_before > 1_000_000 and element.amps.abs() < 0.05
+}

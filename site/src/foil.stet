@@ -88,6 +88,12 @@ pub fn Foil.heating(self, cell: Cell) -> Int {
   west * west + east * east + north * north + south * south
 }
 
+// What a cell passed to its neighbors in the last tick, less what it got from them.
+pub fn Foil.outflow(self, cell: Cell) -> Int {
+  if not is_on_sheet(cell) { return 0 }
+  @east[cell] - @east[cell - 1] + @south[cell] - @south[cell - side]
+}
+
 // ## Changing its shape
 
 pub fn Foil.cut(edit self, cell: Cell) {

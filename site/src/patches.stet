@@ -22,9 +22,7 @@ pub fn of(element: Element) -> List<Patch> {
   flow_per_line = element.typical_flow() * 0.6
   var patches = List<Patch>(), streams = List.filled(side, F32(0))
   for cell in 0..cell_count {
-    // Current begins and ends under the clamps, so the edge columns borrow a neighbor's lines.
-    inner_cell = grid.cell_at((cell % side).clamp(2, side - 3), cell / side)
-    flow = flow_through(foil, inner_cell) / flow_per_line
+    flow = flow_through(foil, cell) / flow_per_line
     streams[cell % side] += flow.x
     patches.push(Patch {
       metal: if foil.is_metal(cell) { 1 } else { 0 },
@@ -40,9 +38,19 @@ pub fn of(element: Element) -> List<Patch> {
 }
 
 fn flow_through(foil: Foil, cell: Cell) -> Vec2 {
-  if not foil.is_metal(cell) { return Vec2.zero() }
-  vec2(F32(foil.east[cell - 1] + foil.east[cell]), F32(foil.south[cell - side] + foil.south[cell]))
-    / 2
+  if cell < side or cell >= cell_count - side { return Vec2.zero() }
+  (row, column) = (cell / side, cell % side)
+  across = eastward(foil, max(column - 1, 0), row) + eastward(foil, min(column, side - 2), row)
+  vec2(F32(across), F32(foil.south[cell - side] + foil.south[cell])) / 2
+}
+
+// The current at a cell's east side. The supply's counts too, as if it came through the margin.
+// Otherwise the lines near a clamp would run off the edge of the sheet.
+fn eastward(foil: Foil, column: Int, row: Int) -> Int {
+  cell = grid.cell_at(column, row)
+  if column == 0 and grid.is_clamped(cell + 1) { return foil.outflow(cell + 1) }
+  if column == grid.earth_column and grid.is_clamped(cell) { return -foil.outflow(cell) }
+  foil.east[cell]
 }
 
 // Blends the nine nearest cells along a spline, which rounds off their corners. It also gives the
@@ -67,4 +75,13 @@ fn spline(offset: F32) -> Vec2 {
   if offset.abs() < 0.5 { return vec2(0.75 - offset * offset, -2 * offset) }
   rest = 1.5 - offset.abs()
   vec2(rest * rest / 2, -rest * shading.sign(offset))
+}
+
+test "below the clamps, the lines have counted the same current in every column" {
+  var element = Element()
+  for _ in 0..120 { element.step(300) }
+  bottom = of(element)[cell_count - side..]
+  for column in [0, 1, 2, 40, 78, 79] {
+    expect bottom[column].stream.is_near(bottom[20].stream, 0.2)
+  }
 }

@@ -30,11 +30,15 @@ pub fn step(edit tracers: List<Tracer>, element: Element, edit dice: Dice) {
   )
 }
 
-// Specks appear wherever current runs, and the first try is always beside the left clamp.
+// Specks appear wherever current runs, and a few extra beside the left clamp.
 fn add_some(edit tracers: List<Tracer>, foil: Foil, scale: F32, edit dice: Dice) {
-  for attempt in 0..tries_per_step {
-    x: F32 = if attempt == 0 { 2 } else { dice.between(0, F32(side)) }
-    at = vec2(x, dice.between(0, F32(side)))
+  for _ in 0..tries_per_step {
+    at = if dice.chance(0.03) {
+      vec2(2, F32(grid.clamp_top) + dice.between(0, F32(grid.clamp_rows)))
+    } else {
+      vec2(dice.between(0, F32(side)), dice.between(0, F32(side)))
+    }
+
     if dice.chance(flow_at(foil, at).length() * scale / 4) { tracers.push(Tracer { at }) }
   }
 }
