@@ -22,7 +22,8 @@ html, body { margin: 0; height: 100%; }
 .stage canvas { position: absolute; inset: 0; width: 100%; height: 100%; touch-action: none; }
 .stage canvas.cutting { cursor: crosshair; }
 .stage canvas.pushing { cursor: pointer; }
-.stage p { position: absolute; inset: 40% 1rem auto; text-align: center; }
+.apology { position: absolute; inset: 40% 1rem auto; text-align: center; }
+.hint { position: absolute; inset: auto 0 0.4rem; width: fit-content; margin: 0 auto; padding: 0.15rem 0.9rem; border-radius: 1rem; font-size: 0.85rem; color: #ffe6c0; background: #120d08d0; pointer-events: none; }
 
 .panel { display: flex; flex-wrap: wrap; align-items: center; justify-content: space-between; gap: 0.5rem 1.25rem; padding: 0.6rem 1.25rem; }
 .group { display: flex; align-items: center; gap: 0.5rem; }
@@ -38,6 +39,8 @@ html, body { margin: 0; height: 100%; }
 @media (max-width: 1100px) {
   /* The caption keeps room for two lines, so that the foil doesn't move under a stroke. */
   .caption { height: 2.6em; overflow: hidden; }
+  .panel { justify-content: center; column-gap: 0.75rem; }
+  .dial { width: 6.5rem; }
 }
 
 @media (max-width: 800px) {
@@ -48,5 +51,5 @@ html, body { margin: 0; height: 100%; }
   .ledger { flex: 1.2; }
   .ledger div:nth-child(n) dd::before { margin-left: 0.3rem; }
   .top, .panel { padding-inline: 0.6rem; }
-  .panel { justify-content: center; column-gap: 0.5rem; }
+  .panel { column-gap: 0.5rem; }
 }

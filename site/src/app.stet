@@ -84,7 +84,11 @@ view Page() {
         on.pointercancel={controls.release(event)}
         on.pointerleave={controls.leave()}
       ></canvas>
-      if @has_gpu == false { <p>"This page needs a browser with WebGPU."</p> }
+      if @has_gpu == false {
+        <p class="apology">"This page needs a browser with WebGPU."</p>
+      } else if controls.dials.is_touring {
+        <p class="hint">"Drag across the foil to cut it, or press Draw."</p>
+      }
     </div>
     <Panel/>
     <tooltips.Tooltips/>

@@ -1,4 +1,4 @@
-import test_tabs { css, open_tab, wait }
+import test_tabs { css, open_blank_tab, open_tab, wait }
 import ./viewing {
   Spot, choose_design, color, colors_down, drag, hue, look_after, main_hue, on_foil, on_slice,
   open_kitchen, point,
@@ -98,13 +98,14 @@ test "the inventor cuts the design that's chosen, and then toasts it" {
   set_time_limit(180s)
   tab = open_kitchen()
   expect tab.attribute("Watch", "aria-pressed") == "true"
+  expect tab.texts(css(".hint")) == ["Drag across the foil to cut it, or press Draw."]
   choose_design(tab, "Switchback")
 
   // She cuts two cells in each step, so she's about 30 cells down the first slot.
   look_after(tab, 150ms)
   expect [10.0, 50.0].map(y => hue(tab, on_foil(13.5, y))) == [:dark, :gray]
   expect colors_down(tab, 22, 10, 16).any(seen => seen.b > 190 and seen.r < 100)
-  expect tab.attribute("Watch", "aria-pressed") == "false"
+  expect tab.attribute("Watch", "aria-pressed") == "false" and tab.count(css(".hint")) == 0
   look_after(tab, 6s)
   expect hue(tab, on_foil(13.5, 62)) == :fiery
 }
@@ -181,4 +182,45 @@ test "a pencil line is drawn on paper, wired up, and cut into a ribbon that glow
 
   // She sets the power for 40 cells of ribbon and about 80 of lead.
   expect tab.texts(css(".dial b")) == ["200 W", "10 s"]
+}
+
+test "on a phone the foil is above the toaster, and a second finger doesn't slash it" {
+  set_time_limit(180s)
+  tab = open_blank_tab()
+  tab.add_gpu()
+  tab.add_touch_screen()
+  tab.resize(390, 800)
+  tab.visit("/")
+  tab.set_gpu_drawing(false)
+  expect not tab.overflows_horizontally(css("html"))
+
+  // Here the room is 104 by 152, and the foil's corner is at (12, 7).
+  box = tab.bounding_box(css("canvas"))
+  scale = min(box.width / 104, box.height / 152)
+  (left, top) = (box.width / 2 - 40 * scale, box.height / 2 - 69 * scale)
+  tab.finger_down(css("canvas"), left + 10 * scale, top + 70 * scale)
+  tab.finger_down(css("canvas"), left + 70 * scale, top + 70 * scale, finger: 2)
+  tab.finger_move(css("canvas"), left + 60 * scale, top + 70 * scale, finger: 2)
+  tab.finger_move(css("canvas"), left + 24 * scale, top + 70 * scale)
+  look_after(tab, 100ms)
+  is_cut = [17.0, 32.0, 65.0].map(
+    x => tab.color_at(css("canvas"), left + x * scale, top + 70 * scale).b < 60
+  )
+  expect is_cut == [true, false, false]
+  enamel = tab.color_at(css("canvas"), left + 81 * scale, top + 117 * scale)
+  expect enamel.r > 150 and enamel.g < 90
+}
+
+test "the page says so if there's no GPU, and draws again after losing one" {
+  set_time_limit(180s)
+  plain = open_tab("/")
+  wait(100ms)
+  expect plain.is_visible("This page needs a browser with WebGPU.")
+  plain.close()
+
+  tab = open_kitchen()
+  look_after(tab, 100ms)
+  tab.lose_gpu(missing_for: 1s)
+  look_after(tab, 3s)
+  expect main_hue(tab, on_foil(53, 17.5)) == :fiery
 }

@@ -27,8 +27,8 @@ pub fn draw(world: World, cursors: [Cursor], canvas: HTMLCanvasElement) {
     gallery_art.draw(edit pass, world.gallery, layout, pixel_size)
     draw_bench(edit pass, world, layout, pixel_size)
     pass.camera = layout.camera_for(layout.toaster)
-    toaster_art.draw(edit pass, world.toaster, radiance, pixel_size / layout.toaster.scale)
     mote_art.draw(edit pass, world.air.over_toaster)
+    toaster_art.draw(edit pass, world.toaster, radiance, pixel_size / layout.toaster.scale)
     pass.camera = layout.camera_for(layout.bench)
     mote_art.draw(edit pass, world.air.over_foil)
     tool_art.draw(edit pass, inventors_knife(world) + cursors, pixel_size)
