@@ -109,3 +109,25 @@ test "charge that drains back out of a broken foil isn't counted as current thro
   element.step(300)
   expect element.foil.left - left_before > 1_000_000 and element.amps.abs() < 0.05
 }
+
+type Offset = Int where 0 <= it < 14
+type Door = Int where 1 <= it < 15
+
+test "a dead end of any shape soon makes no heat, while the rest of the sheet carries on" (
+  door: Door,
+  holes: List<(Offset, Offset)>,
+) {
+  set_time_limit(240s)
+
+  // The room in the top left corner has one door, and holes that give it loops and passages.
+  var element = Element()
+  for along in 0..=15 {
+    element.foil.cut(cell_at(15, along))
+    if along != door { element.foil.cut(cell_at(along, 15)) }
+  }
+
+  for (column, row) in holes { element.foil.cut(cell_at(column + 1, row + 1)) }
+  run(edit element, 4, 500)
+  expect element.amps > 10
+  for cell in grid.around(cell_at(7, 7), 7) { expect dimmer.watts_in(element.foil, cell) < 0.00001 }
+}

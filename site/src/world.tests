@@ -111,3 +111,40 @@ test "she wires up each of her doodles, and it prints without melting" {
   expect world.toaster.slice.verdict() == :good
   expect world.toaster.slice.browning[grid.cell_at(column, row)] > 0.4
 }
+
+type Place = Int where -20 <= it <= 100
+
+type Deed =
+  | press(Tool, Place, Place, Bool)
+  | drag(Place, Place)
+  | undo
+  | pull_lever
+  | set_watts(Watts)
+  | begin(Design)
+  | renew_foil
+
+fn command_for(deed: Deed) -> Command {
+  match deed {
+    :press(tool, x, y, is_mirrored) => :press(tool, vec2(F32(x), F32(y)), is_mirrored)
+    :drag(x, y) => :drag(vec2(F32(x), F32(y)))
+    :undo => :undo
+    :pull_lever => :pull_lever
+    :set_watts(watts) => :set_watts(watts)
+    :begin(design) => :begin(design)
+    :renew_foil => :renew_foil
+  }
+}
+
+test "whatever the player does, in any order, the charge balances and the heat stays in range" (
+  deeds: List<Deed>,
+) {
+  set_time_limit(240s)
+  var world = World(1)
+  for deed in deeds {
+    world.obey(command_for(deed))
+    world.step()
+    sheet = world.element
+    expect sheet.foil.entered == sheet.foil.left + sheet.foil.stored()
+    expect sheet.temperatures.all(degrees => 0 <= degrees <= 1400)
+  }
+}
