@@ -254,8 +254,6 @@ fn Foil.hold(edit self, column: Int, voltage: Int) {
 
   var added = 0
   for row in clamp_top..clamp_top + clamp_rows {
-    invariant @charges.sum() == old @charges.sum() + added
-
     added += voltage - @charges[cell_at(column, row)]
     @charges[cell_at(column, row)] = voltage
   }

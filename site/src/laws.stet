@@ -80,6 +80,8 @@ pub proof fn a_settled_dead_end_makes_no_heat(
   is_still(before, after, region, mouth, cell, side)
   if cell >= side {
     is_still(before, after, region, mouth, cell - 1, 1)
+
+    // The north side is the last of the four.
     is_still(before, after, region, mouth, cell - side, side)
   }
 }
@@ -136,6 +138,8 @@ proof fn loses_what_flows_out(before: Foil, after: Foil, region: [Bool]) {
 
   gains_add_up(before, after, region, cell_count)
   sent_less_received(after.east, 1, region, cell_count)
+
+  // The same goes for the currents that run south.
   sent_less_received(after.south, side, region, cell_count)
 }
 
