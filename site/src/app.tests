@@ -1,13 +1,16 @@
 import test_tabs { css, open_blank_tab, open_tab, wait }
 import ./viewing {
-  Spot, choose_design, color, colors_down, drag, hue, look_after, main_hue, on_foil, on_slice,
-  open_kitchen, point,
+  Spot, choose_design, color, colors_down, drag, hue, is_knob, look_after, main_hue, on_foil,
+  on_slice, open_kitchen, point,
 }
 
 with test_tabs
 
 const in_window = Spot { x: 143, y: 76 }
 const popped_up = Spot { x: 143, y: 41.5 }
+const lamp = Spot { x: 117.5, y: 69 }
+const lever_up = Spot { x: 180.5, y: 69.6 }
+const lever_down = Spot { x: 180.5, y: 88.6 }
 
 test "it opens on a glowing heart, wired to a toaster with bread in it" {
   set_time_limit(180s)
@@ -22,6 +25,12 @@ test "it opens on a glowing heart, wired to a toaster with bread in it" {
   expect hue(tab, Spot { x: 165, y: 65 }) == :red
   expect hue(tab, in_window) == :cream
   expect hue(tab, popped_up) != :cream
+  expect hue(tab, Spot { x: 102.5, y: 71.1 }) == :blue
+  expect hue(tab, lamp) == :fiery
+  expect is_knob(tab, lever_down) and not is_knob(tab, lever_up)
+
+  // At 700 watts, the power dial's pointer is at ten o'clock.
+  expect [167.1, 170.1].map(x => hue(tab, Spot { x, y: 73.1 })) == [:dark, :gray]
 }
 
 test "the toast pops up with the heart on it, the foil cools, and the print is hung up" {
@@ -32,7 +41,11 @@ test "the toast pops up with the heart on it, the foil cools, and the print is h
   expect hue(tab, on_slice(popped_up, 32, 55, 62.5)) == :cream
   expect hue(tab, popped_up) == :cream
   expect hue(tab, in_window) == :dark
-  expect color(tab, on_foil(53, 17.5)).r < 150
+  expect color(tab, lamp).r < 120
+  expect is_knob(tab, lever_up) and not is_knob(tab, lever_down)
+
+  // The heat has left the ribbon blue.
+  expect main_hue(tab, on_foil(53, 17.5)) == :blue
 
   first_print = Spot { x: 114, y: 13.2 }
   expect hue(tab, first_print) != :cream
@@ -179,6 +192,9 @@ test "a pencil line is drawn on paper, wired up, and cut into a ribbon that glow
   look_after(tab, 6s)
   expect main_hue(tab, on_foil(27.5, 42.5)) == :fiery
   expect [25.5, 29.5].map(x => color(tab, on_foil(x, 42.5)).r < 200) == [true, true]
+  look_after(tab, 3s)
+  (left, right) = (on_slice(in_window, 32, 27.5, 42.5), on_slice(in_window, 32, 52.5, 42.5))
+  expect color(tab, left).g < 150 and hue(tab, right) == :cream
 
   // She sets the power for 40 cells of ribbon and about 80 of lead.
   expect tab.texts(css(".dial b")) == ["200 W", "10 s"]

@@ -88,3 +88,9 @@ pub fn main_hue(tab: BrowserTab, spot: Spot) -> Hue {
 
   hues.max_by(one => hues.count(other => other == one)) else :other
 }
+
+// The lever's knob is black, where the wall behind it is dark green.
+pub fn is_knob(tab: BrowserTab, spot: Spot) -> Bool {
+  seen = color(tab, spot)
+  seen.g < 50 and seen.r == seen.g
+}
