@@ -131,3 +131,25 @@ test "a dead end of any shape soon makes no heat, while the rest of the sheet ca
   expect element.amps > 10
   for cell in grid.around(cell_at(7, 7), 7) { expect dimmer.watts_in(element.foil, cell) < 0.00001 }
 }
+
+test "draining a broken foil doesn't melt a thin wire that the charge goes back through" {
+  set_time_limit(120s)
+
+  // Two wires, each one cell wide, have a plate between them that holds the charge.
+  var element = Element()
+  for row in 0..side {
+    for column in 4..24 {
+      if row != 40 { element.foil.cut(cell_at(column, row)) }
+    }
+
+    for column in 55..76 {
+      if row != 40 { element.foil.cut(cell_at(column, row)) }
+    }
+  }
+
+  run(edit element, 6, 110)
+  expect element.melted_count() == 0
+  element.foil.cut(cell_at(60, 40))
+  run(edit element, 3, 12)
+  expect element.melted_count() == 0
+}
