@@ -9,7 +9,7 @@ A sheet of foil is clamped between two terminals and wired to a toaster. Cut slo
 ## What you can do
 - **Watch** the inventor cut and toast her ten designs. Each print is pegged on the string.
 - **Cut** the foil yourself, even while it's hot, with the knife, punch or perforator (keys 1 to 3). Tape (4) lays new foil, Mirror (M) doubles each stroke, and Undo takes one back.
-- **Draw** a picture in pencil, and press "Cut it out". The inventor looks for one path that takes in all your lines, cuts the slots for it, and picks the power. She leaves gaps where lines meet, and drops any that she can't reach, so a few bold lines work best.
+- **Draw** a picture in pencil, and press "Cut it out". The inventor looks for one path that takes in all your lines, cuts the slots for it, and picks the power. She leaves gaps where lines meet, and drops any that she can't reach, so a few bold lines work best. "Fresh foil" wipes the paper.
 - **Toast** (T, or click the toaster), and set the power and the timer. Too much power melts the foil. "Fresh foil" gives you the same cuts on a new sheet, with the damage gone.
 
 While the lever is up, a trickle of power shows where the current would go. The supply holds the power steady, and not the voltage. It holds back if the rush to charge a long design gets too hot, and it drains the foil when the circuit is broken.
@@ -28,7 +28,7 @@ These are only **tested**:
 - That the inventor's wire runs unbroken from clamp to clamp, for generated scribbles, and that her designs print.
 - The picture and the page. Tests open it on a software GPU, and look for each thing in its place. The meters round what's in and what's stored, and show the difference as what's out.
 
-It hasn't been run on a real GPU or a real phone.
+The proofs say nothing of a sum that overflows, which would be a panic. The page hasn't been run on a real GPU or a real phone.
 
 ## The code
 It's all in site/src. Start with world.stet, which steps everything, and scene.stet, which draws it. The world runs on the CPU, and each shape is cut out of a flat quad by a shader in one of the `_art` files.
