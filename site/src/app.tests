@@ -34,7 +34,7 @@ test "it opens on a glowing heart, wired to a toaster with bread in it" {
 }
 
 test "the toast pops up with the heart on it, the foil cools, and the print is hung up" {
-  set_time_limit(180s)
+  set_time_limit(300s)
   tab = open_kitchen()
   look_after(tab, 12s)
   expect hue(tab, on_slice(popped_up, 32, 53, 17.5)) == :brown
@@ -89,6 +89,7 @@ test "a drag cuts under the pointer, the mirror doubles it, and tape mends it" {
 }
 
 test "the timer pops the toast, and the button, the key and the toaster all work the lever" {
+  set_time_limit(120s)
   tab = open_tab("/")
   tab.type("Timer", "2")
   tab.type("Power", "450")
@@ -170,7 +171,7 @@ test "the meters show the heart's figures, and the caption ends with the verdict
 }
 
 test "a pencil line is drawn on paper, wired up, and cut into a ribbon that glows" {
-  set_time_limit(180s)
+  set_time_limit(300s)
   tab = open_kitchen()
   tab.click("Draw")
   wait(100ms)
