@@ -96,25 +96,35 @@ pub fn Foil.outflow(self, cell: Cell) -> Int {
 
 // ## Changing its shape
 
+// A cell that gives way takes its own charge with it, which counts as leaving, and the currents at
+// its four sides stop. Nothing else changes. The clamps protect the metal under them.
+spec fn is_removal(before: Foil, after: Foil, cell: Cell, remains: Material) -> Bool {
+  if before.materials[cell] != :metal or is_clamped(cell) { return after == before }
+  after.materials == before.materials.with_item_at(cell, remains)
+    and after.charges == before.charges.with_item_at(cell, 0)
+    and after.entered == before.entered
+    and after.left == before.left + before.charges[cell]
+    and every other in 0..cell_count {
+      after.east[other] == (if other == cell or other + 1 == cell { 0 } else { before.east[other] })
+        and after.south[other]
+          == (if other == cell or other + side == cell { 0 } else { before.south[other] })
+    }
+}
+
 pub fn Foil.cut(edit self, cell: Cell) {
-  spec gives_way = old @is_metal(cell) and not is_clamped(cell)
-  claim @materials
-    == if gives_way { (old @materials).with_item_at(cell, :gap) } else { old @materials }
+  claim is_removal(old self, self, cell, :gap)
   claim melted_stays_dead(old self, self)
 
   @remove(cell, :gap)
 }
 
 pub fn Foil.melt(edit self, cell: Cell) {
-  spec gives_way = old @is_metal(cell) and not is_clamped(cell)
-  claim @materials
-    == if gives_way { (old @materials).with_item_at(cell, :melted) } else { old @materials }
+  claim is_removal(old self, self, cell, :melted)
   claim melted_stays_dead(old self, self)
 
   @remove(cell, :melted)
 }
 
-// The charge in the cell leaves the foil along with its metal.
 fn Foil.remove(edit self, cell: Cell, remains: Material) {
   if not @is_metal(cell) or is_clamped(cell) { return }
   @materials[cell] = remains
@@ -129,6 +139,10 @@ pub fn Foil.patch(edit self, cell: Cell) {
   spec sticks = old @materials[cell] == :gap and is_on_sheet(cell)
   claim @materials
     == if sticks { (old @materials).with_item_at(cell, :metal) } else { old @materials }
+
+  // The new metal is empty, and no charge or current is disturbed.
+  claim @charges == old @charges and @east == old @east and @south == old @south
+  claim @entered == old @entered and @left == old @left
   claim melted_stays_dead(old self, self)
 
   if @materials[cell] == :gap and is_on_sheet(cell) { @materials[cell] = :metal }
@@ -147,14 +161,43 @@ pub spec fn is_tick(before: Foil, after: Foil) -> Bool {
     }
 }
 
+// The charges that the currents alone would have left, before the clamps had their say.
+spec fn carried(before: Foil, after: Foil) -> [Int] {
+  range_list(0, cell_count).map(
+    cell => (before.charges.get(cell) else 0)
+      + gain(after.east, 1, cell)
+      + gain(after.south, side, cell)
+  )
+}
+
+// The charge under a clamp, in those of its rows that come before `end`.
+spec fn in_rows(charges: [Int], column: Int, end: Int) -> Int {
+  range_list(clamp_top, end).sum(row => charges.get(row * side + column) else 0)
+}
+
+spec fn under_clamp(charges: [Int], column: Int) -> Int {
+  in_rows(charges, column, clamp_top + clamp_rows)
+}
+
+// What each clamp adds to these charges is counted as entering, and what it takes as leaving.
+// Nothing else is counted.
+spec fn counts_the_clamps(before: Foil, after: Foil, charges: [Int]) -> Bool {
+  live = under_clamp(after.charges, live_column) - under_clamp(charges, live_column)
+  earth = under_clamp(after.charges, earth_column) - under_clamp(charges, earth_column)
+  after.entered == before.entered + max(live, 0) + max(earth, 0)
+    and after.left == before.left + max(-live, 0) + max(-earth, 0)
+}
+
 pub fn Foil.tick(edit self, supply: Supply) {
   claim is_tick(old self, self)
+  claim counts_the_clamps(old self, self, carried(old self, self))
   claim melted_stays_dead(old self, self)
 
   drive(edit @east, 1, @charges, @materials)
   drive(edit @south, side, @charges, @materials)
   carry(edit @charges, @east, 1)
   carry(edit @charges, @south, side)
+  prove @charges == carried(old self, self)
   @exchange(supply)
 }
 
@@ -236,6 +279,10 @@ fn carry(edit charges: Amounts, flows: Amounts, stride: Cell) {
 
 // The supply feeds the left clamp, or drains it if it's too high. The right clamp is earthed.
 fn Foil.exchange(edit self, supply: Supply) {
+  claim counts_the_clamps(old self, self, old @charges)
+  claim @materials == old @materials and @east == old @east and @south == old @south
+  claim every cell in 0..cell_count { is_clamped(cell) or @charges[cell] == (old @charges)[cell] }
+
   voltage = @voltage()
   @hold(live_column, supply.voltage.clamp(voltage - supply.limit, voltage + supply.limit))
   @hold(earth_column, 0)
@@ -251,12 +298,37 @@ pub fn Foil.voltage(self) -> Int {
 // Brings all the cells under a clamp to one voltage, and counts the charge that it took.
 fn Foil.hold(edit self, column: Int, voltage: Int) {
   proved require column == live_column or column == earth_column
+  spec other = live_column + earth_column - column
+  spec needed = clamp_rows * voltage - under_clamp(old @charges, column)
+  claim every cell in 0..cell_count {
+    is_held = is_clamped(cell) and cell % side == column
+    @charges[cell] == if is_held { voltage } else { (old @charges)[cell] }
+  }
+
+  claim under_clamp(@charges, column) == clamp_rows * voltage
+  claim under_clamp(@charges, other) == under_clamp(old @charges, other)
+  claim @entered == old @entered + max(needed, 0) and @left == old @left + max(-needed, 0)
 
   var added = 0
   for row in clamp_top..clamp_top + clamp_rows {
+    invariant added == (row - clamp_top) * voltage - in_rows(old @charges, column, row)
+    invariant every cell in 0..cell_count {
+      is_done = cell % side == column and clamp_top <= cell / side < row
+      @charges[cell] == if is_done { voltage } else { (old @charges)[cell] }
+    }
+
     added += voltage - @charges[cell_at(column, row)]
     @charges[cell_at(column, row)] = voltage
   }
 
+  proof adds_up_evenly(@charges, column, voltage, clamp_top + clamp_rows)
   if added > 0 { @entered += added } else { @left -= added }
+}
+
+proof fn adds_up_evenly(charges: Amounts, column: Int, voltage: Int, end: Int) {
+  require clamp_top <= end <= clamp_top + clamp_rows
+  require every row in clamp_top..end { charges.get(row * side + column) == voltage }
+  claim in_rows(charges, column, end) == (end - clamp_top) * voltage
+
+  if end > clamp_top { adds_up_evenly(charges, column, voltage, end - 1) }
 }

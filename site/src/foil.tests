@@ -65,6 +65,19 @@ test "a clamp is one conductor, so a pocket beside it takes none of the current"
   expect foil.heating(cell_at(2, 34)) == 0
 }
 
+test "a cell that's cut out takes just its own charge, and the patch that replaces it is empty" {
+  var foil = Foil()
+  run(edit foil, 100)
+  (before, cell) = (copy foil, cell_at(10, 40))
+  expect before.charges[cell] > 0 and before.charges[cell + 1] > 0
+  foil.cut(cell)
+  foil.patch(cell)
+  expect (foil.entered, foil.left) == (before.entered, before.left + before.charges[cell])
+  for other in 0..cell_count {
+    expect foil.charges[other] == if other == cell { 0 } else { before.charges[other] }
+  }
+}
+
 type Near = Int where 0 <= it < 4
 type Deed = cut | melt | patch | tick(voltage: u32, limit: u16)
 
