@@ -165,7 +165,7 @@ test "the meters show the heart's figures, and the caption ends with the verdict
     == ["Voltage", "Current", "Hottest", "Charge in", "Out", "Stored"]
 
   // These volts and amps make 700 watts, and the current has been running for about 4.7 seconds.
-  expect tab.texts(css(".meters dd")) == ["99 V", "7.1 A", "1078 °C", "36.4 C", "33.3 C", "3.1 C"]
+  expect tab.texts(css(".meters dd")) == ["99 V", "7.1 A", "1078 °C", "36.5 C", "33.4 C", "3.1 C"]
   wait(6s)
   expect tab.texts(css(".caption")) == ["A fine print."]
 }

@@ -21,9 +21,9 @@ pub view Heading() {
       <Meter label="Hottest" figure="{@shown.degrees.to_fixed(0)} °C"/>
     </dl>
     <dl class="meters ledger">
-      <Meter label="Charge in" figure={coulombs(@shown.charge_in)}/>
-      <Meter label="Out" figure={coulombs(@shown.charge_out)}/>
-      <Meter label="Stored" figure={coulombs(@shown.charge_stored)}/>
+      <Meter label="Charge in" figure={coulombs(@shown.ledger.entered)}/>
+      <Meter label="Out" figure={coulombs(@shown.ledger.left)}/>
+      <Meter label="Stored" figure={coulombs(@shown.ledger.stored)}/>
     </dl>
   </header>
 }

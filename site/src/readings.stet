@@ -1,34 +1,50 @@
 // What the page says about the world, in numbers and in words.
 import ./dimmer
 import ./element { Element }
+import ./foil { Foil }
 import ./world { World }
 
 const room_degrees: F32 = 20
 
-// Charge is in tenths of a coulomb.
+// The three meters of charge, in tenths of a coulomb.
+pub data Ledger { entered: Int = 0, left: Int = 0, stored: Int = 0 }
+
 pub data Readings {
   volts: F32 = 0,
   amps: F32 = 0,
   degrees: F32 = room_degrees,
-  charge_in: Int = 0,
-  charge_out: Int = 0,
-  charge_stored: Int = 0,
+  ledger: Ledger = Ledger {},
 }
 
 pub fn of(sheet: Element) -> Readings {
-  (charge_in, charge_stored) = (tenths(sheet.foil.entered), tenths(sheet.foil.stored()))
+  claim is_honest(result.ledger, sheet.foil)
+
   Readings {
     volts: max(dimmer.volts_across(sheet.foil), 0),
     amps: max(sheet.amps, 0),
     degrees: room_degrees + sheet.hottest(),
-    charge_in,
-    // The foil is proved to balance, but three figures that were each rounded might not add up.
-    charge_out: charge_in - charge_stored,
-    charge_stored,
+    ledger: ledger_of(sheet.foil.entered, sheet.foil.left, sheet.foil.stored()),
   }
 }
 
-fn tenths(charge: Int) -> Int { charge * 10 / element.charge_per_coulomb }
+const tenth = element.charge_per_coulomb / 10
+
+// Each meter is less than a tenth from the foil's own count, and the three add up.
+spec fn is_honest(ledger: Ledger, foil: Foil) -> Bool {
+  (ledger.entered * tenth - foil.entered).abs() < tenth
+    and (ledger.left * tenth - foil.left).abs() < tenth
+    and (ledger.stored * tenth - foil.charges.sum()).abs() < tenth
+    and ledger.entered == ledger.left + ledger.stored
+}
+
+// Each meter reads its own count, so charge that went missing would show. Three figures that were
+// each rounded might not add up, so what's rounded off the stored charge is carried to what left.
+fn ledger_of(entered: Int, left: Int, stored: Int) -> Ledger {
+  rounded_off = stored - tenths(stored) * tenth
+  Ledger { entered: tenths(entered), left: tenths(left + rounded_off), stored: tenths(stored) }
+}
+
+fn tenths(charge: Int) -> Int { (charge + tenth / 2).floor_div(tenth) }
 
 pub fn caption(world: World) -> Text {
   match world.paper {

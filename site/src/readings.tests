@@ -11,9 +11,28 @@ test "the meters agree with the dial, and a steady amp adds a coulomb in each se
   run(edit world, 1)
   now = of(world.element)
   expect (now.volts * now.amps).is_near(700, 2) and 1000 < now.degrees < 1100
-  expect F32(now.charge_out - before.charge_out).is_near(now.amps * 10, 2)
-  expect now.charge_stored > 10
-  expect (now.charge_out - tenths(world.element.foil.left)).abs() <= 1
+  expect F32(now.ledger.left - before.ledger.left).is_near(now.amps * 10, 2)
+  expect now.ledger.stored > 10
+  expect (now.ledger.left - tenths(world.element.foil.left)).abs() <= 1
+}
+
+test "charge that went missing would show on the meters" {
+  coulomb = 120_000_000
+  expect ledger_of(9 * coulomb, 2 * coulomb, 3 * coulomb)
+    == Ledger { entered: 90, left: 20, stored: 30 }
+}
+
+test "the charge in metal that's punched out moves from Stored to Out" {
+  var world = World(1)
+  run(edit world, 2)
+  before = of(world.element).ledger
+  world.obey(:press(:punch, vec2(6, 0), false))
+  world.obey(:drag(vec2(6, 80)))
+  after = of(world.element).ledger
+
+  // That's 6 columns of 78 cells, at nearly 99 volts, and each holds a coulomb at 72,000 volts.
+  expect after.entered == before.entered
+  expect (after.left - before.left, after.stored - before.stored) == (6, -6)
 }
 
 test "the caption tells a cut from a melt, and knows when tape has mended it" {
