@@ -140,6 +140,31 @@ test "melting foil throws sparks, and leaves slag" {
   expect whole.b > whole.r > 70
 }
 
+test "no control but a new sheet brings melted foil back" {
+  set_time_limit(180s)
+  tab = open_tab("/")
+  tab.set_frame_rate(20)
+  tab.type("Power", "2500")
+  wait(3s)
+  tab.type("Power", "700")
+  tab.type("Timer", "20")
+  for label in ["Pop it up", "Toast", "Watch", "Tape", "Mirror"] {
+    tab.click(label)
+    wait(300ms)
+    expect tab.has_text(css(".caption"), "It melted right through.")
+  }
+
+  for key in ["t", "t", "ctrl+z"] {
+    tab.press(key)
+    wait(300ms)
+    expect tab.has_text(css(".caption"), "It melted right through.")
+  }
+
+  tab.click("Fresh foil")
+  wait(300ms)
+  expect tab.has_text(css(".caption"), "Heart. Two ribbons")
+}
+
 test "burning toast sends smoke up over the green wall" {
   set_time_limit(180s)
   tab = open_kitchen()

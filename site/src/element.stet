@@ -1,6 +1,6 @@
 // The heating element: a foil, the heat that its current makes, and the melting that follows.
 import ./dimmer { Dimmer }
-import ./foil { Foil }
+import ./foil { Foil, is_same_sheet }
 import ./grid { Cell, cell_count, side }
 
 // Everything in the world moves in steps of this length.
@@ -36,6 +36,8 @@ pub fn Element.new() -> Element {
 }
 
 pub fn Element.step(edit self, watts: F32) {
+  claim is_same_sheet(old @foil, @foil)
+
   @conduct(watts)
   @heat()
   @melt()

@@ -38,6 +38,7 @@ pub type Foil {
   claim every cell in 0..cell_count {
     if is_clamped(cell) { @materials[cell] == :metal }
   }
+  claim every method { is_same_sheet(old self, self) }
 
 // Here and below, `stride` is how far each cell is from the neighbor that its flow goes to.
 pub spec fn stays_in_metal(flows: [Int], stride: Int, materials: [Material]) -> Bool {
@@ -51,8 +52,13 @@ pub spec fn gain(flows: [Int], stride: Int, cell: Int) -> Int {
   (flows.get(cell - stride) else 0) - (flows.get(cell) else 0)
 }
 
-// A cell that had melted is still melted, and no current crosses any of its sides. Each public
-// method that changes a Foil claims this.
+// A sheet never forgets what has melted, or the charge that has entered. So code that swaps it for
+// a fresh one, or for an earlier copy, can't claim this.
+pub spec fn is_same_sheet(before: Foil, after: Foil) -> Bool {
+  melted_stays_dead(before, after) and after.entered >= before.entered
+}
+
+// A cell that had melted is still melted, and no current crosses any of its sides.
 spec fn melted_stays_dead(before: Foil, after: Foil) -> Bool {
   every cell in 0..cell_count {
     if before.materials[cell] == :melted {
@@ -113,14 +119,12 @@ spec fn is_removal(before: Foil, after: Foil, cell: Cell, remains: Material) -> 
 
 pub fn Foil.cut(edit self, cell: Cell) {
   claim is_removal(old self, self, cell, :gap)
-  claim melted_stays_dead(old self, self)
 
   @remove(cell, :gap)
 }
 
 pub fn Foil.melt(edit self, cell: Cell) {
   claim is_removal(old self, self, cell, :melted)
-  claim melted_stays_dead(old self, self)
 
   @remove(cell, :melted)
 }
@@ -143,7 +147,6 @@ pub fn Foil.patch(edit self, cell: Cell) {
   // The new metal is empty, and no charge or current is disturbed.
   claim @charges == old @charges and @east == old @east and @south == old @south
   claim @entered == old @entered and @left == old @left
-  claim melted_stays_dead(old self, self)
 
   if @materials[cell] == :gap and is_on_sheet(cell) { @materials[cell] = :metal }
 }
@@ -191,7 +194,6 @@ spec fn counts_the_clamps(before: Foil, after: Foil, charges: [Int]) -> Bool {
 pub fn Foil.tick(edit self, supply: Supply) {
   claim is_tick(old self, self)
   claim counts_the_clamps(old self, self, carried(old self, self))
-  claim melted_stays_dead(old self, self)
 
   drive(edit @east, 1, @charges, @materials)
   drive(edit @south, side, @charges, @materials)

@@ -1,6 +1,6 @@
 // The inventor, who cuts a design a little at a time so that you can watch.
 import shading { Vec2 }
-import ./foil { Foil }
+import ./foil { Foil, is_same_sheet }
 import ./strokes { Stroke }
 import ./tools { Hand, Tool }
 
@@ -26,6 +26,8 @@ pub fn Inventor.new(plan: [Stroke]) -> Inventor {
 pub fn Inventor.is_busy(self) -> Bool { not @moves.is_empty() }
 
 pub fn Inventor.step(edit self, edit foil: Foil) {
+  claim is_same_sheet(old foil, foil)
+
   for _ in 0..@moves_per_step {
     move = @moves.pop() else break
     match move {

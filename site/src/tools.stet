@@ -1,6 +1,6 @@
 // The tools that shape the foil. The inventor and the player use the same ones.
 import shading { Vec2, modulo, vec2 }
-import ./foil { Foil }
+import ./foil { Foil, is_same_sheet }
 import ./grid { side }
 
 // Each radius is over half a cell's diagonal, so a tool never misses a cell that it passes through.
@@ -25,6 +25,8 @@ pub fn Hand.press(edit foil: Foil, tool: Tool, at: Vec2) -> Hand {
 
 // It goes in short hops, so that even a quick slash leaves no metal in its slot.
 pub fn Hand.drag(edit self, edit foil: Foil, to: Vec2) {
+  claim is_same_sheet(old foil, foil)
+
   (from, distance) = (@at, (to - @at).length())
   hops = (distance * 4).ceil().to_int_clamped(0, 100_000)
   for hop in 1..=hops {
@@ -35,6 +37,8 @@ pub fn Hand.drag(edit self, edit foil: Foil, to: Vec2) {
 }
 
 fn Hand.mark(self, edit foil: Foil) {
+  claim is_same_sheet(old foil, foil)
+
   if @tool == :perforator and modulo(@traveled, perforation_pitch) > 3.1 { return }
   reach = @tool.radius
   (first, last) = (grid.cell_near(@at - reach), grid.cell_near(@at + reach))

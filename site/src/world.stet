@@ -3,6 +3,7 @@ import shading { Vec2 }
 import ./designs { Design }
 import ./dice { Dice }
 import ./element { Element }
+import ./foil { is_same_sheet }
 import ./gallery { Gallery }
 import ./inventor { Inventor }
 import ./motes { Air }
@@ -47,6 +48,20 @@ pub type World {
   player: Player = Player(),
   dice: Dice,
 }
+  // The foil stays in its clamps, and so what has melted stays dead. The last three of these bring
+  // a new sheet, and the first three say when they call for one.
+  claim every method except [obey, step, let_inventor_work, begin, renew_foil, change_sheet] {
+    keeps_sheet(old self, self)
+  }
+
+spec fn keeps_sheet(before: World, after: World) -> Bool {
+  is_same_sheet(before.element.foil, after.element.foil)
+}
+
+// On her tour, she takes a new sheet for the next design, but never while the lever is down.
+spec fn tour_moves_on(before: World, after: World) -> Bool {
+  before.is_touring and before.toaster.stage != :toasting and after.design != before.design
+}
 
 // It opens with a heart already cut, and the lever on its way down.
 pub fn World.new(seed: u32) -> World {
@@ -57,6 +72,9 @@ pub fn World.new(seed: u32) -> World {
 }
 
 pub fn World.obey(edit self, command: Command) {
+  claim command is :begin(_) | :renew_foil or keeps_sheet(old self, self)
+  claim @is_touring == (command is :set_touring(true))
+
   // Whatever else the player does, she stands back.
   @is_touring = false
   match command {
@@ -150,6 +168,8 @@ fn World.renew_foil(edit self) {
 }
 
 fn World.let_inventor_work(edit self) {
+  claim keeps_sheet(old self, self) or tour_moves_on(old self, self)
+
   if edit @paper is :plan(plan) {
     if plan.step(edit @dice) is some(wire) { @cut_out(wire) }
   } else if @inventor.is_busy() {
@@ -170,6 +190,9 @@ fn World.cut_out(edit self, wire: [Link]) {
 }
 
 pub fn World.step(edit self) {
+  claim keeps_sheet(old self, self) or tour_moves_on(old self, self)
+  claim @is_touring == old @is_touring
+
   @let_inventor_work()
   @element.step(@toaster.power())
   @toaster.step(@element)

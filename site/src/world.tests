@@ -1,6 +1,6 @@
 import shading { vec2 }
 import ./foil { Foil }
-import ./grid
+import ./grid { Cell }
 
 fn run(edit world: World, seconds: Int) {
   for _ in 0..seconds * 60 { world.step() }
@@ -112,39 +112,76 @@ test "she wires up each of her doodles, and it prints without melting" {
   expect world.toaster.slice.browning[grid.cell_at(column, row)] > 0.4
 }
 
+fn melted_cells(world: World) -> List<Cell> {
+  List
+    .filled_by(grid.cell_count, cell => Cell(cell))
+    .filter(cell => world.element.foil.materials[cell] == :melted)
+}
+
+test "a heart that has melted right through stays dead, however it's toasted again" {
+  set_time_limit(120s)
+  var world = World(1)
+  world.obey(:set_watts(2500))
+  run(edit world, 5)
+  melted = melted_cells(world)
+  expect not melted.is_empty()
+  for command in [Command.pull_lever, :pull_lever, :set_watts(700), :undo, :pull_lever] {
+    world.obey(command)
+    run(edit world, 1)
+    expect melted_cells(world) == melted and world.element.amps.abs() < 0.001
+  }
+}
+
 type Place = Int where -20 <= it <= 100
+type Pause = Int where 0 <= it <= 10
 
 type Deed =
   | press(Tool, Place, Place, Bool)
   | drag(Place, Place)
+  | release
   | undo
   | pull_lever
   | set_watts(Watts)
+  | set_timer(Seconds)
   | begin(Design)
   | renew_foil
+  | set_touring(Bool)
 
 fn command_for(deed: Deed) -> Command {
   match deed {
     :press(tool, x, y, is_mirrored) => :press(tool, vec2(F32(x), F32(y)), is_mirrored)
     :drag(x, y) => :drag(vec2(F32(x), F32(y)))
+    :release => :release
     :undo => :undo
     :pull_lever => :pull_lever
     :set_watts(watts) => :set_watts(watts)
+    :set_timer(seconds) => :set_timer(seconds)
     :begin(design) => :begin(design)
     :renew_foil => :renew_foil
+    :set_touring(is_on) => :set_touring(is_on)
   }
 }
 
-test "whatever the player does, in any order, the charge balances and the heat stays in range" (
-  deeds: List<Deed>,
+test "whatever the player does, the charge balances, the heat stays in range and slag stays dead" (
+  deeds: List<(Deed, Pause)>,
 ) {
   set_time_limit(240s)
   var world = World(1)
-  for deed in deeds {
+  for (deed, pause) in deeds {
+    // Few runs are long enough to melt anything, so each sheet is given a head start.
+    if world.element.melted_count() == 0 {
+      for row in 0..grid.side by 3 { world.element.foil.melt(grid.cell_at(10, row)) }
+    }
+
+    (melted, design) = (melted_cells(world), world.design)
     world.obey(command_for(deed))
-    world.step()
+    for _ in 0..=pause { world.step() }
     sheet = world.element
     expect sheet.foil.entered == sheet.foil.left + sheet.foil.stored()
     expect sheet.temperatures.all(degrees => 0 <= degrees <= 1400)
+    if deed is :begin(_) | :renew_foil or (world.is_touring and world.design != design) { continue }
+    expect melted.all(
+      cell => sheet.foil.materials[cell] == :melted and sheet.foil.heating(cell) == 0
+    )
   }
 }
