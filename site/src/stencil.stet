@@ -2,6 +2,7 @@
 // ribbons, and its leads share out the rest of the sheet, so that they're too wide to get hot.
 import ./grid { Cell, cell_count, side }
 import ./strokes { Stroke }
+import ./toaster { Watts }
 import ./wire { Link }
 
 type Use = spare | slot | section(Int)
@@ -60,9 +61,11 @@ pub fn strokes_for(take slots: List<Bool>) -> List<Stroke> {
   cuts
 }
 
-// The power that sends about three amps down the wire, which is a good heat for its ribbons.
-pub fn watts_for(wire: [Link]) -> Int {
-  wire.sum(link => if link.is_drawn() { 32 } else { 9 }) / 10
+// The notch on the dial that sends about three amps down the wire, which is a good heat for its
+// ribbons.
+pub fn watts_for(links: [Link]) -> Watts {
+  tenths = wire.without_hairpins(links).sum(link => if link.is_drawn() { 35 } else { 9 })
+  ((tenths + 250) / 500 * 50).clamp(100, 2500)
 }
 
 // A good wire follows most of the drawing, and has short leads. A lead that's squeezed between

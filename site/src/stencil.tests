@@ -5,6 +5,7 @@ import ./dice { Dice }
 import ./element { Element }
 import ./foil { Foil }
 import ./grid { cell_at }
+import ./plan { Plan }
 import ./strokes { Line, arc, through }
 import ./wiring
 
@@ -18,17 +19,32 @@ fn cut(edit foil: Foil, wire: [Link]) {
   for stroke in strokes_for(slots_for(wire)) { stroke.apply(edit foil) }
 }
 
+// The wire that the inventor settles on.
+fn chosen_wire(drawing: [Line]) -> List<Link> {
+  var plan = Plan(drawing.list()), dice = Dice(1)
+  loop {
+    if plan.step(edit dice) is some(wire) { return wire }
+  }
+}
+
+// Cuts a wire from fresh foil, and toasts a slice for ten seconds at the power that she picks.
+fn print_with(wire: [Link]) -> (Element, Slice) {
+  var element = Element(), slice = Slice()
+  cut(edit element.foil, wire)
+  watts = F32(watts_for(wire))
+  for _ in 0..600 {
+    element.step(watts)
+    slice.toast(element)
+  }
+
+  (element, slice)
+}
+
 test "a face is printed where it was drawn, and the leads that join its parts don't show" {
   set_time_limit(120s)
   eyes = [through([(30, 26), (30, 35)]), through([(50, 26), (50, 35)])].list()
   wire = best_wire(eyes + [arc(vec2(40, 40), 29, -90, 270), arc(vec2(40, 41), 15, 20, 160)], 6)
-  var element = Element(), slice = Slice()
-  cut(edit element.foil, wire)
-  for _ in 0..600 {
-    element.step(F32(watts_for(wire)))
-    slice.toast(element)
-  }
-
+  (element, slice) = print_with(wire)
   expect element.melted_count() == 0
   for (column, row) in [(30, 30), (50, 30), (40, 56), (40, 11), (60, 60), (19, 19)] {
     expect slice.browning[cell_at(column, row)] > 0.4
@@ -50,6 +66,26 @@ test "lines that cross are both followed, but for a gap where they meet" {
 
 test "an empty drawing needs no slots" {
   expect strokes_for(slots_for(best_wire([], 1))).is_empty()
+}
+
+test "a small V doesn't melt, though the current cuts across it" {
+  set_time_limit(120s)
+  corners =
+    each([(20.0, 40.0), (21.5, 46.0), (23.0, 40.0)], [(64.0, 40.0), (66.0, 47.0), (68.0, 40.0)])
+  (element, _) = print_with(chosen_wire([corners.map(((x, y)) => vec2(F32(x), F32(y)))]))
+  expect element.melted_count() == 0 and element.hottest() > 800
+}
+
+fn field_of_dots(across: Size, pitch: F32) -> List<Line> {
+  List.filled_by(across * across, k => through([
+    (12 + F32(k % across) * pitch, 12 + F32(k / across) * pitch),
+  ]))
+}
+
+test "a field of dots doesn't melt, though its wire is all hairpins" {
+  set_time_limit(180s)
+  (element, slice) = print_with(chosen_wire(field_of_dots(14, 4.1)))
+  expect element.melted_count() == 0 and slice.verdict() == :good
 }
 
 type Coordinate = Int where 0 <= it < side

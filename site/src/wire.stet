@@ -2,6 +2,7 @@
 import ./chains { Chain }
 import ./grid { Cell, cell_at, cell_count, side }
 import ./routes
+import ./strokes
 
 // A wire's sections are numbered in order. The even ones are leads, and the odd ones are lines of
 // the drawing.
@@ -90,4 +91,32 @@ pub fn Wire.finish(take self) -> List<Link> {
   for cell in lead { @add(cell, is_drawn: false) }
   for cell in exit + 1..=exit + room { @add(cell, is_drawn: false) }
   @links
+}
+
+// The links that the current goes through. Where the wire doubles back on its last few links,
+// there's no room for a slot between the two sides, so the current cuts across.
+pub fn without_hairpins(links: [Link]) -> List<Link> {
+  var kept = List<Link>(), at = 0
+  while at < links.size {
+    ahead = links[at..]
+    far = ahead.find_last_where(link => grid.moves_between(link.cell, ahead[0].cell) <= room) else 0
+
+    // Links that are only this far apart are the two sides of a right angle.
+    is_hairpin = far > 2 * room
+    kept.extend(ahead[..if is_hairpin { room } else { 1 }])
+    at += if is_hairpin { far } else { 1 }
+  }
+
+  kept
+}
+
+test "the current follows a straight line and a right angle, but cuts across a hairpin" {
+  (corners, skipped) = each(
+    (strokes.through([(10, 10), (40, 10)]), 0),
+    (strokes.through([(10, 10), (30, 10), (30, 30)]), 0),
+    // It takes 3 moves from (23, 10) to (26, 13), where the wire takes 12.
+    (strokes.through([(10, 10), (30, 10), (30, 13), (25, 13), (25, 30)]), 9),
+  )
+  links = chains.of(corners).map(cell => Link { cell, section: 1 })
+  expect links.size - without_hairpins(links).size == skipped
 }

@@ -186,7 +186,7 @@ fn World.let_inventor_work(edit self) {
 fn World.cut_out(edit self, wire: [Link]) {
   @paper = :bare
   @inventor = Inventor(stencil.strokes_for(stencil.slots_for(wire)))
-  @toaster.watts = (stencil.watts_for(wire).ceil_div(50) * 50).clamp(100, 2500)
+  @toaster.watts = stencil.watts_for(wire)
 }
 
 pub fn World.step(edit self) {
