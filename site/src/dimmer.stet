@@ -12,6 +12,11 @@ const most_volts: F32 = 600
 // in than coming out, the dimmer holds back whenever the foil is hotter than this.
 const wary_degrees: F32 = 1150
 
+// In each step, the current goes this share of the way to what's wanted. It has to hold back in
+// haste, or a rush of 20 amps would last for longer than a cell takes to melt.
+const easy_pace: F32 = 0.08
+const hasty_pace: F32 = 0.25
+
 // When the circuit is broken it drains the foil, or the stored charge would blow any tape that
 // mended it.
 const idle_volts: F32 = 6
@@ -46,15 +51,15 @@ pub fn Dimmer.new() -> Dimmer { Dimmer {} }
 // Eases the current toward what gives these watts.
 pub fn Dimmer.regulate(edit self, sheet: Foil, watts: F32, hottest: F32) -> Supply {
   amps_out = amps_through(sheet)
-  (volts, amps) = if not joins_clamps(sheet) {
-    (idle_volts, draining_amps)
+  (volts, amps, pace) = if not joins_clamps(sheet) {
+    (idle_volts, draining_amps, easy_pace)
   } else if hottest > wary_degrees and @amps > amps_out * 1.4 {
-    (most_volts, amps_out)
+    (most_volts, amps_out, hasty_pace)
   } else {
-    (most_volts, amps_for(sheet, watts))
+    (most_volts, amps_for(sheet, watts), easy_pace)
   }
 
-  @amps += (amps - @amps) * 0.08
+  @amps += (amps - @amps) * pace
   Supply {
     voltage: (volts * charge_per_volt).to_int_clamped(0, 1_000_000_000),
     limit: (@amps * flow_per_amp / F32(clamp_rows)).to_int_clamped(0, 1_000_000_000),

@@ -88,6 +88,13 @@ test "a field of dots doesn't melt, though its wire is all hairpins" {
   expect element.melted_count() == 0 and slice.verdict() == :good
 }
 
+test "a page of ruled lines isn't melted by the rush to charge it" {
+  set_time_limit(180s)
+  lines = List.filled_by(13, k => through([(18, 10.5 + F32(k) * 4.3), (66, 10.5 + F32(k) * 4.3)]))
+  (element, slice) = print_with(chosen_wire(lines))
+  expect element.melted_count() == 0 and slice.verdict() == :good
+}
+
 type Coordinate = Int where 0 <= it < side
 type Scribble = List<(Coordinate, Coordinate)> where it.size <= 6
 
