@@ -2,10 +2,12 @@ import shading { vec2 }
 import ./bread { Slice }
 import ./chains
 import ./dice { Dice }
+import ./dimmer
 import ./element { Element }
 import ./foil { Foil }
 import ./grid { cell_at }
 import ./plan { Plan }
+import ./sketch { Sketch }
 import ./strokes { Line, arc, through }
 import ./wiring
 
@@ -113,4 +115,75 @@ test "any scribble gives an unbroken wire from clamp to clamp, which the knife l
   var foil = Foil()
   cut(edit foil, wire)
   expect wire.all(link => grid.around(link.cell, 1).all(cell => foil.is_metal(cell)))
+}
+
+// The scribbles as the player's pencil would leave them on the paper.
+fn penciled(scribbles: [Scribble], is_mirrored: Bool) -> List<Line> {
+  var paper = Sketch()
+  for scribble in scribbles {
+    for k, (x, y) in scribble {
+      at = vec2(10, 10) + vec2(F32(x), F32(y)) * 0.75
+      if k == 0 { paper.press(at, is_mirrored) } else { paper.drag(at) }
+    }
+  }
+
+  paper.lines()
+}
+
+// At a hairpin the current can skip the wire's last 12 links, and a hop of 4 to the next line.
+const most_skipped = 16
+
+test "the slots leave the current no way round any stretch of a scribble's wire" (
+  first: Scribble,
+  second: Scribble,
+  is_mirrored: Bool,
+) {
+  set_time_limit(180s)
+  wire = best_wire(penciled([first, second], is_mirrored), 1)
+  var whole = Foil()
+  cut(edit whole, wire)
+  expect dimmer.joins_clamps(whole)
+  for start, link in wire {
+    if not link.is_drawn() { continue }
+    var broken = copy whole, drawn = 0
+    for other in wire[start..] {
+      if drawn == most_skipped { break }
+      for cell in grid.around(other.cell, 1) { broken.cut(cell) }
+      if other.is_drawn() { drawn += 1 }
+    }
+
+    expect (start, dimmer.joins_clamps(broken)) == (start, false)
+  }
+}
+
+// The drawn links that all the current should pass through. That leaves out a line's tips, where it
+// fans out into a lead, and what lies between two parts of the wire that have come round to touch.
+fn clear_links(wire: [Link]) -> List<Link> {
+  var is_clear = List.filled_by(
+    wire.size,
+    k => wire[max(k - 2, 0)..min(k + 3, wire.size)].all(link => link.is_drawn()),
+  )
+  for from in 0..wire.size {
+    for to in from + 6..wire.size {
+      if grid.moves_between(wire[from].cell, wire[to].cell) <= 3 { is_clear[from..=to].fill(false) }
+    }
+  }
+
+  List.filled_by(wire.size, k => k).filter(k => is_clear[k]).map(k => wire[k])
+}
+
+test "any scribble prints along her wire, and doesn't melt at the power that she picks" (
+  first: Scribble,
+  second: Scribble,
+  is_mirrored: Bool,
+) {
+  set_time_limit(300s)
+  wire = chosen_wire(penciled([first, second], is_mirrored))
+  (element, slice) = print_with(wire)
+  expect element.melted_count() == 0
+
+  // Current hugs the inside of a corner, so the print may be a cell to one side.
+  for link in clear_links(wire) {
+    expect grid.around(link.cell, 1).any(cell => slice.browning[cell] > 0.2)
+  }
 }
