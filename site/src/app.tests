@@ -1,7 +1,7 @@
 import test_tabs { css, open_blank_tab, open_tab, wait }
 import ./viewing {
-  Spot, choose_design, color, colors_down, drag, hue, is_knob, look_after, main_hue, on_foil,
-  on_slice, open_kitchen, point,
+  Spot, choose_design, color, colors_down, drag, hour_shown, hue, is_knob, look_after, main_hue,
+  on_foil, on_slice, open_kitchen, point,
 }
 
 with test_tabs
@@ -21,6 +21,9 @@ test "it opens on a glowing heart, wired to a toaster with bread in it" {
   expect hue(tab, on_foil(40, 42)) == :gray
   expect hue(tab, on_foil(-2.8, 41.2)) == :red
   expect hue(tab, on_foil(82.8, 41.2)) == :blue
+
+  // Only the left clamp's sign has an upright bar.
+  expect [-1.6, 81.6].map(x => hue(tab, on_foil(x, 41))) == [:gray, :blue]
   expect hue(tab, Spot { x: 27.4, y: 98 }) == :red
   expect hue(tab, Spot { x: 165, y: 65 }) == :red
   expect hue(tab, in_window) == :cream
@@ -44,8 +47,9 @@ test "the toast pops up with the heart on it, the foil cools, and the print is h
   expect color(tab, lamp).r < 120
   expect is_knob(tab, lever_up) and not is_knob(tab, lever_down)
 
-  // The heat has left the ribbon blue.
+  // The heat has left the ribbon blue, and the cooler tip of the heart's notch the color of straw.
   expect main_hue(tab, on_foil(53, 17.5)) == :blue
+  expect colors_down(tab, 40, 27, 4).any(seen => seen.r > seen.g and seen.g > Int(seen.b) + 10)
 
   first_print = Spot { x: 114, y: 13.2 }
   expect hue(tab, first_print) != :cream
@@ -54,6 +58,42 @@ test "the toast pops up with the heart on it, the foil cools, and the print is h
   expect hue(tab, first_print) == :cream
   expect hue(tab, on_slice(first_print, 17, 53, 17.5)) == :brown
   expect hue(tab, in_window) == :cream
+
+  // The next print gets the next peg, and is paler, since it's popped up early.
+  second_print = Spot { x: 133.4, y: 14.4 }
+  expect hue(tab, second_print) != :cream
+  tab.click("Pop it up")
+  wait(100ms)
+  tab.click("Toast")
+  look_after(tab, 3s)
+  expect [first_print, second_print].map(print => hue(tab, print)) == [:cream, :cream]
+  expect color(tab, on_slice(second_print, 17, 53, 17.5)).g > 150
+}
+
+test "the toaster's dials follow the sliders, and its timer runs down" {
+  set_time_limit(180s)
+  tab = open_kitchen()
+  dials = [Spot { x: 168.6, y: 74 }, Spot { x: 168.6, y: 85.5 }]
+  tab.type("Power", "400")
+  tab.type("Timer", "25")
+  look_after(tab, 100ms)
+  expect dials.map(dial => hour_shown(tab, dial)) == [9, 3]
+
+  // Each dial is halfway round at twelve o'clock, and the timer's takes 3.3 seconds to the hour.
+  tab.type("Power", "1250")
+  look_after(tab, 3s)
+  expect dials.map(dial => hour_shown(tab, dial)) == [12, 2]
+}
+
+test "the hot foil reddens the wall and the toaster's lining" {
+  set_time_limit(180s)
+  tab = open_kitchen()
+  (wall, lining) = (Spot { x: 4, y: 30 }, Spot { x: 126.6, y: 76 })
+  look_after(tab, 0s)
+  cold_wall = Int(color(tab, wall).r)
+  expect hue(tab, lining) == :dark
+  look_after(tab, 3s)
+  expect color(tab, wall).r > cold_wall + 4 and color(tab, lining).r > 120
 }
 
 test "lines and specks show the current, and the island has neither" {

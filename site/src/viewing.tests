@@ -94,3 +94,12 @@ pub fn is_knob(tab: BrowserTab, spot: Spot) -> Bool {
   seen = color(tab, spot)
   seen.g < 50 and seen.r == seen.g
 }
+
+// The hour on a clock's face that a dial's dark pointer is nearest to.
+pub fn hour_shown(tab: BrowserTab, dial: Spot) -> Int {
+  hours = List.filled_by(12, k => k + 1)
+  hours.min_by(hour => {
+    angle = (F64(hour) * 30).to_radians()
+    color(tab, Spot { x: dial.x + 1.7 * angle.sin(), y: dial.y - 1.7 * angle.cos() }).g
+  }) else panic("there are twelve hours")
+}
