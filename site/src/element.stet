@@ -38,6 +38,11 @@ pub fn Element.new() -> Element {
 pub fn Element.step(edit self, watts: F32) {
   claim is_same_sheet(old @foil, @foil)
 
+  // Heat only ever melts metal. It can't open a gap that tape would mend, or close one.
+  claim every cell, was in old @foil.materials {
+    @foil.materials[cell] == was or (was == :metal and @foil.materials[cell] == :melted)
+  }
+
   @conduct(watts)
   @heat()
   @melt()
