@@ -199,6 +199,8 @@ pub fn Foil.tick(edit self, supply: Supply) {
   drive(edit @south, side, @charges, @materials)
   carry(edit @charges, @east, 1)
   carry(edit @charges, @south, side)
+
+  // So whatever differs from `carried` after this is the clamps' doing.
   prove @charges == carried(old self, self)
   @exchange(supply)
 }
@@ -314,10 +316,6 @@ fn Foil.hold(edit self, column: Int, voltage: Int) {
   var added = 0
   for row in clamp_top..clamp_top + clamp_rows {
     invariant added == (row - clamp_top) * voltage - in_rows(old @charges, column, row)
-    invariant every cell in 0..cell_count {
-      is_done = cell % side == column and clamp_top <= cell / side < row
-      @charges[cell] == if is_done { voltage } else { (old @charges)[cell] }
-    }
 
     added += voltage - @charges[cell_at(column, row)]
     @charges[cell_at(column, row)] = voltage

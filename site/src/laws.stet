@@ -79,6 +79,7 @@ pub proof fn a_settled_dead_end_makes_no_heat(
   is_still(before, after, region, mouth, cell, 1)
   is_still(before, after, region, mouth, cell, side)
   if cell >= side {
+    // The west side is the east side of the cell before.
     is_still(before, after, region, mouth, cell - 1, 1)
 
     // The north side is the last of the four.
