@@ -61,6 +61,18 @@ test "too much power melts the heart, and fresh foil has its cuts without the da
   expect world.element.hottest() == 0 and world.toaster.stage == :ready
 }
 
+test "a slot that's cut through melted foil is unbroken on fresh foil" {
+  var world = World(1)
+  world.obey(:set_watts(2500))
+  while world.element.melted_count() == 0 { world.step() }
+  slag = melted_cells(world)[0]
+  x = grid.center_of(slag).x
+  world.obey(:press(:knife, vec2(x, 0), false))
+  world.obey(:drag(vec2(x, 80)))
+  world.obey(:renew_foil)
+  expect not world.element.foil.is_metal(slag)
+}
+
 test "a drawing doesn't cut the foil until the lever is pulled, and is then wired up and toasted" {
   set_time_limit(120s)
   var world = World(1)
