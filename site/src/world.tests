@@ -197,3 +197,31 @@ test "whatever the player does, the charge balances, the heat stays in range and
     )
   }
 }
+
+type Mishap = stroke(Tool, Place, Place) | undo | melt_row(Place)
+
+test "fresh foil is the sheet that the same strokes make if nothing melts" (mishaps: List<Mishap>) {
+  set_time_limit(120s)
+  var lucky = World(1), unlucky = World(1)
+  for mishap in mishaps {
+    commands: List<Command> = match mishap {
+      :stroke(tool, x, y) => [:press(tool, vec2(F32(x), 0), false), :drag(vec2(F32(y), 80))]
+      :undo => [:undo]
+      :melt_row(row) => {
+        for column in 0..grid.side {
+          unlucky.element.foil.melt(grid.cell_at(column, row.floor_mod(grid.side)))
+        }
+
+        []
+      }
+    }
+
+    for command in commands {
+      lucky.obey(command)
+      unlucky.obey(command)
+    }
+  }
+
+  unlucky.obey(:renew_foil)
+  expect unlucky.element.foil.materials == lucky.element.foil.materials
+}
