@@ -36,7 +36,7 @@ pub fn Element.new() -> Element {
 }
 
 pub fn Element.step(edit self, watts: F32) {
-  claim is_same_sheet(old @foil, @foil)
+  claim is_same_sheet(old @foil, @foil) and @foil.pattern == old @foil.pattern
 
   // Heat only ever melts metal. It can't open a gap that tape would mend, or close one.
   claim every cell, was in old @foil.materials {

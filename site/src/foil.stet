@@ -14,12 +14,16 @@ pub type Material = metal | gap | melted
 pub type Amounts = List<Int> where it.size == cell_count
 pub type Materials = List<Material> where it.size == cell_count
 
+// Which cells the tools have cut away. It's the shape that a sheet would have if nothing melted.
+pub type Pattern = List<Bool> where it.size == cell_count
+
 // The supply brings the left clamp toward `voltage`, but by no more than `limit` in a tick.
 pub data Supply { voltage: Size, limit: Size }
 
 // `east` and `south` are the charge that each cell passed to that neighbor in the last tick.
 pub type Foil {
   pub readonly materials: Materials,
+  pub readonly pattern: Pattern,
   pub readonly charges: Amounts,
   pub readonly east: Amounts,
   pub readonly south: Amounts,
@@ -33,10 +37,14 @@ pub type Foil {
   claim every cell in 0..cell_count { @materials[cell] == :metal or @charges[cell] == 0 }
   // There's never metal in the margin, and there's always metal under the clamps.
   claim every cell in 0..cell_count {
-    if @materials[cell] == :metal { is_on_sheet(cell) }
+    is_on_sheet(cell) or @materials[cell] == :gap
   }
   claim every cell in 0..cell_count {
     if is_clamped(cell) { @materials[cell] == :metal }
+  }
+  // Wherever it hasn't melted, it's cut to its pattern.
+  claim every cell in 0..cell_count {
+    @materials[cell] == :melted or @pattern[cell] == (@materials[cell] == :gap)
   }
   claim every method { is_same_sheet(old self, self) }
 
@@ -76,7 +84,8 @@ pub fn Foil.new() -> Foil {
   zeros = List.filled(cell_count, 0)
   materials =
     List.filled_by(cell_count, cell => if is_on_sheet(cell) { Material.metal } else { :gap })
-  Foil { materials, charges: zeros, east: zeros, south: zeros }
+  pattern = List.filled_by(cell_count, cell => not is_on_sheet(cell))
+  Foil { materials, pattern, charges: zeros, east: zeros, south: zeros }
 }
 
 pub fn Foil.is_metal(self, cell: Cell) -> Bool { @materials[cell] == :metal }
@@ -103,9 +112,12 @@ pub fn Foil.outflow(self, cell: Cell) -> Int {
 // ## Changing its shape
 
 // A cell that gives way takes its own charge with it, which counts as leaving, and the currents at
-// its four sides stop. Nothing else changes. The clamps protect the metal under them.
+// its four sides stop. The rest of the circuit is as it was. The clamps protect the metal under them.
 spec fn is_removal(before: Foil, after: Foil, cell: Cell, remains: Material) -> Bool {
-  if before.materials[cell] != :metal or is_clamped(cell) { return after == before }
+  if before.materials[cell] != :metal or is_clamped(cell) {
+    return after.materials == before.materials and is_undisturbed(before, after)
+  }
+
   after.materials == before.materials.with_item_at(cell, remains)
     and after.charges == before.charges.with_item_at(cell, 0)
     and after.entered == before.entered
@@ -117,14 +129,22 @@ spec fn is_removal(before: Foil, after: Foil, cell: Cell, remains: Material) -> 
     }
 }
 
+spec fn is_undisturbed(before: Foil, after: Foil) -> Bool {
+  after.charges == before.charges and after.east == before.east and after.south == before.south
+    and after.entered == before.entered and after.left == before.left
+}
+
+// A cut through a melted cell leaves it melted, but is part of the pattern.
 pub fn Foil.cut(edit self, cell: Cell) {
   claim is_removal(old self, self, cell, :gap)
+  claim @pattern == (old @pattern).with_item_at(cell, not is_clamped(cell))
 
   @remove(cell, :gap)
+  @pattern[cell] = not is_clamped(cell)
 }
 
 pub fn Foil.melt(edit self, cell: Cell) {
-  claim is_removal(old self, self, cell, :melted)
+  claim is_removal(old self, self, cell, :melted) and @pattern == old @pattern
 
   @remove(cell, :melted)
 }
@@ -132,6 +152,7 @@ pub fn Foil.melt(edit self, cell: Cell) {
 fn Foil.remove(edit self, cell: Cell, remains: Material) {
   if not @is_metal(cell) or is_clamped(cell) { return }
   @materials[cell] = remains
+  @pattern[cell] = remains == :gap
   @left += @charges[cell]
   @charges[cell] = 0
   (@east[cell - 1], @east[cell]) = (0, 0)
@@ -144,11 +165,24 @@ pub fn Foil.patch(edit self, cell: Cell) {
   claim @materials
     == if sticks { (old @materials).with_item_at(cell, :metal) } else { old @materials }
 
+  claim @pattern == (old @pattern).with_item_at(cell, not is_on_sheet(cell))
+
   // The new metal is empty, and no charge or current is disturbed.
-  claim @charges == old @charges and @east == old @east and @south == old @south
-  claim @entered == old @entered and @left == old @left
+  claim is_undisturbed(old self, self)
 
   if @materials[cell] == :gap and is_on_sheet(cell) { @materials[cell] = :metal }
+  @pattern[cell] = not is_on_sheet(cell)
+}
+
+// It only cuts and patches, as a tool would, so whatever has melted stays melted.
+pub fn Foil.cut_to(edit self, pattern: Pattern) {
+  claim every cell in 0..cell_count {
+    if is_on_sheet(cell) and not is_clamped(cell) { @pattern[cell] == pattern[cell] }
+  }
+
+  for cell, is_cut in pattern {
+    if is_cut { @cut(cell) } else { @patch(cell) }
+  }
 }
 
 // ## Moving its charge
@@ -194,6 +228,7 @@ spec fn counts_the_clamps(before: Foil, after: Foil, charges: [Int]) -> Bool {
 pub fn Foil.tick(edit self, supply: Supply) {
   claim is_tick(old self, self)
   claim counts_the_clamps(old self, self, carried(old self, self))
+  claim @pattern == old @pattern
 
   drive(edit @east, 1, @charges, @materials)
   drive(edit @south, side, @charges, @materials)
@@ -284,7 +319,8 @@ fn carry(edit charges: Amounts, flows: Amounts, stride: Cell) {
 // The supply feeds the left clamp, or drains it if it's too high. The right clamp is earthed.
 fn Foil.exchange(edit self, supply: Supply) {
   claim counts_the_clamps(old self, self, old @charges)
-  claim @materials == old @materials and @east == old @east and @south == old @south
+  claim @materials == old @materials and @pattern == old @pattern
+  claim @east == old @east and @south == old @south
   claim every cell in 0..cell_count { is_clamped(cell) or @charges[cell] == (old @charges)[cell] }
 
   voltage = @voltage()

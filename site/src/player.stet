@@ -1,17 +1,17 @@
 // The player's hold on the foil.
 import shading { Vec2 }
 import extra/undo { History }
-import ./foil { Foil, Materials }
+import ./foil { Foil, Pattern }
 import ./tools { Hand, Tool, mirrored }
 
 // With the mirror on, `twin` makes the same stroke on the other half of the sheet. `shapes` has the
-// sheet as it was before each stroke.
-pub type Player { hand: Hand? = none, twin: Hand? = none, shapes: History<Materials> }
+// pattern as it was before each stroke.
+pub type Player { hand: Hand? = none, twin: Hand? = none, shapes: History<Pattern> }
 
-pub fn Player.new() -> Player { Player { shapes: History<Materials>.new(max_steps: 100) } }
+pub fn Player.new() -> Player { Player { shapes: History<Pattern>.new(max_steps: 100) } }
 
 pub fn Player.press(edit self, edit foil: Foil, tool: Tool, at: Vec2, is_mirrored: Bool) {
-  @shapes.record(foil.materials)
+  @shapes.record(foil.pattern)
   @hand = Hand.press(edit foil, tool, at)
   @twin = if is_mirrored { Hand.press(edit foil, tool, mirrored(at)) } else { none }
 }
@@ -27,12 +27,9 @@ pub fn Player.can_undo(self) -> Bool { @shapes.can_undo() }
 
 pub fn Player.forget_strokes(edit self) { @shapes.clear() }
 
-// It only patches and cuts, as a tool would, so whatever has melted since then stays melted.
 pub fn Player.undo(edit self, edit foil: Foil) {
   @release()
-  var shape: Materials = copy foil.materials
+  var shape: Pattern = copy foil.pattern
   @shapes.undo(edit shape)
-  for cell, material in shape {
-    if material == :gap { foil.cut(cell) } else { foil.patch(cell) }
-  }
+  foil.cut_to(shape)
 }

@@ -5,6 +5,7 @@ import ./dice { Dice }
 import ./element { Element }
 import ./foil { is_same_sheet }
 import ./gallery { Gallery }
+import ./grid
 import ./inventor { Inventor }
 import ./motes { Air }
 import ./plan { Plan }
@@ -158,12 +159,12 @@ fn paper_for(design: Design) -> Paper {
 
 // Melted cells can't be mended, so this copies the cuts onto a new sheet.
 fn World.renew_foil(edit self) {
+  claim @element.foil.pattern == old @element.foil.pattern
+  claim every cell in 0..grid.cell_count { @element.foil.materials[cell] != :melted }
+
   if @paper is :sketch(_) { @paper = :sketch(Sketch()) }
   var fresh = Element()
-  for cell, material in @element.foil.materials {
-    if material == :gap { fresh.foil.cut(cell) }
-  }
-
+  fresh.foil.cut_to(@element.foil.pattern)
   @change_sheet(fresh)
 }
 
