@@ -47,6 +47,15 @@ test "the caption tells a cut from a melt, and knows when tape has mended it" {
   expect caption(world).starts_with("It melted right through.")
 }
 
+test "a sheet that the knife has parted isn't said to have melted through" {
+  var world = World(1)
+  world.obey(:begin(:zipper))
+  while world.element.melted_count() < 2 { world.step() }
+  world.obey(:press(:knife, vec2(8, -1), false))
+  world.obey(:drag(vec2(8, 81)))
+  expect caption(world) == "No metal joins the clamps. Lay tape from one to the other."
+}
+
 test "the caption counts the melted cells while the zipper holds" {
   var world = World(1)
   world.obey(:begin(:zipper))
