@@ -1,4 +1,5 @@
 import shading { vec2 }
+import ./tools
 
 fn run(edit world: World, seconds: Int) {
   for _ in 0..seconds * 60 { world.step() }
@@ -54,6 +55,28 @@ test "a sheet that the knife has parted isn't said to have melted through" {
   world.obey(:press(:knife, vec2(8, -1), false))
   world.obey(:drag(vec2(8, 81)))
   expect caption(world) == "No metal joins the clamps. Lay tape from one to the other."
+}
+
+type Column = Int where 0 <= it <= 80
+
+test "the caption offers fresh foil just when that would mend the circuit" (
+  is_overheated: Bool,
+  strokes: List<(tools.Tool, Column, Column)>,
+) {
+  set_time_limit(120s)
+  var world = World(1)
+  world.obey(:set_watts(if is_overheated { 2500 } else { 700 }))
+  run(edit world, 1)
+  expect (world.element.melted_count() > 0) == is_overheated
+  for (tool, top, bottom) in strokes {
+    world.obey(:press(tool, vec2(F32(top), 0), false))
+    world.obey(:drag(vec2(F32(bottom), 80)))
+    var renewed = copy world
+    renewed.obey(:renew_foil)
+    (is_whole, would_be) =
+      (dimmer.joins_clamps(world.element.foil), dimmer.joins_clamps(renewed.element.foil))
+    expect caption(world).contains("fresh foil") == (would_be and not is_whole)
+  }
 }
 
 test "the caption counts the melted cells while the zipper holds" {
