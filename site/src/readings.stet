@@ -55,9 +55,10 @@ pub fn caption(world: World) -> Text {
   }
 
   if world.inventor.is_busy() { return "{world.design.title}. {world.design.note}" }
-  melted = world.element.melted_count()
   if not dimmer.joins_clamps(world.element.foil) {
-    if melted > 0 {
+    var unmelted = Foil()
+    unmelted.cut_to(world.element.foil.pattern)
+    if dimmer.joins_clamps(unmelted) {
       return "It melted right through. Tape round the break, or take fresh foil."
     }
 
@@ -65,6 +66,7 @@ pub fn caption(world: World) -> Text {
   }
 
   if world.toaster.stage == :popped { return world.toaster.slice.verdict().words }
+  melted = world.element.melted_count()
   if melted > 0 {
     return "{melted.with_noun("cell has", "cells have")} melted."
   }
