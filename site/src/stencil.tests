@@ -78,6 +78,13 @@ test "a small V doesn't melt, though the current cuts across it" {
   expect element.melted_count() == 0 and element.hottest() > 800
 }
 
+test "a short line that prints dark isn't called faint" {
+  set_time_limit(120s)
+  (_, slice) = print_with(chosen_wire([through([(30, 20), (30, 40)])]))
+  expect slice.browning[cell_at(30, 30)] > 0.8
+  expect slice.verdict() == :good
+}
+
 fn field_of_dots(across: Size, pitch: F32) -> List<Line> {
   List.filled_by(across * across, k => through([
     (12 + F32(k % across) * pitch, 12 + F32(k / across) * pitch),
