@@ -1,0 +1,18 @@
+type Spots = Int where 1 <= it <= cell_count
+
+test "an even print is judged by how dark it is, whatever its size" (spots: Spots) {
+  (darkness, verdict): (F32, Verdict) =
+    each((0.1, Verdict.raw), (0.3, Verdict.faint), (1.0, Verdict.good), (2.0, Verdict.scorched))
+  var slice = Slice()
+  slice.browning[..spots].fill(darkness)
+  expect slice.verdict() == verdict
+}
+
+test "a few darker spots don't decide the verdict on a large print" {
+  (most, few, verdict): (F32, F32, Verdict) =
+    each((0.3, 1.0, Verdict.faint), (1.0, 2.0, Verdict.good))
+  var slice = Slice()
+  slice.browning[..600].fill(most)
+  slice.browning[..60].fill(few)
+  expect slice.verdict() == verdict
+}
