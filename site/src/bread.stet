@@ -41,8 +41,10 @@ pub table Verdict | words: Str {
   scorched        | "Scorched. Try less power, or less time."
 }
 
+// A small print hasn't hundreds of spots, so a third of those that it has is enough to decide.
 pub fn Slice.verdict(self) -> Verdict {
-  if @browning.count(spot => spot > burnt) > 250 { return :scorched }
-  if @browning.count(spot => spot > 0.5) > 100 { return :good }
-  if @browning.any(spot => spot > 0.15) { :faint } else { :raw }
+  marked = @browning.count(spot => spot > 0.15)
+  if @browning.count(spot => spot > burnt) > min(250, marked / 3) { return :scorched }
+  if @browning.count(spot => spot > 0.5) > min(100, marked / 3) { return :good }
+  if marked > 0 { :faint } else { :raw }
 }
