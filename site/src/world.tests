@@ -112,6 +112,31 @@ test "undo takes back one stroke at a time, but not the melting that followed" {
   expect melted > 0 and world.element.melted_count() == melted
 }
 
+test "the spiral doesn't melt if the lever is pulled while she's still cutting it" {
+  set_time_limit(120s)
+  var world = World(1)
+  world.obey(:begin(:spiral))
+  run(edit world, 1)
+  expect world.inventor.is_busy()
+  world.obey(:pull_lever)
+  run(edit world, 11)
+  expect world.element.melted_count() == 0 and world.toaster.slice.verdict() == :good
+}
+
+test "tape that's laid while she clears the board is kept, and can be undone" {
+  var world = World(1)
+  world.obey(:begin(:bare))
+  run(edit world, 1)
+  expect world.inventor.is_busy()
+  world.obey(:press(:tape, vec2(0, 40), false))
+  world.obey(:drag(vec2(80, 40)))
+  world.obey(:release)
+  run(edit world, 4)
+  expect world.element.amps > 0.5 and world.toaster.stage == :ready
+  world.obey(:undo)
+  expect not world.element.foil.is_metal(grid.cell_at(40, 40))
+}
+
 test "she wires up each of her doodles, and it prints without melting" {
   set_time_limit(180s)
   (design, column, row) =
