@@ -49,6 +49,8 @@ pub type World {
   player: Player = Player(),
   dice: Dice,
 }
+  // The power never goes through half a design.
+  claim if @inventor.is_busy() or @paper is not :bare { @toaster.stage != :toasting }
   // The foil stays in its clamps, and so what has melted stays dead. The last three of these bring
   // a new sheet, and the first three say when they call for one.
   claim every method except [obey, step, let_inventor_work, begin, renew_foil, change_sheet] {

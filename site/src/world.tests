@@ -250,3 +250,33 @@ test "fresh foil is the sheet that the same strokes make if nothing melts" (mish
   unlucky.obey(:renew_foil)
   expect unlucky.element.foil.materials == lucky.element.foil.materials
 }
+
+type Steps = Int where 0 <= it <= 230
+
+test "a stroke does the same to her design, and is undone the same, however early it's made" (
+  design: Design,
+  steps: Steps,
+  tool: Tool,
+  from: (Place, Place),
+  to: (Place, Place),
+) {
+  set_time_limit(240s)
+  var world = World(1)
+  world.obey(:begin(if design == :drawing { :blank } else { design }))
+
+  // This leaves out the physics, which is slow, and can't change a pattern.
+  while world.paper is :plan(_) { world.let_inventor_work() }
+  var patient = copy world
+  while patient.inventor.is_busy() { patient.let_inventor_work() }
+  hers = copy patient.element.foil.pattern
+  for _ in 0..steps { world.let_inventor_work() }
+  for deed in [Deed.press(tool, from.0, from.1, false), :drag(to.0, to.1), :release] {
+    world.obey(command_for(deed))
+    patient.obey(command_for(deed))
+  }
+
+  while world.inventor.is_busy() { world.let_inventor_work() }
+  expect world.element.foil.pattern == patient.element.foil.pattern
+  world.obey(:undo)
+  expect world.element.foil.pattern == hers
+}
