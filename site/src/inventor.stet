@@ -13,6 +13,8 @@ type Move = press(tool: Tool, at: Vec2) | drag(Vec2)
 pub type Inventor { moves: List<Move>, moves_per_step: Int, pub readonly hand: Hand? = none }
 
 pub fn Inventor.new(plan: [Stroke]) -> Inventor {
+  claim if plan.is_empty() { not result.is_busy() }
+
   var moves = List<Move>()
   for stroke in plan {
     for k, point in stroke.waypoints() {

@@ -51,6 +51,8 @@ pub type World {
 }
   // The power never goes through half a design.
   claim if @inventor.is_busy() or @paper is not :bare { @toaster.stage != :toasting }
+  // She only cuts once the paper is out of the way.
+  claim @paper is :bare or not @inventor.is_busy()
   // The foil stays in its clamps, and so what has melted stays dead. The last three of these bring
   // a new sheet, and the first three say when they call for one.
   claim every method except [obey, step, let_inventor_work, begin, renew_foil, change_sheet] {
@@ -96,7 +98,9 @@ pub fn World.obey(edit self, command: Command) {
 
 fn World.press(edit self, tool: Tool, at: Vec2, is_mirrored: Bool) {
   if edit @paper is :sketch(sketch) { sketch.press(at, is_mirrored) }
-  if @paper is :bare { @player.press(edit @element.foil, tool, at, is_mirrored) }
+  if @paper is not :bare { return }
+  @hurry_inventor()
+  @player.press(edit @element.foil, tool, at, is_mirrored)
 }
 
 fn World.drag(edit self, to: Vec2) {
@@ -130,6 +134,7 @@ fn World.pull_lever(edit self) {
   }
 
   if @toaster.stage == :toasting { return @toaster.pop() }
+  @hurry_inventor()
   @hang_up_toast()
   @toaster.push_down()
 }
@@ -176,17 +181,28 @@ fn World.let_inventor_work(edit self) {
   if edit @paper is :plan(plan) {
     if plan.step(edit @dice) is some(wire) { @cut_out(wire) }
   } else if @inventor.is_busy() {
-    @inventor.step(edit @element.foil)
-
-    // Going back to an earlier shape would take back her cuts too.
-    @player.forget_strokes()
-    if not @inventor.is_busy() and @design != :bare { @toaster.push_down() }
+    @let_inventor_cut()
   } else if @is_touring and @toaster.stage != :toasting {
     if @toaster.seconds_in_stage > seconds_to_admire { @begin(@design.next()) }
   }
 }
 
+fn World.let_inventor_cut(edit self) {
+  proved require @inventor.is_busy()
+
+  @inventor.step(edit @element.foil)
+  if not @inventor.is_busy() and @design != :bare { @toaster.push_down() }
+}
+
+// Half a design can melt at the whole one's power, and her later cuts would spoil the player's
+// strokes. So she finishes at once if the player takes a tool or the lever.
+fn World.hurry_inventor(edit self) {
+  while @inventor.is_busy() { @let_inventor_cut() }
+}
+
 fn World.cut_out(edit self, wire: [Link]) {
+  proved require @paper is :plan(_)
+
   @paper = :bare
   @inventor = Inventor(stencil.strokes_for(stencil.slots_for(wire)))
   @toaster.watts = stencil.watts_for(wire)
