@@ -1,6 +1,7 @@
 import shading { vec2 }
 import ./foil { Foil }
 import ./grid { Cell }
+import ./strokes
 
 fn run(edit world: World, seconds: Int) {
   for _ in 0..seconds * 60 { world.step() }
@@ -89,6 +90,30 @@ test "a drawing doesn't cut the foil until the lever is pulled, and is then wire
   expect world.toaster.stage == :popped and world.toaster.slice.verdict() == :good
   marks = [20, 30, 40, 49, 60].map(x => world.toaster.slice.browning[grid.cell_at(x, 40)] > 0.3)
   expect marks == [false, true, false, true, false]
+}
+
+fn with_a_drawing() -> World {
+  var world = World(1)
+  world.obey(:begin(:drawing))
+  world.obey(:press(:knife, vec2(30, 20), false))
+  world.obey(:drag(vec2(30, 60)))
+  world.obey(:release)
+  world
+}
+
+fn pencil_lines(world: World) -> List<strokes.Line> {
+  if world.paper is :sketch(sketch) { sketch.lines() } else { [] }
+}
+
+test "a drawing that's wiped, cut out or left for the tour comes back with Draw and Undo" {
+  var world = with_a_drawing()
+  drawing = pencil_lines(world)
+  world.obey(each(Command.renew_foil, Command.pull_lever, Command.set_touring(true)))
+  run(edit world, 4)
+  world.obey(:begin(:drawing))
+  expect pencil_lines(world).is_empty()
+  world.obey(:undo)
+  expect pencil_lines(world) == drawing
 }
 
 test "undo takes back one stroke at a time, but not the melting that followed" {
