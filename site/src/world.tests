@@ -305,3 +305,17 @@ test "a stroke does the same to her design, and is undone the same, however earl
   world.obey(:undo)
   expect world.element.foil.pattern == hers
 }
+
+test "only Undo can lose a drawing" (deeds: List<(Deed, Pause)>) {
+  set_time_limit(240s)
+  var world = with_a_drawing()
+  drawing = pencil_lines(world)
+  for (deed, pause) in deeds {
+    if deed != :undo { world.obey(command_for(deed)) }
+    for _ in 0..pause { world.let_inventor_work() }
+  }
+
+  world.obey(:begin(:drawing))
+  while pencil_lines(world) != drawing and world.can_undo() { world.obey(:undo) }
+  expect pencil_lines(world) == drawing
+}
