@@ -40,7 +40,7 @@ pub fn exchange_with(edit world: World) {
     timer: toaster.timer,
     stage: toaster.stage,
     is_touring: world.is_touring,
-    is_sketching: world.paper is :sketch(_),
+    is_sketching: world.paper is :sketch,
     can_pull_lever: world.can_pull_lever(),
     can_undo: world.can_undo(),
   }

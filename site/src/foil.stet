@@ -36,9 +36,7 @@ pub type Foil {
   claim stays_in_metal(@east, 1, @materials) and stays_in_metal(@south, side, @materials)
   claim every cell in 0..cell_count { @materials[cell] == :metal or @charges[cell] == 0 }
   // There's never metal in the margin, and there's always metal under the clamps.
-  claim every cell in 0..cell_count {
-    is_on_sheet(cell) or @materials[cell] == :gap
-  }
+  claim every cell in 0..cell_count { is_on_sheet(cell) or @materials[cell] == :gap }
   claim every cell in 0..cell_count {
     if is_clamped(cell) { @materials[cell] == :metal }
   }
@@ -112,7 +110,8 @@ pub fn Foil.outflow(self, cell: Cell) -> Int {
 // ## Changing its shape
 
 // A cell that gives way takes its own charge with it, which counts as leaving, and the currents at
-// its four sides stop. The rest of the circuit is as it was. The clamps protect the metal under them.
+// its four sides stop. The rest of the circuit is as it was. The clamps protect the metal under
+// them.
 spec fn is_removal(before: Foil, after: Foil, cell: Cell, remains: Material) -> Bool {
   if before.materials[cell] != :metal or is_clamped(cell) {
     return after.materials == before.materials and is_undisturbed(before, after)
@@ -130,8 +129,11 @@ spec fn is_removal(before: Foil, after: Foil, cell: Cell, remains: Material) -> 
 }
 
 spec fn is_undisturbed(before: Foil, after: Foil) -> Bool {
-  after.charges == before.charges and after.east == before.east and after.south == before.south
-    and after.entered == before.entered and after.left == before.left
+  after.charges == before.charges
+    and after.east == before.east
+    and after.south == before.south
+    and after.entered == before.entered
+    and after.left == before.left
 }
 
 // A cut through a melted cell leaves it melted, but is part of the pattern.

@@ -117,7 +117,13 @@ view Sheets() {
     </menus.Menu>
     <button
       aria-label="Fresh foil"
-      data-tip="The same cuts, on a sheet that hasn't melted"
+      data-tip={
+        if controls.dials.is_sketching {
+          "Wipe the paper"
+        } else {
+          "The same cuts, on a sheet that hasn't melted"
+        }
+      }
       on.click={controls.send(:renew_foil)}
     >
       <Icon name={icons.sparkles}/>

@@ -48,8 +48,10 @@ fn tenths(charge: Int) -> Int { (charge + tenth / 2).floor_div(tenth) }
 
 pub fn caption(world: World) -> Text {
   match world.paper {
-    :sketch(sketch) if sketch.is_full() => return "The pencil is worn out. That's plenty to cut."
-    :sketch(_) => return "Draw a few bold lines, and the inventor will work out the slots."
+    :sketch if world.sketch.is_full() => return "The pencil is worn out. That's plenty to cut."
+    :sketch if world.sketch.is_empty() and world.sketch.can_undo() =>
+      return "Draw a few bold lines, or press Undo to get your last drawing back."
+    :sketch => return "Draw a few bold lines, and the inventor will work out the slots."
     :plan(_) => return "She's looking for one path from clamp to clamp that takes in every line."
     :bare => {}
   }

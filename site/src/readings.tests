@@ -79,6 +79,15 @@ test "the caption offers fresh foil just when that would mend the circuit" (
   }
 }
 
+test "blank paper says when Undo has a drawing to bring back" {
+  var world = World(1)
+  world.obey(:begin(:drawing))
+  expect caption(world) == "Draw a few bold lines, and the inventor will work out the slots."
+  world.obey(:press(:knife, vec2(30, 30), false))
+  world.obey(:renew_foil)
+  expect caption(world) == "Draw a few bold lines, or press Undo to get your last drawing back."
+}
+
 test "the caption counts the melted cells while the zipper holds" {
   var world = World(1)
   world.obey(:begin(:zipper))

@@ -14,7 +14,8 @@ const pencil_length = 1500
 
 data Mark { line: Line, is_mirrored: Bool }
 
-pub type Sketch { marks: List<Mark> = [], is_pressed: Bool = false }
+// `wiped` has the earlier drawings, oldest first.
+pub type Sketch { marks: List<Mark> = [], wiped: List<List<Mark>> = [], is_pressed: Bool = false }
 
 pub fn Sketch.new() -> Sketch { Sketch {} }
 
@@ -41,9 +42,17 @@ pub fn Sketch.drag(edit self, to: Vec2) {
 
 pub fn Sketch.release(edit self) { @is_pressed = false }
 
+pub fn Sketch.wipe(edit self) {
+  @release()
+  if not @is_empty() { @wiped.push(replace(edit @marks, [])) }
+}
+
+pub fn Sketch.can_undo(self) -> Bool { not @is_empty() or not @wiped.is_empty() }
+
+// Takes back the last line, or on blank paper, the last wipe.
 pub fn Sketch.undo(edit self) {
   @release()
-  _ = @marks.pop()
+  if @marks.pop() is none { @marks = @wiped.pop() else [] }
 }
 
 fn on_paper(at: Vec2) -> Vec2 {

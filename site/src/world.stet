@@ -31,7 +31,7 @@ pub type Command =
   | set_touring(Bool)
 
 // What's lying on top of the foil.
-pub type Paper = bare | sketch(Sketch) | plan(Plan)
+pub type Paper = bare | sketch | plan(Plan)
 
 const seconds_to_admire: F32 = 3.5
 
@@ -45,6 +45,7 @@ pub type World {
   pub readonly gallery: Gallery = Gallery(),
   pub readonly inventor: Inventor = Inventor([]),
   pub readonly paper: Paper = :bare,
+  pub readonly sketch: Sketch = Sketch(),
   pub readonly is_touring: Bool = true,
   player: Player = Player(),
   dice: Dice,
@@ -97,39 +98,39 @@ pub fn World.obey(edit self, command: Command) {
 }
 
 fn World.press(edit self, tool: Tool, at: Vec2, is_mirrored: Bool) {
-  if edit @paper is :sketch(sketch) { sketch.press(at, is_mirrored) }
+  if @paper is :sketch { @sketch.press(at, is_mirrored) }
   if @paper is not :bare { return }
   @hurry_inventor()
   @player.press(edit @element.foil, tool, at, is_mirrored)
 }
 
 fn World.drag(edit self, to: Vec2) {
-  if edit @paper is :sketch(sketch) { sketch.drag(to) }
+  if @paper is :sketch { @sketch.drag(to) }
   @player.drag(edit @element.foil, to)
 }
 
 fn World.release(edit self) {
-  if edit @paper is :sketch(sketch) { sketch.release() }
+  @sketch.release()
   @player.release()
 }
 
 pub fn World.can_undo(self) -> Bool {
-  if @paper is :sketch(sketch) { not sketch.is_empty() } else { @player.can_undo() }
+  if @paper is :sketch { @sketch.can_undo() } else { @player.can_undo() }
 }
 
 fn World.undo(edit self) {
-  if edit @paper is :sketch(sketch) { sketch.undo() } else { @player.undo(edit @element.foil) }
+  if @paper is :sketch { @sketch.undo() } else { @player.undo(edit @element.foil) }
 }
 
 pub fn World.can_pull_lever(self) -> Bool {
-  @paper is :bare or (@paper is :sketch(sketch) and not sketch.is_empty())
+  @paper is :bare or (@paper is :sketch and not @sketch.is_empty())
 }
 
 // A drawing has to be cut out before it can be toasted.
 fn World.pull_lever(edit self) {
   if not @can_pull_lever() { return }
-  if @paper is :sketch(sketch) {
-    @paper = :plan(Plan(sketch.lines()))
+  if @paper is :sketch {
+    @paper = :plan(Plan(@sketch.lines()))
     return
   }
 
@@ -157,11 +158,12 @@ fn World.begin(edit self, design: Design) {
   @toaster.watts = design.watts
   @inventor = Inventor(design.strokes())
   @paper = paper_for(design)
+  @sketch.wipe()
 }
 
 fn paper_for(design: Design) -> Paper {
   if design.doodle() is some(drawing) { return :plan(Plan(drawing)) }
-  if design == :drawing { :sketch(Sketch()) } else { :bare }
+  if design == :drawing { :sketch } else { :bare }
 }
 
 // Melted cells can't be mended, so this copies the cuts onto a new sheet.
@@ -169,7 +171,7 @@ fn World.renew_foil(edit self) {
   claim @element.foil.pattern == old @element.foil.pattern
   claim every cell in 0..grid.cell_count { @element.foil.materials[cell] != :melted }
 
-  if @paper is :sketch(_) { @paper = :sketch(Sketch()) }
+  @sketch.wipe()
   var fresh = Element()
   fresh.foil.cut_to(@element.foil.pattern)
   @change_sheet(fresh)

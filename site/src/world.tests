@@ -79,7 +79,7 @@ test "a drawing doesn't cut the foil until the lever is pulled, and is then wire
   var world = World(1)
   world.obey(:begin(:drawing))
   world.obey(:pull_lever)
-  expect world.paper is :sketch(_)
+  expect world.paper is :sketch
   world.obey(:press(:knife, vec2(30.5, 20), true))
   world.obey(:drag(vec2(30.5, 60)))
   world.obey(:release)
@@ -102,7 +102,7 @@ fn with_a_drawing() -> World {
 }
 
 fn pencil_lines(world: World) -> List<strokes.Line> {
-  if world.paper is :sketch(sketch) { sketch.lines() } else { [] }
+  if world.paper is :sketch { world.sketch.lines() } else { [] }
 }
 
 test "a drawing that's wiped, cut out or left for the tour comes back with Draw and Undo" {
