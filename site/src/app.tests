@@ -205,6 +205,25 @@ test "no control but a new sheet brings melted foil back" {
   expect tab.has_text(css(".caption"), "Heart. Two ribbons")
 }
 
+test "the player's cuts can be got back after watching the inventor" {
+  set_time_limit(120s)
+  tab = open_tab("/")
+  tab.set_frame_rate(20)
+  tab.click("New design")
+  expect not tab.is_visible("Your cuts")
+  tab.press("escape")
+  drag(tab, on_foil(8, -1), on_foil(8, 81))
+  tab.type("Power", "450")
+  tab.click("Pop it up")
+  tab.click("Watch")
+  wait(4s)
+  expect tab.has_text(css(".caption"), "Smile.")
+  choose_design(tab, "Your cuts")
+  wait(300ms)
+  expect tab.has_text(css(".caption"), "No metal joins the clamps.")
+  expect tab.texts(css(".dial b")) == ["450 W", "10 s"]
+}
+
 test "burning toast sends smoke up over the green wall" {
   set_time_limit(180s)
   tab = open_kitchen()
