@@ -319,3 +319,27 @@ test "only Undo can lose a drawing" (deeds: List<(Deed, Pause)>) {
   while pencil_lines(world) != drawing and world.can_undo() { world.obey(:undo) }
   expect pencil_lines(world) == drawing
 }
+
+test "the last sheet that the player cut can be got back, whatever else is done" (
+  deeds: List<(Deed, Pause)>,
+) {
+  set_time_limit(240s)
+  var world = World(1)
+  world.obey(:press(:punch, vec2(10, 70), false))
+  world.obey(:release)
+  cuts = copy world.element.foil.pattern
+  for (deed, pause) in deeds {
+    if deed is not :press(_, _, _, _) | :undo { world.obey(command_for(deed)) }
+    for _ in 0..pause { world.let_inventor_work() }
+
+    // A click that misses the foil doesn't make a sheet the player's.
+    world.obey(:press(:knife, vec2(-9, -9), false))
+    world.obey(:release)
+  }
+
+  expect Design.all.any(design => {
+    var chosen = copy world
+    chosen.obey(:begin(design))
+    chosen.element.foil.pattern == cuts
+  })
+}
