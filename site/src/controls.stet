@@ -15,6 +15,7 @@ pub data Dials {
   is_sketching: Bool = false,
   can_pull_lever: Bool = true,
   can_undo: Bool = false,
+  has_cuts: Bool = false,
 }
 
 pub var dials = Dials {}
@@ -43,6 +44,7 @@ pub fn exchange_with(edit world: World) {
     is_sketching: world.paper is :sketch,
     can_pull_lever: world.can_pull_lever(),
     can_undo: world.can_undo(),
+    has_cuts: world.players_cuts() is not none,
   }
 
   if latest != @dials { @dials = latest }

@@ -20,13 +20,14 @@ pub table Design | title: Str     | watts: Int | note: Str {
   switchback     | "Switchback"   | 1400       | "Wide lanes stay cool, but current crowds round the end of each slot."
   star           | "Star"         | 750        | "Ten corners, and a hot spot inside each of them."
   fish           | "Fish"         | 700        | "Current has to get in to the eye, and then find another way out."
+  kept           | "Your cuts"    | 700        | "This is the last sheet that you cut, on fresh foil."
   drawing        | "Your drawing" | 700        | "Its lines are narrow ribbons, and the leads between them are too wide to glow."
   blank          | "Blank sheet"  | 700        | "Cut slots to squeeze the current on its way from left to right."
   bare           | "Bare board"   | 400        | "Draw a line of tape from one clamp to the other."
 }
 
 // The other designs are only something for the player to start from.
-pub fn Design.is_picture(self) -> Bool { self is not :drawing | :blank | :bare }
+pub fn Design.is_picture(self) -> Bool { self is not :kept | :drawing | :blank | :bare }
 
 pub fn Design.next(self) -> Design {
   Design.all.first_where(other => Int(other) > Int(self) and other.is_picture()) else :heart
@@ -41,7 +42,7 @@ pub fn Design.strokes(self) -> List<Stroke> {
     :spiral => spiral()
     :switchback => switchback()
     :star => outline(star())
-    :teacup | :sailboat | :fish | :drawing | :blank => []
+    :teacup | :sailboat | :fish | :kept | :drawing | :blank => []
     :bare => bare_board()
   }
 }

@@ -111,7 +111,7 @@ view Sheets() {
     <menus.Menu>
       view label() { <Icon name={icons.notebook_pen}/>"New design" }
       for design in Design.all.sorted_by(design => design.is_picture()) {
-        if design == :drawing { continue }
+        if design == :drawing or (design == :kept and not controls.dials.has_cuts) { continue }
         <menus.MenuItem on.click={controls.send(:begin(design))}>{design.title}</menus.MenuItem>
       }
     </menus.Menu>

@@ -5,12 +5,18 @@ import ./foil { Foil, Pattern }
 import ./tools { Hand, Tool, mirrored }
 
 // With the mirror on, `twin` makes the same stroke on the other half of the sheet. `shapes` has the
-// pattern as it was before each stroke.
-pub type Player { hand: Hand? = none, twin: Hand? = none, shapes: History<Pattern> }
+// pattern as it was before each stroke, and `original` as it was before the first.
+pub type Player {
+  hand: Hand? = none,
+  twin: Hand? = none,
+  shapes: History<Pattern>,
+  original: Pattern? = none,
+}
 
 pub fn Player.new() -> Player { Player { shapes: History<Pattern>.new(max_steps: 100) } }
 
 pub fn Player.press(edit self, edit foil: Foil, tool: Tool, at: Vec2, is_mirrored: Bool) {
+  if @original is none { @original = foil.pattern }
   @shapes.record(foil.pattern)
   @hand = Hand.press(edit foil, tool, at)
   @twin = if is_mirrored { Hand.press(edit foil, tool, mirrored(at)) } else { none }
@@ -25,7 +31,9 @@ pub fn Player.release(edit self) { (@hand, @twin) = (none, none) }
 
 pub fn Player.can_undo(self) -> Bool { @shapes.can_undo() }
 
-pub fn Player.forget_strokes(edit self) { @shapes.clear() }
+pub fn Player.has_changed(self, foil: Foil) -> Bool {
+  @original is some(original) and original != foil.pattern
+}
 
 pub fn Player.undo(edit self, edit foil: Foil) {
   @release()

@@ -3,7 +3,7 @@ import shading { Vec2 }
 import ./designs { Design }
 import ./dice { Dice }
 import ./element { Element }
-import ./foil { is_same_sheet }
+import ./foil { Pattern, is_same_sheet }
 import ./gallery { Gallery }
 import ./grid
 import ./inventor { Inventor }
@@ -33,9 +33,13 @@ pub type Command =
 // What's lying on top of the foil.
 pub type Paper = bare | sketch | plan(Plan)
 
+// A sheet that the player has cut, and the power that went with it.
+pub data Cuts { pattern: Pattern, watts: Watts }
+
 const seconds_to_admire: F32 = 3.5
 
-// While `is_touring`, the inventor goes through her designs by herself.
+// While `is_touring`, the inventor goes through her designs by herself. `kept` is the last of the
+// earlier sheets that the player cut.
 pub type World {
   pub readonly element: Element,
   pub readonly toaster: Toaster,
@@ -48,6 +52,7 @@ pub type World {
   pub readonly sketch: Sketch = Sketch(),
   pub readonly is_touring: Bool = true,
   player: Player = Player(),
+  kept: Cuts? = none,
   dice: Dice,
 }
   // The power never goes through half a design.
@@ -151,11 +156,23 @@ fn World.change_sheet(edit self, take element: Element) {
   @player.release()
 }
 
+// The last sheet that the player cut, which may be this one.
+pub fn World.players_cuts(self) -> Cuts? {
+  if not @player.has_changed(@element.foil) { return @kept }
+  Cuts { pattern: @element.foil.pattern, watts: @toaster.watts }
+}
+
 fn World.begin(edit self, design: Design) {
+  @kept = @players_cuts()
   @change_sheet(Element())
   @design = design
-  @player.forget_strokes()
+  @player = Player()
   @toaster.watts = design.watts
+  if design == :kept and @kept is some(cuts) {
+    @element.foil.cut_to(cuts.pattern)
+    @toaster.watts = cuts.watts
+  }
+
   @inventor = Inventor(design.strokes())
   @paper = paper_for(design)
   @sketch.wipe()
