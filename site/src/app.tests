@@ -224,6 +224,28 @@ test "the player's cuts can be got back after watching the inventor" {
   expect tab.texts(css(".dial b")) == ["450 W", "10 s"]
 }
 
+test "the player's cuts and drawing outlast a reload" {
+  set_time_limit(180s)
+  tab = open_kitchen()
+  drag(tab, on_foil(8, -1), on_foil(8, 81))
+  tab.type("Power", "450")
+  tab.click("Draw")
+  wait(100ms)
+  drag(tab, on_foil(27.5, 20), on_foil(27.5, 60))
+  wait(300ms)
+  tab.reload()
+  wait(300ms)
+  choose_design(tab, "Your cuts")
+  wait(300ms)
+  expect tab.has_text(css(".caption"), "No metal joins the clamps.")
+  expect tab.texts(css(".dial b")) == ["450 W", "10 s"]
+  tab.click("Draw")
+  wait(100ms)
+  tab.click("Undo")
+  look_after(tab, 100ms)
+  expect hue(tab, on_foil(27.5, 42.5)) == :dark and color(tab, on_foil(22.5, 42.5)).r > 210
+}
+
 test "burning toast sends smoke up over the green wall" {
   set_time_limit(180s)
   tab = open_kitchen()
