@@ -8,9 +8,9 @@ import ./element { step_seconds }
 import ./meters
 import ./panel { Panel }
 import ./scene
+import ./shelf
 import ./tool_art { Cursor }
 import ./tools
-import ./world { World }
 
 var screen: HTMLCanvasElement? = none
 var has_gpu: Bool? = none
@@ -29,7 +29,7 @@ task find_gpu {
 }
 
 task play {
-  var world = World(u32(Random.below(1_000_000)))
+  var world = shelf.open_world(u32(Random.below(1_000_000)))
   var last_frame = await Window.next_frame(), unspent = step_seconds / 4, next_reading = 0.0
   loop {
     now = await Window.next_frame()
@@ -43,9 +43,10 @@ task play {
       unspent -= step_seconds
     }
 
-    // Figures that changed on every frame would be a blur.
+    // Figures that changed on every frame would be a blur, and saving that often would be slow.
     if now >= next_reading {
       meters.read(world)
+      shelf.save(world)
       next_reading = now + 200
     }
 

@@ -246,6 +246,42 @@ test "the player's cuts and drawing outlast a reload" {
   expect hue(tab, on_foil(27.5, 42.5)) == :dark and color(tab, on_foil(22.5, 42.5)).r > 210
 }
 
+test "two tabs keep each other's work" {
+  set_time_limit(180s)
+  (cutter, drawer) = (open_tab("/"), open_tab("/"))
+  for tab in [cutter, drawer] { tab.set_frame_rate(20) }
+  drawer.click("Draw")
+  wait(100ms)
+  drag(cutter, on_foil(8, -1), on_foil(8, 81))
+  drag(drawer, on_foil(27.5, 20), on_foil(27.5, 60))
+  wait(500ms)
+  cutter.reload()
+  wait(100ms)
+  choose_design(cutter, "Your cuts")
+  wait(300ms)
+  expect cutter.has_text(css(".caption"), "No metal joins the clamps.")
+  cutter.click("Draw")
+  wait(300ms)
+  expect cutter.has_text(css(".caption"), "to get your last drawing back.")
+}
+
+test "saved work that can't be read doesn't stop the page" {
+  tab = open_tab("/")
+  tab.store(:local, "cuts", `{"cuts":{"pattern":[true],"watts":700}}`)
+  tab.store(:local, "drawing", `{"lines":[[],[[1e30,-4]]]}`)
+  tab.reload()
+  wait(300ms)
+  tab.click("New design")
+  expect tab.is_visible("Heart") and not tab.is_visible("Your cuts")
+  tab.press("escape")
+  for label in ["Draw", "Undo", "Cut it out"] {
+    tab.click(label)
+    wait(300ms)
+  }
+
+  expect tab.has_text(css(".caption"), "She's looking for one path")
+}
+
 test "burning toast sends smoke up over the green wall" {
   set_time_limit(180s)
   tab = open_kitchen()

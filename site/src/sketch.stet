@@ -19,6 +19,17 @@ pub type Sketch { marks: List<Mark> = [], wiped: List<List<Mark>> = [], is_press
 
 pub fn Sketch.new() -> Sketch { Sketch {} }
 
+// Blank paper, from which this drawing has been wiped. It may have been saved by anyone.
+pub fn Sketch.after(drawing: [Line]) -> Sketch {
+  lines = drawing.filter(line => not line.is_empty())
+  var sketch = Sketch {
+    marks: lines.map(line => Mark { line: line.map(on_paper), is_mirrored: false }),
+  }
+
+  sketch.wipe()
+  sketch
+}
+
 pub fn Sketch.is_empty(self) -> Bool { @marks.is_empty() }
 
 pub fn Sketch.is_full(self) -> Bool {
@@ -59,9 +70,16 @@ fn on_paper(at: Vec2) -> Vec2 {
   at.max(paper_middle - paper_reach).min(paper_middle + paper_reach)
 }
 
-pub fn Sketch.lines(self) -> List<Line> {
-  twins = @marks.filter(mark => mark.is_mirrored).map(mark => mark.line.map(tools.mirrored))
-  @marks.map(mark => mark.line) + twins
+pub fn Sketch.lines(self) -> List<Line> { lines_of(@marks) }
+
+// What's on the paper, or if that's blank, what Undo would bring back.
+pub fn Sketch.last_drawing(self) -> List<Line> {
+  if @is_empty() and @wiped.last() is some(marks) { lines_of(marks) } else { @lines() }
+}
+
+fn lines_of(marks: [Mark]) -> List<Line> {
+  twins = marks.filter(mark => mark.is_mirrored).map(mark => mark.line.map(tools.mirrored))
+  marks.map(mark => mark.line) + twins
 }
 
 // What a line was probably meant to be: a dot if it's tiny, or a ring if it nearly closes.

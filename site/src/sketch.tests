@@ -25,3 +25,11 @@ test "a tap is a short dash, and a circle that's nearly closed is a ring" {
   expect chains.is_ring(tidied(strokes.arc(paper_middle, 20, 0, 350)))
   expect not chains.is_ring(tidied(strokes.arc(paper_middle, 20, 0, 330)))
 }
+
+test "a saved drawing comes back on the paper, and without any empty line" {
+  var sketch = Sketch.after([strokes.through([(-5, 20), (30, 900)]), []])
+  expect sketch.is_empty()
+  sketch.undo()
+  expect sketch.lines() == [strokes.through([(10, 20), (30, 70)])]
+  expect not Sketch.after([]).can_undo()
+}

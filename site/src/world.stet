@@ -1,4 +1,5 @@
 // Everything that's in the kitchen, and how its parts act on each other. None of it is on the GPU.
+import json { Json }
 import shading { Vec2 }
 import ./designs { Design }
 import ./dice { Dice }
@@ -35,6 +36,7 @@ pub type Paper = bare | sketch | plan(Plan)
 
 // A sheet that the player has cut, and the power that went with it.
 pub data Cuts { pattern: Pattern, watts: Watts }
+pub Cuts is Json
 
 const seconds_to_admire: F32 = 3.5
 
@@ -49,10 +51,10 @@ pub type World {
   pub readonly gallery: Gallery = Gallery(),
   pub readonly inventor: Inventor = Inventor([]),
   pub readonly paper: Paper = :bare,
-  pub readonly sketch: Sketch = Sketch(),
+  pub readonly sketch: Sketch,
   pub readonly is_touring: Bool = true,
   player: Player = Player(),
-  kept: Cuts? = none,
+  kept: Cuts?,
   dice: Dice,
 }
   // The power never goes through half a design.
@@ -75,11 +77,11 @@ spec fn tour_moves_on(before: World, after: World) -> Bool {
 }
 
 // It opens with a heart already cut, and the lever on its way down.
-pub fn World.new(seed: u32) -> World {
+pub fn World.new(seed: u32, take sketch: Sketch = Sketch(), take kept: Cuts? = none) -> World {
   var element = Element(), toaster = Toaster()
   for stroke in Design.heart.strokes() { stroke.apply(edit element.foil) }
   toaster.push_down()
-  World { element, toaster, design: :heart, dice: Dice(seed) }
+  World { element, toaster, design: :heart, sketch, kept, dice: Dice(seed) }
 }
 
 pub fn World.obey(edit self, command: Command) {
