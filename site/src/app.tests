@@ -1,4 +1,4 @@
-import test_tabs { css, open_blank_tab, open_tab, wait }
+import test_tabs { BrowserTab, css, open_blank_tab, open_tab, wait }
 import ./viewing {
   Spot, choose_design, color, colors_down, drag, hour_shown, hue, is_knob, look_after, main_hue,
   on_foil, on_slice, open_kitchen, point,
@@ -126,6 +126,36 @@ test "a drag cuts under the pointer, the mirror doubles it, and tape mends it" {
   // The knife follows the pointer, and doesn't cut unless it's pressed.
   expect hue(tab, on_foil(44.4, 37.5)) == :yellow
   expect hue(tab, on_foil(36, 42)) == :gray
+}
+
+fn press_times(tab: BrowserTab, key: Str, times: Int) {
+  for _ in 0..times { tab.press(key) }
+}
+
+test "the keyboard alone can cut the foil and draw on the paper" {
+  set_time_limit(120s)
+  tab = open_tab("/")
+  tab.set_frame_rate(20)
+  tab.press("tab")
+  expect tab.is_focused(css("canvas"))
+  press_times(tab, "shift+left", 6)
+  press_times(tab, "shift+up", 9)
+  wait(300ms)
+  expect tab.is_disabled("Undo")
+  tab.key_down("space")
+  press_times(tab, "shift+down", 16)
+  tab.key_up("space")
+  wait(300ms)
+  expect tab.has_text(css(".caption"), "No metal joins the clamps.")
+
+  tab.press_in("Draw", "enter")
+  tab.focus(css("canvas"))
+  press_times(tab, "shift+up", 6)
+  wait(100ms)
+  expect tab.is_disabled("Cut it out")
+  tab.press("space")
+  wait(100ms)
+  expect not tab.is_disabled("Cut it out")
 }
 
 test "the timer pops the toast, and the button, the key and the toaster all work the lever" {
