@@ -158,6 +158,30 @@ test "the keyboard alone can cut the foil and draw on the paper" {
   expect not tab.is_disabled("Cut it out")
 }
 
+test "the keys make the same stroke as the pointer, with any tool" {
+  set_time_limit(240s)
+  (tool, is_mirrored) = each(("1", true), ("2", false), ("3", false), ("4", true))
+  (by_pointer, by_keys) = (open_tab("/"), open_tab("/", browser: "other"))
+  for tab in [by_pointer, by_keys] {
+    tab.set_frame_rate(20)
+    tab.press(tool)
+    if is_mirrored { tab.press("m") }
+  }
+
+  drag(by_pointer, on_foil(41.5, 20.5), on_foil(41.5, 5.5))
+
+  // The keys start from the middle of the sheet, and the tool is lifted before the last of them.
+  by_keys.press_in(css("canvas"), "right")
+  press_times(by_keys, "shift+up", 4)
+  by_keys.key_down("space")
+  press_times(by_keys, "shift+up", 3)
+  by_keys.key_up("space")
+  by_keys.press("shift+left")
+  wait(300ms)
+  expect by_pointer.stored(:local, "cuts") is not none
+  expect by_keys.stored(:local, "cuts") == by_pointer.stored(:local, "cuts")
+}
+
 test "the timer pops the toast, and the button, the key and the toaster all work the lever" {
   set_time_limit(120s)
   tab = open_tab("/")
