@@ -23,7 +23,9 @@ html, body { margin: 0; height: 100%; }
 .stage canvas.cutting { cursor: crosshair; }
 .stage canvas.pushing { cursor: pointer; }
 .apology { position: absolute; inset: 40% 1rem auto; text-align: center; }
-.hint { position: absolute; inset: auto 0 0.4rem; width: fit-content; margin: 0 auto; padding: 0.15rem 0.9rem; border-radius: 1rem; font-size: 0.85rem; color: #ffe6c0; background: #120d08d0; pointer-events: none; }
+.hint, .keys { position: absolute; inset: auto 0 0.4rem; width: fit-content; margin: 0 auto; padding: 0.15rem 0.9rem; border-radius: 1rem; font-size: 0.85rem; color: #ffe6c0; background: #120d08d0; pointer-events: none; }
+.stage canvas:focus-visible { outline-offset: -3px; }
+.stage canvas:focus-visible ~ .hint, .stage canvas:not(:focus-visible) ~ .keys { display: none; }
 
 .panel { display: flex; flex-wrap: wrap; align-items: center; justify-content: space-between; gap: 0.5rem 1.25rem; padding: 0.6rem 1.25rem; }
 .group { display: flex; align-items: center; gap: 0.5rem; }

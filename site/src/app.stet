@@ -74,8 +74,9 @@ view Page() {
     <meters.Heading/>
     <div class="stage">
       <canvas
-        role="img"
-        aria-label="A sheet of foil, wired to a toaster. Drag across the foil to cut it."
+        role="application"
+        tabindex="0"
+        aria-label="A sheet of foil, wired to a toaster. Hold Space and press the arrow keys to cut it."
         class.cutting={controls.cursor is not none}
         class.pushing={controls.is_over_toaster}
         on.mount={@screen = element}
@@ -84,7 +85,13 @@ view Page() {
         on.pointerup={controls.release(event)}
         on.pointercancel={controls.release(event)}
         on.pointerleave={controls.leave()}
+        on.keydown={controls.steer(event)}
+        on.keyup={if event.key == " " { controls.release_space() }}
+        on.blur={controls.release_space()}
       ></canvas>
+      <p class="keys">
+        "Arrow keys move the tool, faster with Shift. Hold Space to press it down."
+      </p>
       if @has_gpu == false {
         <p class="apology">"This page needs a browser with WebGPU."</p>
       } else if controls.dials.is_touring {

@@ -182,6 +182,21 @@ test "the keys make the same stroke as the pointer, with any tool" {
   expect by_keys.stored(:local, "cuts") == by_pointer.stored(:local, "cuts")
 }
 
+test "the tool is lifted if the focus leaves while Space is down" {
+  tab = open_tab("/")
+  tab.set_frame_rate(20)
+  tab.focus(css("canvas"))
+  press_times(tab, "shift+left", 6)
+  press_times(tab, "shift+up", 9)
+  tab.key_down("space")
+  tab.focus("Power")
+  tab.key_up("space")
+  tab.focus(css("canvas"))
+  press_times(tab, "shift+down", 16)
+  wait(300ms)
+  expect not tab.is_disabled("Undo") and tab.has_text(css(".caption"), "Heart.")
+}
+
 test "the timer pops the toast, and the button, the key and the toaster all work the lever" {
   set_time_limit(120s)
   tab = open_tab("/")

@@ -1,5 +1,6 @@
 // What the page's controls are set to, and what they've asked of the world since the last frame.
 import shading { Vec2, vec2 }
+import ./grid
 import ./layout { Layout }
 import ./toaster { Seconds, Stage, Watts }
 import ./toaster_art
@@ -22,12 +23,15 @@ pub var dials = Dials {}
 pub var tool = Tool.knife
 pub var is_mirrored = false
 
-// Where the pointer is on the bench, while it's over the board.
+// Where the tool is on the bench, while it's over the board.
 pub var cursor: Vec2? = none
 pub var is_over_toaster = false
 
-// Only one pointer cuts at a time, or a second finger would slash across to the first.
-var cutting_pointer: Int? = none
+// What's pressing the tool down. Only one thing can, or a second finger would slash across to the
+// first.
+type Holder = pointer(id: Int) | space_bar
+
+var holder: Holder? = none
 var commands: List<Command> = []
 
 pub fn send(command: Command) { @commands.push(command) }
@@ -64,31 +68,63 @@ pub fn set_timer(seconds: Seconds) {
   send(:set_timer(seconds))
 }
 
+fn hold(by: Holder, at: Vec2) {
+  @holder = by
+  send(:press(@tool, at, @is_mirrored))
+}
+
+fn let_go(by: Holder) {
+  if @holder != by { return }
+  @holder = none
+  send(:release)
+}
+
+// ## The keys
+
+// The arrows move the tool from cell to cell, and it's pressed down for as long as Space is.
+pub fn steer(event: KeyEvent) {
+  if event.ctrl or event.alt or event.meta or @holder is some(:pointer(_)) { return }
+  heading: Vec2 = match event.key {
+    "ArrowLeft" => vec2(-1, 0)
+    "ArrowRight" => vec2(1, 0)
+    "ArrowUp" => vec2(0, -1)
+    "ArrowDown" => vec2(0, 1)
+    " " => Vec2.zero()
+    else => return
+  }
+
+  event.prevent_default()
+  moved = (@cursor else vec2(40, 40)) + heading * (if event.shift { 5 } else { 1 })
+  at = grid.center_of(grid.cell_near(moved))
+  @cursor = at
+  if @holder == :space_bar { send(:drag(at)) } else if event.key == " " { hold(:space_bar, at) }
+}
+
+pub fn release_space() { let_go(:space_bar) }
+
 // ## The pointer
 
 pub fn press(event: PointerEvent) {
-  if event.button != 0 or @cutting_pointer is not none { return }
+  if event.button != 0 or @holder is not none { return }
   at = follow(event)
   if @is_over_toaster { return send(:pull_lever) }
 
   // A stroke may start a little off the board, so that it's easy to cut in from an edge.
   if distance_outside_foil(at) > 14 { return }
-  @cutting_pointer = event.id
-  send(:press(@tool, at, @is_mirrored))
+  hold(:pointer(event.id), at)
 }
 
 pub fn move(event: PointerEvent) {
+  if @holder == :space_bar { return }
   at = follow(event)
-  if @cutting_pointer == event.id { send(:drag(at)) }
+  if @holder == :pointer(event.id) { send(:drag(at)) }
 }
 
-pub fn release(event: PointerEvent) {
-  if @cutting_pointer != event.id { return }
-  @cutting_pointer = none
-  send(:release)
-}
+pub fn release(event: PointerEvent) { let_go(:pointer(event.id)) }
 
-pub fn leave() { @cursor = none }
+pub fn leave() {
+  if @holder != :space_bar { @cursor = none }
+}
 
 // Notes what the pointer is over, and returns its place on the bench.
 fn follow(event: PointerEvent) -> Vec2 {
