@@ -217,6 +217,15 @@ test "the timer pops the toast, and the button, the key and the toaster all work
   expect tab.is_visible("Pop it up")
 }
 
+test "holding T a little too long doesn't push the lever down again" {
+  tab = open_tab("/")
+  tab.key_down("t")
+  wait(100ms)
+  tab.key_repeat("t")
+  wait(100ms)
+  expect tab.texts(css(".lever")) == ["Toast"]
+}
+
 test "the inventor cuts the design that's chosen, and then toasts it" {
   set_time_limit(180s)
   tab = open_kitchen()
