@@ -226,6 +226,17 @@ test "holding T a little too long doesn't push the lever down again" {
   expect tab.texts(css(".lever")) == ["Toast"]
 }
 
+test "holding any key but Undo's sets the controls as one press does" {
+  key = each("1", "2", "3", "4", "m", "t")
+  tab = open_tab("/")
+  tab.key_down(key)
+  wait(50ms)
+  once = tab.texts(css(".panel [aria-pressed=true], .lever"))
+  tab.key_repeat(key)
+  wait(50ms)
+  expect tab.texts(css(".panel [aria-pressed=true], .lever")) == once
+}
+
 test "the inventor cuts the design that's chosen, and then toasts it" {
   set_time_limit(180s)
   tab = open_kitchen()
