@@ -36,6 +36,7 @@ var listener = shortcuts.Listener()
 
 pub fn hear_key(event: KeyEvent) {
   shortcut = @listener.press(event, keys) else return
+  if event.repeat and shortcut != :undo { return }
   match shortcut {
     :choose(tool) => controls.choose(tool)
     :mirror => controls.toggle_mirror()
