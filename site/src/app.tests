@@ -459,6 +459,28 @@ test "on a phone the foil is above the toaster, and a second finger doesn't slas
   expect enamel.r > 150 and enamel.g < 90
 }
 
+test "the Power dial fits a small phone" {
+  tab = open_tab("/")
+  tab.resize(320, 568)
+  expect tab.bounding_box("Power").x >= 0
+}
+
+test "the foil stays put when a long caption comes" {
+  set_time_limit(120s)
+  tab = open_tab("/")
+  tab.set_frame_rate(20)
+  tab.resize(1110, 700)
+  stage = tab.bounding_box(css("canvas"))
+  tab.click("Draw")
+  wait(100ms)
+  drag(tab, on_foil(27.5, 20), on_foil(27.5, 60))
+  wait(100ms)
+  tab.click("Cut it out")
+  wait(3200ms)
+  expect tab.has_text(css(".caption"), "Your drawing.")
+  expect tab.bounding_box(css("canvas")) == stage
+}
+
 test "the page says so if there's no GPU, and draws again after losing one" {
   set_time_limit(180s)
   plain = open_tab("/")
