@@ -481,6 +481,45 @@ test "the foil stays put when a long caption comes" {
   expect tab.bounding_box(css("canvas")) == stage
 }
 
+// These include the first width after each change of layout.
+const widths = [320, 360, 381, 481, 600, 801, 1000, 1101, 1301, 1381, 1920]
+
+fn stages_at_each_width(tab: BrowserTab) -> List<(Int, F64, F64)> {
+  widths
+    .map(width => {
+      tab.resize(width, 700)
+      for label in ["Knife", "Undo", "Draw", "Watch", "Power", "Timer"] {
+        box = tab.bounding_box(label)
+        expect (width, label, 0 <= box.x and box.x + box.width <= F64(width))
+          == (width, label, true)
+      }
+
+      expect (width, tab.overflows_horizontally(css("html"))) == (width, false)
+      stage = tab.bounding_box(css("canvas"))
+      (width, stage.y, stage.height)
+    })
+    .list()
+}
+
+test "at any width the controls fit, and the foil is where it is whatever the caption" {
+  set_time_limit(180s)
+  tab = open_tab("/")
+  tab.set_frame_rate(20)
+  tab.click("Pop it up")
+  wait(300ms)
+  expect tab.texts(css(".caption")) == ["It's still bread."]
+  stages = stages_at_each_width(tab)
+  tab.click("Draw")
+  tab.press_in(css("canvas"), "space")
+  wait(100ms)
+  tab.click("Cut it out")
+  wait(3200ms)
+
+  // This is the longest caption.
+  expect tab.has_text(css(".caption"), "Your drawing.")
+  expect stages_at_each_width(tab) == stages
+}
+
 test "the page says so if there's no GPU, and draws again after losing one" {
   set_time_limit(180s)
   plain = open_tab("/")
