@@ -38,9 +38,12 @@ html, body { margin: 0; height: 100%; }
   .wordy { display: none; }
 }
 
-@media (max-width: 1100px) {
-  /* The caption keeps room for two lines, so that the foil doesn't move under a stroke. */
+/* The caption keeps room for the longest one, so that the foil doesn't move under a stroke. */
+@media (max-width: 1300px) {
   .caption { height: 2.6em; overflow: hidden; }
+}
+
+@media (max-width: 1100px) {
   .panel { justify-content: center; column-gap: 0.75rem; }
   .dial { width: 6.5rem; }
 }
@@ -54,4 +57,14 @@ html, body { margin: 0; height: 100%; }
   .ledger div:nth-child(n) dd::before { margin-left: 0.3rem; }
   .top, .panel { padding-inline: 0.6rem; }
   .panel { column-gap: 0.5rem; }
+}
+
+@media (max-width: 380px) {
+  .caption { font-size: 0.8rem; }
+  .meters { font-size: 0.65rem; }
+  .meters dt { font-size: 0.6rem; }
+  .group { gap: 0.25rem; }
+  .panel button { padding-inline: 0.55rem; }
+  .dial { width: 6rem; margin-right: 0.25rem; }
+  .lever { width: 5.5rem; }
 }
