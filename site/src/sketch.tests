@@ -33,3 +33,12 @@ test "a saved drawing comes back on the paper, and without any empty line" {
   expect sketch.lines() == [strokes.through([(10, 20), (30, 70)])]
   expect not Sketch.after([]).can_undo()
 }
+
+test "tapping wears the pencil out too, since she cuts each dot as a dash" {
+  var sketch = Sketch()
+  for k in 0..1500 {
+    sketch.press(vec2(F32(10 + k % 60), F32(10 + k / 60 * 2)), false)
+  }
+
+  expect sketch.is_full() and sketch.lines().size == 300
+}
