@@ -42,3 +42,19 @@ test "tapping wears the pencil out too, since she cuts each dot as a dash" {
 
   expect sketch.is_full() and sketch.lines().size == 300
 }
+
+type Length = Int where 0 <= it <= 30
+
+test "whatever the length of its strokes, the pencil gives her no more than it's meant to" (
+  length: Length,
+  is_mirrored: Bool,
+) {
+  var sketch = Sketch()
+  while not sketch.is_full() {
+    sketch.press(vec2(20, 20), is_mirrored)
+    sketch.drag(vec2(20 + F32(length), 20))
+  }
+
+  // The last stroke may be finished, with its twin.
+  expect 1200 <= sketch.lines().sum(line => tidied(line).size) <= 1500 + 2 * 31
+}
