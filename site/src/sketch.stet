@@ -12,6 +12,9 @@ pub const paper_reach: F32 = 30
 // The pencil wears out after this many cells, which is more than the sheet has room to wire up.
 const pencil_length = 1500
 
+// She cuts a dot as a dash of this many cells, so that's the least that a line can use.
+const dash_length = 5
+
 data Mark { line: Line, is_mirrored: Bool }
 
 // `wiped` has the earlier drawings, oldest first.
@@ -33,7 +36,8 @@ pub fn Sketch.after(drawing: [Line]) -> Sketch {
 pub fn Sketch.is_empty(self) -> Bool { @marks.is_empty() }
 
 pub fn Sketch.is_full(self) -> Bool {
-  @marks.sum(mark => mark.line.size * (if mark.is_mirrored { 2 } else { 1 })) >= pencil_length
+  @marks.sum(mark => max(mark.line.size, dash_length) * (if mark.is_mirrored { 2 } else { 1 }))
+    >= pencil_length
 }
 
 pub fn Sketch.press(edit self, at: Vec2, is_mirrored: Bool) {
@@ -88,7 +92,7 @@ pub fn tidied(line: Line) -> Chain {
   box = chains.bounds_of(chain)
   if box.right - box.left <= 5 and box.bottom - box.top <= 5 {
     middle = grid.cell_at((box.left + box.right) / 2, (box.top + box.bottom) / 2)
-    return List.filled_by(5, k => middle + (k - 2) * grid.side)
+    return List.filled_by(dash_length, k => middle + (k - dash_length / 2) * grid.side)
   }
 
   is_nearly_closed = chain.size > 16 and (line[0] - line[line.size - 1]).length() < 5
