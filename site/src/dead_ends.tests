@@ -4,6 +4,7 @@ import ./dimmer
 import ./element { Element }
 import ./foil { Foil, Supply }
 import ./grid { Cell, cell_at, cell_count, side }
+import ./strokes
 
 fn run(edit element: Element, seconds: Int, watts: F32) {
   for _ in 0..seconds * 60 { element.step(watts) }
@@ -124,6 +125,29 @@ test "a plate whose way out melts soon makes no heat, while the current goes rou
   run(edit element, 18, 80)
   expect watts_made(element, plate + wires) < microwatt and element.amps > 1
   expect settles_alone(element.foil, plate + wires, 10)
+}
+
+test "a plate's thin neck glows while the plate fills, and then goes cold with the power still on" {
+  set_time_limit(180s)
+
+  // The plate is the top of the sheet. The current goes under it, through a row of lanes.
+  fences = [
+    strokes.through([(4.5, 0), (4.5, 39.5), (20.5, 39.5)]),
+    strokes.through([(20.5, 41.5), (4.5, 41.5), (4.5, 50.5), (75.5, 50.5), (75.5, 0)]),
+  ]
+  lanes = List.filled_by(12, k => {
+    x = 9.5 + F32(k) * 5
+    if k % 2 == 0 { strokes.slot(x, 50.5, x, 73) } else { strokes.slot(x, 80, x, 57) }
+  })
+
+  var element = Element()
+  for points in fences { (strokes.Stroke { points }).apply(edit element.foil) }
+  for lane in lanes { lane.apply(edit element.foil) }
+  neck = cell_at(12, 40)
+  run(edit element, 2, 700)
+  expect element.temperatures[neck] > 850
+  run(edit element, 13, 700)
+  expect element.temperatures[neck] < 5 and element.amps > 1 and element.melted_count() == 0
 }
 
 test "a heart that has melted right through goes cold, though the power is still on" {
