@@ -29,7 +29,7 @@ The foil is 78 cells square, and its charges and currents are whole numbers. The
 - **A dead end that has settled makes no heat** (laws.stet). Here a dead end is a region of any shape, with no clamp, that's joined to the rest through one cell. If a tick leaves its charges and currents unchanged, then no current runs in it. That it does settle is only tested, as below.
 - **A melted cell never conducts again** (foil.stet, world.stet). No tool, lever, dial or Undo, and no passing of time, brings it back or lets current cross its sides. Only a new sheet starts over, and a world has three ways to get one: choosing a design (Draw and "Your cuts" count), "Fresh foil", and the tour's next design. The tour moves on only while the lever is up, and any stroke, dial, lever or other command to the world but Watch stops it. Heat changes the foil's shape only by melting. The proof stops at `World`: that the page keeps one world, and that each control sends the right command, is only tested.
 - **"Fresh foil" keeps the cuts** (foil.stet, world.stet), even those that were made across melted cells, and has no melted cell. Heat never changes which cells count as cut.
-- **The lever is never down while she's planning or cutting** (world.stet), so only the trickle goes through half a design.
+- **The lever is never down while she's planning or cutting** (world.stet).
 
 These are only **tested**:
 

@@ -77,6 +77,8 @@ pub proof fn a_settled_dead_end_makes_no_heat(
   claim after.heating(cell) == 0
 
   is_still(before, after, region, mouth, cell, 1)
+
+  // The south side follows from the other three, but the argument is the same for each.
   is_still(before, after, region, mouth, cell, side)
   if cell >= side {
     // The west side is the east side of the cell before.

@@ -57,7 +57,7 @@ pub type World {
   kept: Cuts?,
   dice: Dice,
 }
-  // The power never goes through half a design.
+  // The lever is never down on half a design.
   claim if @inventor.is_busy() or @paper is not :bare { @toaster.stage != :toasting }
   // She only cuts once the paper is out of the way.
   claim @paper is :bare or not @inventor.is_busy()
@@ -69,6 +69,11 @@ pub type World {
 
 spec fn keeps_sheet(before: World, after: World) -> Bool {
   is_same_sheet(before.element.foil, after.element.foil)
+}
+
+spec fn is_renewed(before: World, after: World) -> Bool {
+  after.element.foil.pattern == before.element.foil.pattern
+    and every cell in 0..grid.cell_count { after.element.foil.materials[cell] != :melted }
 }
 
 // On her tour, she takes a new sheet for the next design, but never while the lever is down.
@@ -86,6 +91,7 @@ pub fn World.new(seed: u32, take sketch: Sketch = Sketch(), take kept: Cuts? = n
 
 pub fn World.obey(edit self, command: Command) {
   claim command is :begin(_) | :renew_foil or keeps_sheet(old self, self)
+  claim if command is :renew_foil { is_renewed(old self, self) }
   claim @is_touring == (command is :set_touring(true))
 
   // Whatever else the player does, she stands back.
@@ -187,8 +193,7 @@ fn paper_for(design: Design) -> Paper {
 
 // Melted cells can't be mended, so this copies the cuts onto a new sheet.
 fn World.renew_foil(edit self) {
-  claim @element.foil.pattern == old @element.foil.pattern
-  claim every cell in 0..grid.cell_count { @element.foil.materials[cell] != :melted }
+  claim is_renewed(old self, self)
 
   @sketch.wipe()
   var fresh = Element()
