@@ -4,11 +4,12 @@ import ./foil { Foil, is_same_sheet }
 import ./grid { side }
 
 // Each radius is over half a cell's diagonal, so a tool never misses a cell that it passes through.
+// None is a whole number of cells, or rounding would decide the edge of a stroke by the arrow keys.
 pub table Tool | label: Str   | radius: F32 {
   knife        | "Knife"      | 0.75
   punch        | "Punch"      | 2.6
   perforator   | "Perforator" | 0.75
-  tape         | "Tape"       | 2.0
+  tape         | "Tape"       | 2.05
 }
 
 // The perforator cuts a dash once in this many cells.
