@@ -6,19 +6,29 @@ A sheet of foil is clamped between two terminals and wired to a toaster. Cut slo
     stet test    # runs the tests
     stet prove   # proves the rules
 
-## Open questions
-1. **May a dead end print while it fills?** Its heat doesn't last, but it can last long enough to mark the toast. A thin neck that leads only to a large plate can glow at about 1,000 °C for five seconds, and print darker than the path that the current takes. The other choice is foil that stores far less charge, which takes more work in each frame or a current that settles more slowly, and new powers for every design.
-2. **Should she check a drawing before she toasts it?** Her power is an estimate, and she accepts gaps and pale hairpins. On average, 70 to 98% of a trial drawing printed, depending on its kind, but only 25% of one row of tight loops. The other choice is to toast each plan unseen first, which would keep the player waiting for seconds more.
-3. **Is it enough to keep the last of the player's work?** One sheet of cuts and one drawing are saved, and the prints aren't. The other choice is a list of saved designs.
-
 ## What you can do
 - **Watch** the inventor cut and toast her ten designs. Each print is pegged on the string.
 - **Cut** the foil yourself, even while it's hot, with the knife, punch or perforator (keys 1 to 3). Tape (4) lays new foil, Mirror (M) doubles each stroke, and Undo takes one back. With no mouse, Tab to the foil, move the tool with the arrow keys, and hold Space to press it down. If she's still cutting, a stroke or the lever makes her finish at once.
-- **Draw** a picture in pencil, and press "Cut it out". The inventor looks for one path that takes in all your lines, cuts the slots for it, and picks the power. She leaves gaps where lines meet, and drops any that she can't reach. The current cuts across a hairpin bend, which then prints pale. So a few bold lines work best. "Fresh foil" wipes the paper, and Undo on blank paper brings your last drawing back.
+- **Draw** a picture in pencil, and press "Cut it out". The inventor looks for one path that takes in all your lines, cuts the slots for it, and picks the power. One sheet can't carry lines that cross or turn sharply, so she prints in layers, as below. "Fresh foil" wipes the paper, and Undo on blank paper brings your last drawing back.
 - **Toast** (T, or click the toaster), and set the power and the timer. Too much power melts the foil. "Fresh foil" gives you the same cuts on a new sheet, with the damage gone.
+- **Print again** cuts and toasts all the sheets of her last run, on a new slice.
+- **Same slice** keeps the slice in the toaster, so that you can layer prints by hand.
 - **Come back** to the last sheet that you cut, which is "Your cuts" under "New design". Changing another sheet replaces it. The browser keeps it and your last drawing through a reload.
 
 While the lever is up, a trickle of power shows where the current would go. The supply holds the power steady, and not the voltage, though it gives less than the dial says to a sheet of under 2 ohms, or one that would need over 600 V. It holds back if the rush to charge a long design gets too hot, and it drains the foil when the circuit is broken.
+
+## Printing in layers
+- **What has printed.** A point of the pencil has printed when the spot that it's in, or one of the eight round that, is golden (0.3) or darker. The share is of the pencil's length, and is rounded down.
+- **Her run** starts at "Cut it out". Each time that the timer pops a sheet, she looks for a whole line, or a stretch of 4 cells or more, that's missing. She plans a new sheet for those, which are pink on the paper, and toasts the same slice again. She stops when there are none, after four sheets, or after a sheet that melted, left the slice scorched or printed nothing more. Her own designs get one sheet each.
+- **Ending it.** A stroke, Undo, the lever, Fresh foil, Draw, a design or Watch ends the run, and then does what it always does. The dials and Same slice don't end it. She drops the plan for a later sheet, and leaves the last one in the clamps. But she finishes her first plan, and any sheet that she has begun to cut.
+- **The caption** gives the sheet's number and the share, and at the end, the share and the number of sheets. Under 90% it says that part is missing, and never "fine". The captions for raw, scorched and melted come first.
+- **Print again** repeats the sheets in order, each on new foil at the power that she picked for it, and stops early as a run does. It's offered between runs, until another design or drawing is begun or the page is reloaded. If you've changed the sheet in the clamps, that becomes "Your cuts". Toast uses only the sheet in the clamps.
+- **Same slice** is off at first. While it's on, nothing takes the slice out. What's on it counts as printed, so her first sheet is for the rest of a drawing, or for all of it if none is missing. Turning it on stops the tour, and Watch turns it off. Once it's off, the slice is hung up at the next Toast, Cut it out, Print again or new sheet, or before the design that she's cutting is toasted.
+
+## Limits
+- **A dead end may print while it fills.** A thin neck that leads only to a large plate can glow at about 1,000 °C for five seconds, and print darker than the path that the current takes.
+- **She doesn't toast a plan unseen.** Her power is an estimate, and she only learns what a sheet prints from the slice. Four sheets may not be enough for a dense drawing.
+- **One sheet of cuts and one drawing are saved.** The prints and her runs aren't.
 
 ## The rules
 The foil is 78 cells square, and its charges and currents are whole numbers. These are **proved**, for every shape of foil and every supply:
@@ -33,7 +43,7 @@ The foil is 78 cells square, and its charges and currents are whole numbers. The
 
 These are only **tested**:
 
-- That a dead end's heat dies away, in generated rooms, in tracks and a plate that a cut or a melt breaks while the power is on, and in a track that fills the sheet. It makes heat while it fills with charge or empties, which can be enough to print (question 1). That takes seconds for most, but the longest still makes over 1 W after 10 s at 200 W, and takes minutes to fall below 0.0001 W. Beside a live current it may never quite settle, since rounding stirs it by about a billionth of a watt. Cut loose, it stops altogether. It can also be warmed by the metal at its mouth.
+- That a dead end's heat dies away, in generated rooms, in tracks and a plate that a cut or a melt breaks while the power is on, and in a track that fills the sheet. It makes heat while it fills with charge or empties, which can be enough to print (see Limits). That takes seconds for most, but the longest still makes over 1 W after 10 s at 200 W, and takes minutes to fall below 0.0001 W. Beside a live current it may never quite settle, since rounding stirs it by about a billionth of a watt. Cut loose, it stops altogether. It can also be warmed by the metal at its mouth.
 - Everything in floating point: turning current into heat, its spreading, when a cell melts, the supply, and the browning of the bread.
 - That her designs print, and what the caption says of the foil and the toast.
 - Undo, and keeping the player's drawing and cuts.
