@@ -3,6 +3,7 @@ import ./element { Element, step_seconds }
 import ./grid { Cell, cell_count, side }
 
 // A spot's browning is 0 when it's fresh, about 0.3 when golden, and 1 when it's dark brown.
+pub const golden: F32 = 0.3
 pub const burnt: F32 = 1.7
 
 // The seconds that a spot takes to turn dark brown, over foil at a good heat.

@@ -1,3 +1,10 @@
+// A slice that's this dark at these spots, and fresh elsewhere.
+pub fn marked(spots: [Cell], darkness: F32) -> Slice {
+  var slice = Slice()
+  for spot in spots { slice.browning[spot] = darkness }
+  slice
+}
+
 type Spots = Int where 1 <= it <= cell_count
 
 test "an even print is judged by how dark it is, whatever its size" (spots: Spots) {

@@ -56,6 +56,27 @@ pub fn part_of(line: [Vec2], from: F32, to: F32) -> Line {
   part
 }
 
+// The same line, by points that are evenly spaced along it, about a cell apart.
+pub fn evened(line: Line) -> Line {
+  length = length_of(line)
+  hops = length.round().to_int_clamped(1, Int.max_value())
+  var points = Line(), start: F32 = 0
+  for k in 1..line.size {
+    span = line[k] - line[k - 1]
+    (heading, end) = (span.normalize_or_zero(), start + span.length())
+    while points.size < hops {
+      along = length / F32(hops) * F32(points.size)
+      if along >= end { break }
+      points.push(line[k - 1] + heading * (along - start))
+    }
+
+    start = end
+  }
+
+  if line.last() is some(last) { points.push(last) }
+  points
+}
+
 // These strokes, and then the same on the other half of the sheet.
 pub fn with_mirror_image(half: List<Stroke>) -> List<Stroke> {
   half + half.map(stroke => Stroke { ..stroke, points: stroke.points.map(tools.mirrored) })
@@ -84,4 +105,11 @@ test "a corner is measured, trimmed and followed" {
   expect length_of(corner) == 20
   expect part_of(corner, 4, 13) == through([(4, 0), (10, 0), (10, 3)])
   expect beside(corner, 2) == through([(0, 2), (8, 2), (8, 10)])
+}
+
+test "a line is evened out, however its points were spaced" {
+  even = through([(0, 0), (1, 0), (2, 0), (2, 1), (2, 2)])
+  expect evened(through([(0, 0), (2, 0), (2, 2)])) == even
+  expect evened(through([(0, 0), (0.25, 0), (0.25, 0), (0.5, 0), (2, 0), (2, 2)])) == even
+  expect evened(through([(3, 4)])) == through([(3, 4)])
 }
