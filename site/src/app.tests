@@ -533,3 +533,21 @@ test "the page says so if there's no GPU, and draws again after losing one" {
   look_after(tab, 3s)
   expect main_hue(tab, on_foil(53, 17.5)) == :fiery
 }
+
+test "Same slice works by keyboard, stops the tour, and goes off at Watch" {
+  tab = open_tab("/")
+  tab.set_frame_rate(20)
+  wait(100ms)
+  expect not tab.is_checked("Same slice")
+  tab.press_in("Same slice", "space")
+  wait(100ms)
+  expect tab.is_checked("Same slice") and tab.attribute("Watch", "aria-pressed") == "false"
+
+  // The switch has the focus, and the shortcuts still work.
+  tab.press("t")
+  wait(100ms)
+  expect tab.texts(css(".lever")) == ["Toast"]
+  tab.click("Watch")
+  wait(100ms)
+  expect not tab.is_checked("Same slice") and tab.attribute("Watch", "aria-pressed") == "true"
+}

@@ -28,6 +28,8 @@ pub fn Slice.toast(edit self, element: Element) {
   }
 }
 
+pub fn Slice.cool(edit self) { @warmth.fill(0) }
+
 fn Slice.next_warmth(self, cell: Cell, shine: F32) -> F32 {
   if not grid.is_on_sheet(cell) { return 0 }
   now = @warmth[cell]

@@ -13,6 +13,7 @@ pub data Dials {
   timer: Seconds = 10,
   stage: Stage = :toasting,
   is_touring: Bool = true,
+  is_same_slice: Bool = false,
   is_sketching: Bool = false,
   can_pull_lever: Bool = true,
   can_undo: Bool = false,
@@ -45,6 +46,7 @@ pub fn exchange_with(edit world: World) {
     timer: toaster.timer,
     stage: toaster.stage,
     is_touring: world.is_touring,
+    is_same_slice: world.is_same_slice,
     is_sketching: world.paper is :sketch,
     can_pull_lever: world.can_pull_lever(),
     can_undo: world.can_undo(),
@@ -66,6 +68,11 @@ pub fn set_watts(watts: Watts) {
 pub fn set_timer(seconds: Seconds) {
   @dials.timer = seconds
   send(:set_timer(seconds))
+}
+
+pub fn set_same_slice(is_on: Bool) {
+  @dials.is_same_slice = is_on
+  send(:set_same_slice(is_on))
 }
 
 fn hold(by: Holder, at: Vec2) {

@@ -40,7 +40,7 @@ pub fn Air.step(edit self, element: Element, toaster: Toaster, edit dice: Dice) 
 
 // Spots of the slice are picked at random, so the more of it is burnt, the more it smokes.
 fn fumes_from(toaster: Toaster, edit dice: Dice) -> Kind? {
-  if toaster.stage == :popped and not dice.chance(1 - toaster.seconds_in_stage / 5) { return none }
+  if toaster.has_toast() and not dice.chance(1 - toaster.seconds_in_stage / 5) { return none }
   var darkest: F32 = 0
   for _ in 0..12 {
     darkest = max(darkest, toaster.slice.browning[dice.below(grid.cell_count)])

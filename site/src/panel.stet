@@ -49,6 +49,7 @@ pub view Panel() {
   <footer class="panel">
     <Tools/>
     <Sheets/>
+    <Layers/>
     <ToasterDials/>
   </footer>
 }
@@ -138,6 +139,20 @@ view Sheets() {
       <Icon name={icons.play}/>
       "Watch"
     </button>
+  </div>
+}
+
+view Layers() {
+  <div class="group" role="group" aria-label="Layers">
+    <label class="same-slice" data-tip="Leave the slice in, and print on top of what's there">
+      <input
+        type="checkbox"
+        role="switch"
+        checked={controls.dials.is_same_slice}
+        on.change={controls.set_same_slice(checked)}
+      />
+      "Same slice"
+    </label>
   </div>
 }
 

@@ -2,7 +2,8 @@
 import ./bread { Slice }
 import ./element { Element, step_seconds }
 
-pub type Stage = ready | toasting | popped
+// Toast that's `left_in` has popped, and is waiting for its next layer.
+pub type Stage = ready | toasting | popped | left_in
 
 // These are the ranges of the two dials.
 pub type Watts = Int where 100 <= it <= 2500
@@ -33,7 +34,7 @@ pub fn Toaster.seconds_left(self) -> F32 {
 }
 
 pub fn Toaster.push_down(edit self) {
-  if @stage == :ready { @enter(:toasting) }
+  if @stage is :ready | :left_in { @enter(:toasting) }
 }
 
 pub fn Toaster.pop(edit self) {
@@ -44,9 +45,18 @@ pub fn Toaster.pop(edit self) {
   @lift_speed = 5.6 * max(1 - @lift, 0).sqrt()
 }
 
+pub fn Toaster.has_toast(self) -> Bool { @stage is :popped | :left_in }
+
+// It cools, or the last layer would go on darkening under the next.
+pub fn Toaster.leave_in(edit self) {
+  if @stage != :popped { return }
+  @stage = :left_in
+  @slice.cool()
+}
+
 // If there's toast, takes it out, and drops in a fresh slice.
 pub fn Toaster.reload(edit self) -> Slice? {
-  if @stage != :popped { return none }
+  if not @has_toast() { return none }
   @enter(:ready)
   (@lift, @lift_speed) = (4, 0)
   replace(edit @slice, Slice())

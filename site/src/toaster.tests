@@ -49,3 +49,15 @@ test "the trickle can't melt even the thinnest neck" {
   for _ in 0..300 { element.step(trickle_watts) }
   expect element.melted_count() == 0 and element.amps > 1
 }
+
+test "toast that's left in gets no darker over cold foil" {
+  var toaster = Toaster()
+  toaster.push_down()
+  run(edit toaster, :heart, 240)
+  toaster.pop()
+  print = copy toaster.slice.browning
+  toaster.leave_in()
+  toaster.push_down()
+  for _ in 0..60 { toaster.step(Element()) }
+  expect toaster.stage == :toasting and toaster.slice.browning == print
+}

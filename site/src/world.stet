@@ -30,6 +30,7 @@ pub type Command =
   | begin(Design)
   | renew_foil
   | set_touring(Bool)
+  | set_same_slice(Bool)
 
 // What's lying on top of the foil.
 pub type Paper = bare | sketch | plan(Plan)
@@ -41,7 +42,7 @@ pub Cuts is Json
 const seconds_to_admire: F32 = 3.5
 
 // While `is_touring`, the inventor goes through her designs by herself. `kept` is the last of the
-// earlier sheets that the player cut.
+// earlier sheets that the player cut. While `is_same_slice`, the toast stays in the toaster.
 pub type World {
   pub readonly element: Element,
   pub readonly toaster: Toaster,
@@ -53,6 +54,7 @@ pub type World {
   pub readonly paper: Paper = :bare,
   pub readonly sketch: Sketch,
   pub readonly is_touring: Bool = true,
+  pub readonly is_same_slice: Bool = false,
   player: Player = Player(),
   kept: Cuts?,
   dice: Dice,
@@ -106,7 +108,8 @@ pub fn World.obey(edit self, command: Command) {
     :set_timer(seconds) => @toaster.timer = seconds
     :begin(design) => @begin(design)
     :renew_foil => @renew_foil()
-    :set_touring(is_on) => @is_touring = is_on
+    :set_touring(is_on) => (@is_touring, @is_same_slice) = (is_on, @is_same_slice and not is_on)
+    :set_same_slice(is_on) => @is_same_slice = is_on
   }
 }
 
@@ -143,6 +146,7 @@ pub fn World.can_pull_lever(self) -> Bool {
 fn World.pull_lever(edit self) {
   if not @can_pull_lever() { return }
   if @paper is :sketch {
+    @hang_up_toast()
     @paper = :plan(Plan(@sketch.lines()))
     return
   }
@@ -154,6 +158,7 @@ fn World.pull_lever(edit self) {
 }
 
 fn World.hang_up_toast(edit self) {
+  if @is_same_slice { return @toaster.leave_in() }
   if @toaster.reload() is some(toast) and toast.verdict() != :raw { @gallery.hang(toast) }
 }
 
@@ -217,7 +222,11 @@ fn World.let_inventor_cut(edit self) {
   proved require @inventor.is_busy()
 
   @inventor.step(edit @element.foil)
-  if not @inventor.is_busy() and @design != :bare { @toaster.push_down() }
+  if @inventor.is_busy() or @design == :bare { return }
+
+  // Same slice may have gone off while she cut. But a drawing gets the slice that she planned for.
+  if @design != :drawing { @hang_up_toast() }
+  @toaster.push_down()
 }
 
 // Half a design can melt at the whole one's power, and her later cuts would spoil the player's

@@ -208,6 +208,7 @@ type Deed =
   | begin(Design)
   | renew_foil
   | set_touring(Bool)
+  | set_same_slice(Bool)
 
 fn command_for(deed: Deed) -> Command {
   match deed {
@@ -221,6 +222,7 @@ fn command_for(deed: Deed) -> Command {
     :begin(design) => :begin(design)
     :renew_foil => :renew_foil
     :set_touring(is_on) => :set_touring(is_on)
+    :set_same_slice(is_on) => :set_same_slice(is_on)
   }
 }
 
