@@ -5,7 +5,7 @@ import ./grid
 import ./strokes { Line }
 
 // A stretch that's missing isn't worth a sheet unless it's this many cells long, or a whole line.
-const least_stretch = 4
+pub const least_stretch = 4
 
 // Each line has a point for every cell of its length, however quickly it was drawn.
 pub type Pencil { pub readonly lines: List<Line> }
@@ -26,29 +26,30 @@ pub fn Pencil.percent_on(self, slice: Slice) -> Int {
   if points == 0 { 100 } else { @printed_on(slice) * 100 / points }
 }
 
-// The whole lines and the long stretches that haven't printed.
-pub fn Pencil.missing_from(self, slice: Slice) -> List<Line> {
-  @lines.flat_map(line => missing_stretches(line, slice))
+// Whether a whole line is missing, or a long stretch of one.
+pub fn Pencil.needs_a_sheet(self, slice: Slice) -> Bool {
+  @lines.any(line => gaps_in(line, slice).any(gap => gap.size >= min(line.size, least_stretch)))
 }
 
-fn missing_stretches(line: Line, slice: Slice) -> List<Line> {
-  var stretches: List<Line> = [[]]
+// Every stretch that hasn't printed, however short.
+pub fn Pencil.missing_from(self, slice: Slice) -> List<Line> {
+  @lines.flat_map(line => gaps_in(line, slice))
+}
+
+fn gaps_in(line: Line, slice: Slice) -> List<Line> {
+  var gaps: List<Line> = [[]]
   for point in line {
-    if has_printed(point, slice) {
-      stretches.push([])
-    } else {
-      stretches[stretches.size - 1].push(point)
+    if has_printed(point, slice) { gaps.push([]) } else { gaps[gaps.size - 1].push(point) }
+  }
+
+  // On a line that closes, a gap runs on from its end to its start, which may be the same point.
+  if gaps.size > 1 and not gaps[0].is_empty() {
+    opening = (line[0] - line[line.size - 1]).length()
+    if opening < 1.5 and not gaps[gaps.size - 1].is_empty() {
+      first = gaps.remove(0)
+      gaps[gaps.size - 1].extend(first[if opening < 0.5 { 1 } else { 0 }..])
     }
   }
 
-  if stretches.size == 1 { return stretches }
-
-  // On a line that closes, a stretch runs on from its end to its start, which may be one point.
-  gap = (line[0] - line[line.size - 1]).length()
-  if gap < 1.5 and not stretches[0].is_empty() {
-    first = stretches.remove(0)
-    stretches[stretches.size - 1].extend(first[if gap < 0.5 { 1 } else { 0 }..])
-  }
-
-  stretches.filter(stretch => stretch.size >= least_stretch)
+  gaps.filter(gap => not gap.is_empty())
 }

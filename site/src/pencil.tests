@@ -24,18 +24,18 @@ test "the share is rounded down, and a slow stroke counts for no more than a qui
   expect Pencil([quick, slow]).percent_on(marked(in_row(20, 10, 49), 1)) == 66
 }
 
-test "a stretch of 4 cells is missing, but one of 3 isn't" {
+test "a stretch of 4 cells needs another sheet, but one of 3 doesn't" {
   line = Pencil([through([(10.5, 20.5), (49.5, 20.5)])])
-  slice = marked(in_row(20, 10, 19) + in_row(20, 25, 29) + in_row(20, 36, 49), 1)
-  expect line.missing_from(slice)
-    == [through([(31.5, 20.5), (32.5, 20.5), (33.5, 20.5), (34.5, 20.5)])]
-  expect line.percent_on(slice) == 82
+  (resumes, cells, percent) = each((25, 3, 92), (26, 4, 90))
+  slice = marked(in_row(20, 10, 19) + in_row(20, resumes, 49), 1)
+  expect line.missing_from(slice) == [line.lines[0][11..11 + cells].list()]
+  expect line.percent_on(slice) == percent and line.needs_a_sheet(slice) == (cells == 4)
 }
 
-test "a whole line is missing, however short it is" {
-  drawing = Pencil([through([(20, 20)]), through([(40, 20), (42, 20)])])
-  expect drawing.missing_from(Slice()) == drawing.lines
-  expect drawing.missing_from(marked([cell_at(39, 20)], 1)) == [through([(20, 20)])]
+test "a whole line needs another sheet, however short it is" {
+  line = Pencil([each(through([(40, 20)]), through([(40, 20), (42, 20)]))])
+  expect line.missing_from(Slice()) == line.lines and line.needs_a_sheet(Slice())
+  expect not line.needs_a_sheet(marked([cell_at(39, 20)], 1))
 }
 
 test "a stretch runs on through the point where a line closes" {
@@ -43,7 +43,8 @@ test "a stretch runs on through the point where a line closes" {
     through([(30.5, 20.5), (50.5, 20.5), (50.5, 30.5), (10.5, 30.5), (10.5, 20.5), (30.5, 20.5)]),
   ])
   spots = square.lines[0].map(grid.cell_near)
-  (first, last, stretches) = each((28, 33, 1), (28, 32, 0))
-  slice = marked(spots.filter(spot => not in_row(20, first, last).has(spot)), 1)
-  expect square.missing_from(slice).size == stretches
+  (last, cells) = each((33, 4), (32, 3))
+  slice = marked(spots.filter(spot => not in_row(20, 28, last).has(spot)), 1)
+  expect square.missing_from(slice).map(gap => gap.size) == [cells]
+  expect square.needs_a_sheet(slice) == (cells == 4)
 }

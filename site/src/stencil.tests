@@ -1,4 +1,5 @@
 import shading { vec2 }
+import ./aim { Aim }
 import ./bread { Slice }
 import ./chains
 import ./dice { Dice }
@@ -6,6 +7,7 @@ import ./dimmer
 import ./element { Element }
 import ./foil { Foil }
 import ./grid { cell_at }
+import ./pencil { Pencil }
 import ./plan { Plan }
 import ./sketch { Sketch }
 import ./strokes { Line, arc, through }
@@ -21,9 +23,9 @@ fn cut(edit foil: Foil, wire: [Link]) {
   for stroke in strokes_for(slots_for(wire)) { stroke.apply(edit foil) }
 }
 
-// The wire that the inventor settles on.
+// The wire that the inventor settles on, for the first sheet of the player's drawing.
 fn chosen_wire(drawing: [Line]) -> List<Link> {
-  var plan = Plan(drawing.list()), dice = Dice(1)
+  var plan = Plan(drawing.list(), aim: Aim(Pencil(drawing), Slice())), dice = Dice(1)
   loop {
     if plan.step(edit dice) is some(wire) { return wire }
   }
