@@ -1,6 +1,7 @@
 // Everything that's in the kitchen, and how its parts act on each other. None of it is on the GPU.
 import json { Json }
 import shading { Vec2 }
+import ./aim { Aim }
 import ./designs { Design }
 import ./dice { Dice }
 import ./element { Element }
@@ -9,8 +10,10 @@ import ./gallery { Gallery }
 import ./grid
 import ./inventor { Inventor }
 import ./motes { Air }
+import ./pencil { Pencil }
 import ./plan { Plan }
 import ./player { Player }
+import ./run { Run }
 import ./sketch { Sketch }
 import ./stencil
 import ./toaster { Seconds, Toaster, Watts }
@@ -42,7 +45,8 @@ pub Cuts is Json
 const seconds_to_admire: F32 = 3.5
 
 // While `is_touring`, the inventor goes through her designs by herself. `kept` is the last of the
-// earlier sheets that the player cut. While `is_same_slice`, the toast stays in the toaster.
+// earlier sheets that the player cut. While `is_same_slice`, the toast stays in the toaster. `run`
+// is for the drawing that was last cut out, until another design or drawing is begun.
 pub type World {
   pub readonly element: Element,
   pub readonly toaster: Toaster,
@@ -55,6 +59,7 @@ pub type World {
   pub readonly sketch: Sketch,
   pub readonly is_touring: Bool = true,
   pub readonly is_same_slice: Bool = false,
+  pub readonly run: Run?,
   player: Player = Player(),
   kept: Cuts?,
   dice: Dice,
@@ -88,7 +93,7 @@ pub fn World.new(seed: u32, take sketch: Sketch = Sketch(), take kept: Cuts? = n
   var element = Element(), toaster = Toaster()
   for stroke in Design.heart.strokes() { stroke.apply(edit element.foil) }
   toaster.push_down()
-  World { element, toaster, design: :heart, sketch, kept, dice: Dice(seed) }
+  World { element, toaster, design: :heart, sketch, run: none, kept, dice: Dice(seed) }
 }
 
 pub fn World.obey(edit self, command: Command) {
@@ -98,6 +103,7 @@ pub fn World.obey(edit self, command: Command) {
 
   // Whatever else the player does, she stands back.
   @is_touring = false
+  if ends_run(command) { @end_run() }
   match command {
     :press(tool, at, is_mirrored) => @press(tool, at, is_mirrored)
     :drag(to) => @drag(to)
@@ -111,6 +117,10 @@ pub fn World.obey(edit self, command: Command) {
     :set_touring(is_on) => (@is_touring, @is_same_slice) = (is_on, @is_same_slice and not is_on)
     :set_same_slice(is_on) => @is_same_slice = is_on
   }
+}
+
+fn ends_run(command: Command) -> Bool {
+  command is :press(_, _, _) | :undo | :pull_lever | :renew_foil | :begin(_) | :set_touring(_)
 }
 
 fn World.press(edit self, tool: Tool, at: Vec2, is_mirrored: Bool) {
@@ -139,7 +149,7 @@ fn World.undo(edit self) {
 }
 
 pub fn World.can_pull_lever(self) -> Bool {
-  @paper is :bare or (@paper is :sketch and not @sketch.is_empty())
+  @paper is :bare or @is_planning_later_sheet() or (@paper is :sketch and not @sketch.is_empty())
 }
 
 // A drawing has to be cut out before it can be toasted.
@@ -147,7 +157,9 @@ fn World.pull_lever(edit self) {
   if not @can_pull_lever() { return }
   if @paper is :sketch {
     @hang_up_toast()
-    @paper = :plan(Plan(@sketch.lines()))
+    drawing = Pencil(@sketch.lines())
+    @paper = :plan(Plan(@sketch.lines(), aim: Aim(drawing, @toaster.slice)))
+    @run = Run(drawing)
     return
   }
 
@@ -159,7 +171,9 @@ fn World.pull_lever(edit self) {
 
 fn World.hang_up_toast(edit self) {
   if @is_same_slice { return @toaster.leave_in() }
-  if @toaster.reload() is some(toast) and toast.verdict() != :raw { @gallery.hang(toast) }
+  toast = @toaster.reload() else return
+  if toast.verdict() != :raw { @gallery.hang(toast) }
+  if edit @run is some(run) { run.forget_slice() }
 }
 
 fn World.change_sheet(edit self, take element: Element) {
@@ -179,6 +193,7 @@ fn World.begin(edit self, design: Design) {
   @kept = @players_cuts()
   @change_sheet(Element())
   @design = design
+  @run = none
   @player = Player()
   @toaster.watts = design.watts
   if design == :kept and @kept is some(cuts) {
@@ -209,10 +224,15 @@ fn World.renew_foil(edit self) {
 fn World.let_inventor_work(edit self) {
   claim keeps_sheet(old self, self) or tour_moves_on(old self, self)
 
+  // A sheet that has melted stays in the clamps, even if it gave way after the toast had popped.
+  is_between_toastings = @is_running() and @toaster.stage != :toasting
+  if is_between_toastings and @element.melted_count() > 0 { @end_run() }
   if edit @paper is :plan(plan) {
     if plan.step(edit @dice) is some(wire) { @cut_out(wire) }
   } else if @inventor.is_busy() {
     @let_inventor_cut()
+  } else if is_between_toastings {
+    @review_slice()
   } else if @is_touring and @toaster.stage != :toasting {
     if @toaster.seconds_in_stage > seconds_to_admire { @begin(@design.next()) }
   }
@@ -225,7 +245,7 @@ fn World.let_inventor_cut(edit self) {
   if @inventor.is_busy() or @design == :bare { return }
 
   // Same slice may have gone off while she cut. But a drawing gets the slice that she planned for.
-  if @design != :drawing { @hang_up_toast() }
+  if @design == :drawing { @toaster.leave_in() } else { @hang_up_toast() }
   @toaster.push_down()
 }
 
@@ -238,9 +258,30 @@ fn World.hurry_inventor(edit self) {
 fn World.cut_out(edit self, wire: [Link]) {
   proved require @paper is :plan(_)
 
+  if @is_planning_later_sheet() { @element = Element() }
+  if edit @run is some(run) { run.add(wire.list(), @toaster.slice) }
   @paper = :bare
   @inventor = Inventor(stencil.strokes_for(stencil.slots_for(wire)))
   @toaster.watts = stencil.watts_for(wire)
+}
+
+pub fn World.is_running(self) -> Bool { @run is some(run) and run.is_going }
+
+// The last sheet stays under the paper until she has planned the next, in case she's interrupted.
+pub fn World.is_planning_later_sheet(self) -> Bool {
+  @paper is :plan(_) and @run is some(run) and run.is_going and run.sheets > 0
+}
+
+fn World.review_slice(edit self) {
+  run = @run else return
+  if not run.is_going or not run.wants_another_sheet(@toaster.slice) { return @end_run() }
+  @paper = :plan(Plan(run.drawing.lines, aim: Aim(run.drawing, @toaster.slice)))
+}
+
+// She still finishes her first plan, and any sheet that she has begun to cut.
+fn World.end_run(edit self) {
+  if @is_planning_later_sheet() { @paper = :bare }
+  if edit @run is some(run) { run.end() }
 }
 
 pub fn World.step(edit self) {

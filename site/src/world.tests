@@ -1,6 +1,8 @@
 import shading { vec2 }
 import ./foil { Foil }
 import ./grid { Cell }
+import ./layers { step_until_popped }
+import ./run { ann, cutting_out, toasts_within }
 import ./strokes
 
 fn run(edit world: World, seconds: Int) {
@@ -344,4 +346,19 @@ test "the last sheet that the player cut can be got back, whatever else is done"
     chosen.obey(:begin(design))
     chosen.element.foil.pattern == cuts
   })
+}
+
+test "she leaves a sheet that melts, whether that's under the toast or under her next plan" {
+  set_time_limit(180s)
+  var world = cutting_out(ann())
+  is_under_plan = each(false, true)
+  while world.toaster.stage != :toasting { world.step() }
+  if is_under_plan {
+    while not world.is_planning_later_sheet() { world.step() }
+  }
+
+  world.element.foil.melt(grid.cell_at(2, 2))
+  if not is_under_plan { step_until_popped(edit world) }
+  expect not toasts_within(edit world, 10)
+  expect world.element.melted_count() == 1 and world.paper is :bare and not world.is_running()
 }

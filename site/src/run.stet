@@ -1,0 +1,36 @@
+// The sheets that the inventor cuts for one of the player's drawings, and when she has cut enough.
+import ./bread { Slice }
+import ./pencil { Pencil }
+import ./wire { Link }
+
+pub const most_sheets = 4
+
+// `wires` has one for each sheet that she has planned. `sheets` counts those that she has cut for
+// the slice in the toaster, and `printed_before` is what that had before the last of them.
+pub type Run {
+  pub readonly drawing: Pencil,
+  pub readonly wires: List<List<Link>> = [],
+  pub readonly sheets: Int = 0,
+  pub readonly is_going: Bool = true,
+  printed_before: Int = 0,
+}
+
+pub fn Run.new(take drawing: Pencil) -> Run { Run { drawing } }
+
+pub fn Run.end(edit self) { @is_going = false }
+
+pub fn Run.add(edit self, take wire: List<Link>, slice: Slice) {
+  @wires.push(wire)
+  @sheets += 1
+  @printed_before = @drawing.printed_on(slice)
+}
+
+// The next slice gets only the sheet that's in the clamps.
+pub fn Run.forget_slice(edit self) { @sheets = min(@sheets, 1) }
+
+pub fn Run.wants_another_sheet(self, slice: Slice) -> Bool {
+  @sheets < most_sheets
+    and slice.verdict() != :scorched
+    and @drawing.printed_on(slice) > @printed_before
+    and @drawing.needs_a_sheet(slice)
+}

@@ -1,0 +1,227 @@
+import shading { vec2 }
+import ./designs { Design }
+import ./foil { Pattern }
+import ./grid { cell_at, cell_count }
+import ./layers { is_no_paler, prints, step_until_popped }
+import ./strokes { Line, through }
+import ./toaster { Seconds }
+import ./world { Command, World }
+
+pub fn ann() -> List<Line> {
+  [
+    through([(12, 55), (19, 25), (26, 55)]),
+    through([(15, 44), (23, 44)]),
+    through([(32, 55), (32, 25), (46, 55), (46, 25)]),
+    through([(53, 55), (53, 25), (67, 55), (67, 25)]),
+  ]
+}
+
+pub fn star() -> List<Line> {
+  [through([(40, 12), (57, 66), (12, 32), (68, 32), (23, 66), (40, 12)])]
+}
+
+pub fn one_line() -> List<Line> { [through([(20, 40), (60, 40)])] }
+
+pub fn draw_and_cut_out(edit world: World, drawing: [Line]) {
+  world.obey(:begin(:drawing))
+  for line in drawing {
+    world.obey(:press(:knife, line[0], false))
+    for point in line[1..] { world.obey(:drag(point)) }
+    world.obey(:release)
+  }
+
+  world.obey(:pull_lever)
+}
+
+pub fn cutting_out(drawing: [Line], timer: Seconds = 10, seed: u32 = 1) -> World {
+  var world = World(seed)
+  world.obey(:set_timer(timer))
+  draw_and_cut_out(edit world, drawing)
+  world
+}
+
+// Returns each sheet that she toasts, with its power. None is changed while the lever is down, and
+// the slice only darkens, and stays off the string.
+pub fn finish_run(edit world: World) -> List<(Pattern, Int)> {
+  var sheets = List<(Pattern, Int)>()
+  hung = prints(world)
+  while world.is_running() {
+    before = copy world.toaster.slice
+    if world.toaster.stage == :toasting {
+      sheets.push((world.element.foil.pattern, world.toaster.watts))
+      step_until_popped(edit world)
+      expect world.element.foil.pattern == sheets[sheets.size - 1].0
+    } else {
+      world.step()
+    }
+
+    expect is_no_paler(before, world.toaster.slice) and prints(world) == hung
+  }
+
+  sheets
+}
+
+// This is worked out from the corners, at every tenth of a cell, and shares no code with Pencil.
+pub fn percent_printed(drawing: [Line], slice: Slice) -> F32 {
+  var printed = 0, all = 0
+  for point in drawing.flat_map(closely_traced) {
+    (column, row) = (point.x.to_int_clamped(), point.y.to_int_clamped())
+    all += 1
+    if [-81, -80, -79, -1, 0, 1, 79, 80, 81].any(
+      k => slice.browning[row * 80 + column + k] >= 0.3
+    ) {
+      printed += 1
+    }
+  }
+
+  100 * F32(printed) / F32(all)
+}
+
+fn closely_traced(line: Line) -> Line {
+  var points = Line()
+  for k in 1..line.size {
+    tenths = ((line[k] - line[k - 1]).length() * 10).to_int_clamped(1, 1000)
+    points.extend(strokes.curve(tenths, t => line[k - 1].mix(line[k], t)))
+  }
+
+  points
+}
+
+pub fn toasts_within(edit world: World, seconds: Int) -> Bool {
+  for _ in 0..seconds * 60 {
+    world.step()
+    if world.toaster.stage == :toasting { return true }
+  }
+
+  false
+}
+
+pub fn planning_second_sheet() -> World {
+  var world = cutting_out(ann())
+  step_until_popped(edit world)
+  for _ in 0..10 { world.step() }
+  expect world.is_planning_later_sheet()
+  world
+}
+
+test "a straight line takes one sheet" {
+  set_time_limit(120s)
+  var world = cutting_out(one_line())
+  expect finish_run(edit world).size == 1
+  expect percent_printed(one_line(), world.toaster.slice) == 100
+}
+
+test "ANN is printed whole, on one slice, with no stray marks" {
+  set_time_limit(300s)
+  var world = cutting_out(ann(), seed: each(1, 2, 3))
+  expect 2 <= finish_run(edit world).size <= 4
+  slice = copy world.toaster.slice
+  expect percent_printed(ann(), slice) >= 95 and percent_printed([ann()[1]], slice) == 100
+  expect world.element.melted_count() == 0 and slice.verdict() == :good
+  points = ann().flat_map(closely_traced)
+  for spot in 0..cell_count {
+    if slice.browning[spot] < 0.3 { continue }
+    expect points.any(point => (point - grid.center_of(spot)).length() <= 5)
+  }
+
+  expect prints(world).is_empty()
+  world.obey(:begin(:blank))
+  expect prints(world) == [slice]
+}
+
+test "she stops after a sheet that printed nothing, or scorched the slice" {
+  set_time_limit(180s)
+  (timer, verdict) = each((2, bread.Verdict.raw), (30, bread.Verdict.scorched))
+  var world = cutting_out(ann(), timer: timer)
+  expect finish_run(edit world).size == 1 and world.toaster.slice.verdict() == verdict
+  expect not toasts_within(edit world, 10)
+}
+
+test "she stops at four sheets, however much is missing" {
+  dots = List.filled_by(6, k => through([(20 + F32(k) * 5, 20)]))
+  var run = Run(Pencil(dots)), spots = List<grid.Cell>()
+  for sheet in 1..=4 {
+    run.add([], bread.marked(spots, 1))
+    expect not run.wants_another_sheet(bread.marked(spots, 1))
+    spots.push(cell_at(15 + sheet * 5, 20))
+    expect run.wants_another_sheet(bread.marked(spots, 1)) == (sheet < 4)
+  }
+}
+
+test "a stroke on the second sheet ends her run, and loses nothing" {
+  set_time_limit(180s)
+  var world = planning_second_sheet()
+  expect toasts_within(edit world, 10)
+  hers = copy world.element.foil.pattern
+  world.obey(:press(:knife, vec2(3, 75), false))
+  world.obey(:drag(vec2(6, 75)))
+  world.obey(:release)
+  expect world.toaster.stage == :toasting and not world.is_running()
+  for _ in 0..590 { world.step() }
+  expect world.toaster.stage == :toasting
+  step_until_popped(edit world)
+  expect not toasts_within(edit world, 10) and world.element.foil.pattern != hers
+  world.obey(:undo)
+  expect world.element.foil.pattern == hers
+  world.obey(:begin(:drawing))
+  world.obey(:undo)
+  expect world.sketch.lines() == cutting_out(ann()).sketch.lines()
+}
+
+test "while she plans a later sheet, a command ends her run and acts on the sheet in the clamps" {
+  set_time_limit(240s)
+  planning = planning_second_sheet()
+  (sheet, slice) = (planning.element.foil.pattern, planning.toaster.slice)
+  expect planning.can_pull_lever() and planning.toaster.stage == :popped
+  for (command, is_hung) in [
+    (Command.press(:knife, vec2(-9, -9), false), false),
+    (Command.undo, false),
+    (Command.set_touring(true), false),
+    (Command.pull_lever, true),
+    (Command.renew_foil, true),
+  ] {
+    var world = copy planning
+    world.obey(command)
+    expect not world.is_running() and world.paper is :bare and world.element.foil.pattern == sheet
+    expect prints(world) == if is_hung { [slice].list() } else { [] }
+    expect toasts_within(edit world, 2) == (command is :pull_lever) and world.paper is :bare
+  }
+
+  for command in [Command.set_watts(300), :set_timer(12), :set_same_slice(true), :release] {
+    var world = copy planning
+    world.obey(command)
+    expect world.is_planning_later_sheet()
+  }
+}
+
+test "if the lever ends her run before she has cut a sheet, that sheet is still toasted" {
+  set_time_limit(180s)
+  is_first = each(true, false)
+  var world = if is_first { cutting_out(ann()) } else { planning_second_sheet() }
+  while not is_first and not world.inventor.is_busy() { world.step() }
+  world.obey(:pull_lever)
+  step_until_popped(edit world)
+  expect world.run?.sheets == (if is_first { 1 } else { 2 }) and prints(world).is_empty()
+  expect not toasts_within(edit world, 10)
+}
+
+test "with Same slice on, she cuts only for what the slice doesn't have" {
+  set_time_limit(180s)
+  var world = cutting_out(one_line())
+  _ = finish_run(edit world)
+  before = world.toaster.slice.browning[cell_at(40, 40)]
+  world.obey(:set_same_slice(true))
+  drawing = one_line() + [through([(20, 60), (60, 60)])]
+  draw_and_cut_out(edit world, drawing)
+  expect finish_run(edit world).size == 1 and prints(world).is_empty()
+  expect percent_printed(drawing, world.toaster.slice) == 100
+  expect world.toaster.slice.browning[cell_at(40, 40)] < before + 0.1
+}
+
+test "her own doodles get one sheet" {
+  set_time_limit(120s)
+  var world = World(1)
+  world.obey(:begin(Design.sailboat))
+  step_until_popped(edit world)
+  expect not toasts_within(edit world, 10)
+}
