@@ -1,4 +1,4 @@
-import test_tabs { BrowserTab, css, open_blank_tab, open_tab, wait }
+import test_tabs { BrowserTab, becomes_true, css, open_blank_tab, open_tab, wait }
 import ./viewing {
   Spot, choose_design, color, colors_down, drag, hour_shown, hue, is_knob, look_after, main_hue,
   on_foil, on_slice, open_kitchen, point,
@@ -550,4 +550,31 @@ test "Same slice works by keyboard, stops the tour, and goes off at Watch" {
   tab.click("Watch")
   wait(100ms)
   expect not tab.is_checked("Same slice") and tab.attribute("Watch", "aria-pressed") == "true"
+}
+
+// A letter V, whose point the first sheet misses.
+fn cut_out_a_v(tab: BrowserTab) {
+  tab.click("Draw")
+  wait(100ms)
+  point(tab, on_foil(33, 20))
+  tab.pointer_down()
+  point(tab, on_foil(40, 60))
+  point(tab, on_foil(47, 20))
+  tab.pointer_up()
+  wait(100ms)
+  tab.click("Cut it out")
+}
+
+test "while she plans a second sheet, the paper has what's missing in pink, beside the slice" {
+  set_time_limit(300s)
+  tab = open_kitchen()
+  cut_out_a_v(tab)
+  expect becomes_true(20s, () => tab.has_text(css(".caption"), "Sheet 2. She's planning"))
+  look_after(tab, 1500ms)
+  (missing, printed) = (color(tab, on_foil(40, 59.5)), color(tab, on_foil(34.75, 30)))
+  expect missing.r > 200 and missing.g < 90 and missing.b > 140
+  expect hue(tab, on_foil(34.75, 30)) == :gray and printed.r < 150
+  expect hue(tab, on_slice(popped_up, 32, 34.75, 30)) == :brown
+  expect hue(tab, on_slice(popped_up, 32, 40, 60)) == :cream
+  expect not tab.is_disabled("Toast")
 }

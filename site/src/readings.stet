@@ -1,4 +1,5 @@
 // What the page says about the world, in numbers and in words.
+import ./bread { Verdict }
 import ./dimmer
 import ./element { Element }
 import ./foil { Foil }
@@ -52,11 +53,12 @@ pub fn caption(world: World) -> Text {
     :sketch if world.sketch.is_empty() and world.sketch.can_undo() =>
       return "Draw a few bold lines, or press Undo to get your last drawing back."
     :sketch => return "Draw a few bold lines, and the inventor will work out the slots."
+    :plan(_) if world.is_planning_later_sheet() => return work_in_hand(world)
     :plan(_) => return "She's looking for one path from clamp to clamp that takes in every line."
     :bare => {}
   }
 
-  if world.inventor.is_busy() { return "{world.design.title}. {world.design.note}" }
+  if world.inventor.is_busy() { return work_in_hand(world) }
   if not dimmer.joins_clamps(world.element.foil) {
     var unmelted = Foil()
     unmelted.cut_to(world.element.foil.pattern)
@@ -67,11 +69,41 @@ pub fn caption(world: World) -> Text {
     return "No metal joins the clamps. Lay tape from one to the other."
   }
 
-  if world.toaster.stage == :popped { return world.toaster.slice.verdict().words }
+  (slice, has_popped) = (world.toaster.slice, world.toaster.stage == :popped)
+  if has_popped and (world.run is none or slice.verdict() is :raw | :scorched) {
+    return slice.verdict().words
+  }
+
   melted = world.element.melted_count()
   if melted > 0 {
     return "{melted.with_noun("cell has", "cells have")} melted."
   }
 
+  if has_popped and world.run is some(run) and not run.is_going {
+    return outcome(slice.verdict(), run.drawing.percent_on(slice), run.sheets)
+  }
+
+  work_in_hand(world)
+}
+
+fn work_in_hand(world: World) -> Text {
+  if world.run is some(run) and run.is_going {
+    so_far = "{run.drawing.percent_on(world.toaster.slice)}% has printed so far."
+    if world.is_planning_later_sheet() {
+      return "Sheet {run.sheets + 1}. She's planning it for the pink parts. {so_far}"
+    }
+
+    return "{world.design.title}. Sheet {run.sheets}. {so_far}"
+  }
+
   "{world.design.title}. {world.design.note}"
+}
+
+const least_fine_percent = 90
+
+fn outcome(verdict: Verdict, percent: Int, sheets: Int) -> Text {
+  share = "{percent}% printed with {sheets.with_noun("sheet", "sheets")}"
+  if percent >= least_fine_percent { return "{verdict.words} {share}." }
+  if verdict == :good { return "Only {share}, so part is missing." }
+  "{verdict.words} {share}, so part is missing."
 }

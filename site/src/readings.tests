@@ -1,4 +1,6 @@
 import shading { vec2 }
+import ./layers { step_until_popped }
+import ./run { ann, cutting_out, finish_run, one_line, percent_printed, toasts_within }
 import ./tools
 
 fn run(edit world: World, seconds: Int) {
@@ -93,4 +95,76 @@ test "the caption counts the melted cells while the zipper holds" {
   world.obey(:begin(:zipper))
   while world.element.melted_count() < 2 { world.step() }
   expect caption(world) == "2 cells have melted."
+}
+
+fn percent_in(words: Str) -> Int {
+  figure = words.words().list().first_where(word => word.ends_with("%")) else panic("no share")
+  figure.replace("%", "").to_int() else panic("the share isn't whole")
+}
+
+fn gives_true_share(world: World) -> Bool {
+  F32(percent_in(caption(world))).is_near(percent_printed(ann(), world.toaster.slice), 2)
+}
+
+test "a straight line is a fine print, and all there" {
+  set_time_limit(120s)
+  var world = cutting_out(one_line())
+  _ = finish_run(edit world)
+  expect caption(world) == "A fine print. 100% printed with 1 sheet."
+}
+
+test "the caption follows her run, and then whatever slice is in the toaster" {
+  set_time_limit(240s)
+  var world = cutting_out(ann())
+  while not world.inventor.is_busy() { world.step() }
+  expect caption(world) == "Your drawing. Sheet 1. 0% has printed so far."
+  while not world.is_planning_later_sheet() { world.step() }
+  first = percent_in(caption(world))
+  expect caption(world)
+    == "Sheet 2. She's planning it for the pink parts. {first}% has printed so far."
+  expect gives_true_share(world)
+  expect toasts_within(edit world, 10)
+  expect caption(world) == "Your drawing. Sheet 2. {first}% has printed so far."
+  sheets = 1 + finish_run(edit world).size
+  expect caption(world)
+    == "A fine print. {percent_in(caption(world))}% printed with {sheets} sheets."
+  expect gives_true_share(world)
+
+  // Toast has only the last sheet to print with.
+  world.obey(:pull_lever)
+  step_until_popped(edit world)
+  expect caption(world).ends_with("% printed with 1 sheet, so part is missing.")
+  expect gives_true_share(world) and percent_in(caption(world)) < 60
+}
+
+test "a drawing that's popped up early has part missing, and gets no second sheet" {
+  set_time_limit(120s)
+  var world = cutting_out(ann())
+  expect toasts_within(edit world, 10)
+  run(edit world, 9)
+  world.obey(:pull_lever)
+  expect not toasts_within(edit world, 10)
+  percent = percent_in(caption(world))
+  expect caption(world) == "Only {percent}% printed with 1 sheet, so part is missing."
+  expect percent < 90 and gives_true_share(world)
+}
+
+test "a drawing that's raw, scorched or melted is captioned as that, with no share" {
+  set_time_limit(240s)
+  (timer, watts, words): (Int, Int?, Str) = each(
+    (2, none, "It's still bread."),
+    (30, none, "Scorched. Try less power, or less time."),
+    (4, some(2500), "It melted right through. Tape round the break, or take fresh foil."),
+  )
+  var world = cutting_out(ann(), timer: timer)
+  expect toasts_within(edit world, 10)
+  if watts is some(more) { world.obey(:set_watts(more)) }
+  expect finish_run(edit world).size == 1 and caption(world) == words
+}
+
+test outcome {
+  :good, 90, 3  => "A fine print. 90% printed with 3 sheets."
+  :good, 89, 4  => "Only 89% printed with 4 sheets, so part is missing."
+  :faint, 95, 1 => "A faint print. Try narrower metal, or more power. 95% printed with 1 sheet."
+  :faint, 7, 2  => "A faint print. Try narrower metal, or more power. 7% printed with 2 sheets, so part is missing."
 }

@@ -43,8 +43,8 @@ fn draw_bench(edit pass: RenderPass, world: World, layout: Layout, pixel_size: F
   foil_art.draw(edit pass, world.element, pixel_size)
   tracer_art.draw(edit pass, world.specks)
   match world.paper {
-    :sketch => sketch_art.draw(edit pass, world.sketch.lines(), [], pixel_size)
-    :plan(plan) => sketch_art.draw(edit pass, plan.drawing, plan.shown, pixel_size)
+    :sketch => sketch_art.draw(edit pass, world.sketch.lines(), [], [], pixel_size)
+    :plan(plan) => sketch_art.draw(edit pass, plan.drawing, plan.missing(), plan.shown, pixel_size)
     :bare => {}
   }
 

@@ -11,10 +11,18 @@ import ./wire { Link }
 data Dash { from: Vec2, to: Vec2, radius: F32, color: Rgb }
 
 const graphite = rgb(0.035, 0.035, 0.045)
+const faded_graphite = rgb(0.22, 0.22, 0.24)
+const missing_color = rgb(0.9, 0.01, 0.45)
 const lead_color = rgb(0.05, 0.25, 0.9)
 const ribbon_color = rgb(1, 0.25, 0.02)
 
-pub fn draw(edit pass: RenderPass, drawing: [Line], wire: [Link], pixel_size: F32) {
+// If parts are `missing`, they're picked out in pink, and the rest of the drawing is faded.
+pub fn draw(edit pass: RenderPass, drawing: [Line], missing: [Line], wire: [Link], pixel_size: F32) {
+  pencil = if missing.is_empty() { graphite } else { faded_graphite }
+  dashes = wire_dashes(wire)
+    + drawing.flat_map(line => dashes_of(line, 0.42, pencil))
+    + missing.flat_map(line => dashes_of(line, 1.05, shading.white))
+    + missing.flat_map(line => dashes_of(line, 0.8, missing_color))
   pass.draw_quads(
     gpu.Buffer.of([Quad.square(paper_middle, paper_reach + 6)]),
     :premultiplied,
@@ -22,7 +30,7 @@ pub fn draw(edit pass: RenderPass, drawing: [Line], wire: [Link], pixel_size: F3
     (pixel, _) => paper(pixel.position_2d() - paper_middle, pixel_size),
   )
   pass.draw_quads(
-    gpu.Buffer.of(wire_dashes(wire) + drawing.flat_map(pencil_dashes)),
+    gpu.Buffer.of(dashes),
     :alpha,
     dash => Quad.stroke(dash.from, dash.to + 0.001, dash.radius + pixel_size),
     (pixel, dash) => {
@@ -42,12 +50,12 @@ fn paper(at: Vec2, pixel_size: F32) -> Rgba {
   paint.over(shade, color, cover(edge, pixel_size) * 0.85)
 }
 
-fn pencil_dashes(line: Line) -> List<Dash> {
+fn dashes_of(line: Line, radius: F32, color: Rgb) -> List<Dash> {
   List.filled_by(line.size, k => Dash {
     from: line[max(k - 1, 0)],
     to: line[k],
-    radius: 0.42,
-    color: graphite,
+    radius,
+    color,
   })
 }
 
