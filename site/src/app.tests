@@ -578,3 +578,21 @@ test "while she plans a second sheet, the paper has what's missing in pink, besi
   expect hue(tab, on_slice(popped_up, 32, 40, 60)) == :cream
   expect not tab.is_disabled("Toast")
 }
+
+test "Print again is offered after a run, and works by keyboard" {
+  set_time_limit(180s)
+  tab = open_tab("/")
+  tab.set_frame_rate(20)
+  tab.type("Timer", "2")
+  tab.click("Draw")
+  tab.press_in(css("canvas"), "space")
+  wait(100ms)
+  tab.click("Cut it out")
+  wait(3s)
+  expect tab.is_disabled("Print again")
+  expect becomes_true(10s, () => not tab.is_disabled("Print again"))
+  tab.press_in("Print again", "enter")
+  wait(300ms)
+  expect tab.texts(css(".caption")) == ["Your drawing. Sheet 1. 0% has printed so far."]
+  expect tab.is_disabled("Print again")
+}

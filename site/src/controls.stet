@@ -17,6 +17,7 @@ pub data Dials {
   is_sketching: Bool = false,
   can_pull_lever: Bool = true,
   can_undo: Bool = false,
+  can_print_again: Bool = false,
   has_cuts: Bool = false,
 }
 
@@ -50,6 +51,7 @@ pub fn exchange_with(edit world: World) {
     is_sketching: world.paper is :sketch,
     can_pull_lever: world.can_pull_lever(),
     can_undo: world.can_undo(),
+    can_print_again: world.can_print_again(),
     has_cuts: world.players_cuts() is not none,
   }
 

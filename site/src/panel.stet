@@ -144,6 +144,14 @@ view Sheets() {
 
 view Layers() {
   <div class="group" role="group" aria-label="Layers">
+    <button
+      disabled={not controls.dials.can_print_again}
+      data-tip="Cut and toast all the sheets for your drawing again"
+      on.click={controls.send(:print_again)}
+    >
+      <Icon name={icons.layers}/>
+      "Print again"
+    </button>
     <label class="same-slice" data-tip="Leave the slice in, and print on top of what's there">
       <input
         type="checkbox"

@@ -79,7 +79,7 @@ pub fn caption(world: World) -> Text {
     return "{melted.with_noun("cell has", "cells have")} melted."
   }
 
-  if has_popped and world.run is some(run) and not run.is_going {
+  if has_popped and world.run is some(run) and not run.is_going() {
     return outcome(slice.verdict(), run.drawing.percent_on(slice), run.sheets)
   }
 
@@ -87,7 +87,7 @@ pub fn caption(world: World) -> Text {
 }
 
 fn work_in_hand(world: World) -> Text {
-  if world.run is some(run) and run.is_going {
+  if world.run is some(run) and run.is_going() {
     so_far = "{run.drawing.percent_on(world.toaster.slice)}% has printed so far."
     if world.is_planning_later_sheet() {
       return "Sheet {run.sheets + 1}. She's planning it for the pink parts. {so_far}"

@@ -225,3 +225,65 @@ test "her own doodles get one sheet" {
   step_until_popped(edit world)
   expect not toasts_within(edit world, 10)
 }
+
+test "Print again hangs up the star, and repeats its sheets on a new slice with no planning" {
+  set_time_limit(300s)
+  var world = cutting_out(star())
+  sheets = finish_run(edit world)
+  first = copy world.toaster.slice
+  expect percent_printed(star(), first) >= 92
+  world.obey(:set_watts(2500))
+  world.obey(:print_again)
+  expect prints(world) == [first] and world.toaster.slice == Slice()
+  expect world.inventor.is_busy() and not world.can_print_again()
+  var impatient = copy world
+  step_until_popped(edit impatient)
+  impatient.step()
+  expect impatient.inventor.is_busy() and impatient.paper is :bare
+
+  expect finish_run(edit world) == sheets
+  expect percent_printed(star(), world.toaster.slice).is_near(percent_printed(star(), first), 2)
+
+  // One that stops early still leaves every sheet for the next.
+  world.obey(:set_timer(2))
+  world.obey(:print_again)
+  expect finish_run(edit world) == sheets[..1]
+  expect world.can_print_again() and world.run?.wires.size == sheets.size
+}
+
+test "Print again has only the sheets that she cut, though part is still missing" {
+  set_time_limit(180s)
+  var world = planning_second_sheet()
+  world.obey(:print_again)
+  expect world.is_planning_later_sheet()
+  world.obey(:undo)
+  world.obey(:print_again)
+  expect finish_run(edit world).size == 1
+}
+
+test "Print again keeps the player's cuts, and is offered until something else is begun" {
+  set_time_limit(120s)
+  var world = cutting_out(one_line(), timer: 4)
+  expect not world.can_print_again()
+  hers = finish_run(edit world)[0].0
+  world.obey(:press(:punch, vec2(10, 70), false))
+  world.obey(:renew_foil)
+  world.obey(:pull_lever)
+  cuts = copy world.element.foil.pattern
+  world.obey(:print_again)
+  expect not world.can_undo() and world.players_cuts()?.pattern == cuts
+  expect finish_run(edit world)[0].0 == hers and world.can_print_again()
+  world.obey(:begin(each(:drawing, :kept)))
+  expect not world.can_print_again()
+}
+
+test "with Same slice on, Print again leaves the slice in" {
+  set_time_limit(120s)
+  var world = cutting_out(one_line(), timer: 4)
+  _ = finish_run(edit world)
+  first = copy world.toaster.slice
+  world.obey(:set_same_slice(true))
+  world.obey(:print_again)
+  expect world.toaster.slice.browning == first.browning
+  expect finish_run(edit world).size == 1 and prints(world).is_empty()
+}

@@ -17,7 +17,13 @@ const lead_color = rgb(0.05, 0.25, 0.9)
 const ribbon_color = rgb(1, 0.25, 0.02)
 
 // If parts are `missing`, they're picked out in pink, and the rest of the drawing is faded.
-pub fn draw(edit pass: RenderPass, drawing: [Line], missing: [Line], wire: [Link], pixel_size: F32) {
+pub fn draw(
+  edit pass: RenderPass,
+  drawing: [Line],
+  missing: [Line],
+  wire: [Link],
+  pixel_size: F32,
+) {
   pencil = if missing.is_empty() { graphite } else { faded_graphite }
   dashes = wire_dashes(wire)
     + drawing.flat_map(line => dashes_of(line, 0.42, pencil))
@@ -51,12 +57,7 @@ fn paper(at: Vec2, pixel_size: F32) -> Rgba {
 }
 
 fn dashes_of(line: Line, radius: F32, color: Rgb) -> List<Dash> {
-  List.filled_by(line.size, k => Dash {
-    from: line[max(k - 1, 0)],
-    to: line[k],
-    radius,
-    color,
-  })
+  List.filled_by(line.size, k => Dash { from: line[max(k - 1, 0)], to: line[k], radius, color })
 }
 
 fn wire_dashes(wire: [Link]) -> List<Dash> {

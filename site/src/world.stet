@@ -34,6 +34,7 @@ pub type Command =
   | renew_foil
   | set_touring(Bool)
   | set_same_slice(Bool)
+  | print_again
 
 // What's lying on top of the foil.
 pub type Paper = bare | sketch | plan(Plan)
@@ -116,6 +117,7 @@ pub fn World.obey(edit self, command: Command) {
     :renew_foil => @renew_foil()
     :set_touring(is_on) => (@is_touring, @is_same_slice) = (is_on, @is_same_slice and not is_on)
     :set_same_slice(is_on) => @is_same_slice = is_on
+    :print_again => @print_again()
   }
 }
 
@@ -256,26 +258,41 @@ fn World.hurry_inventor(edit self) {
 }
 
 fn World.cut_out(edit self, wire: [Link]) {
-  proved require @paper is :plan(_)
+  if edit @run is some(run) {
+    if run.is_going() and run.sheets > 0 { @element = Element() }
+    run.add(wire, @toaster.slice)
+  }
 
-  if @is_planning_later_sheet() { @element = Element() }
-  if edit @run is some(run) { run.add(wire.list(), @toaster.slice) }
   @paper = :bare
   @inventor = Inventor(stencil.strokes_for(stencil.slots_for(wire)))
   @toaster.watts = stencil.watts_for(wire)
 }
 
-pub fn World.is_running(self) -> Bool { @run is some(run) and run.is_going }
+pub fn World.is_running(self) -> Bool { @run is some(run) and run.is_going() }
 
 // The last sheet stays under the paper until she has planned the next, in case she's interrupted.
 pub fn World.is_planning_later_sheet(self) -> Bool {
-  @paper is :plan(_) and @run is some(run) and run.is_going and run.sheets > 0
+  @paper is :plan(_) and @run is some(run) and run.is_going() and run.sheets > 0
 }
 
 fn World.review_slice(edit self) {
   run = @run else return
-  if not run.is_going or not run.wants_another_sheet(@toaster.slice) { return @end_run() }
+  if not run.is_going() or not run.wants_another_sheet(@toaster.slice) { return @end_run() }
+  if run.next_wire() is some(wire) { return @cut_out(wire) }
   @paper = :plan(Plan(run.drawing.lines, aim: Aim(run.drawing, @toaster.slice)))
+}
+
+pub fn World.can_print_again(self) -> Bool {
+  @run is some(run) and not run.is_going() and not run.wires.is_empty()
+}
+
+fn World.print_again(edit self) {
+  if not @can_print_again() { return }
+  @kept = @players_cuts()
+  @change_sheet(Element())
+  @player = Player()
+  if edit @run is some(run) { run.repeat() }
+  if @run?.next_wire() is some(wire) { @cut_out(wire) }
 }
 
 // She still finishes her first plan, and any sheet that she has begun to cut.

@@ -211,6 +211,7 @@ type Deed =
   | renew_foil
   | set_touring(Bool)
   | set_same_slice(Bool)
+  | print_again
 
 fn command_for(deed: Deed) -> Command {
   match deed {
@@ -225,6 +226,7 @@ fn command_for(deed: Deed) -> Command {
     :renew_foil => :renew_foil
     :set_touring(is_on) => :set_touring(is_on)
     :set_same_slice(is_on) => :set_same_slice(is_on)
+    :print_again => :print_again
   }
 }
 
@@ -240,12 +242,14 @@ test "whatever the player does, the charge balances, the heat stays in range and
     }
 
     (melted, design) = (melted_cells(world), world.design)
+    is_reprint = deed == :print_again and world.can_print_again()
     world.obey(command_for(deed))
     for _ in 0..=pause { world.step() }
     sheet = world.element
     expect sheet.foil.entered == sheet.foil.left + sheet.foil.stored()
     expect sheet.temperatures.all(degrees => 0 <= degrees <= 1400)
-    if deed is :begin(_) | :renew_foil or (world.is_touring and world.design != design) { continue }
+    if deed is :begin(_) | :renew_foil or is_reprint { continue }
+    if world.is_touring and world.design != design { continue }
     expect melted.all(
       cell => sheet.foil.materials[cell] == :melted and sheet.foil.heating(cell) == 0
     )
