@@ -28,14 +28,17 @@ html, body { margin: 0; height: 100%; }
 .stage canvas:focus-visible ~ .hint, .stage canvas:not(:focus-visible) ~ .keys { display: none; }
 
 .panel { display: flex; flex-wrap: wrap; align-items: center; justify-content: space-between; gap: 0.5rem 1.25rem; padding: 0.6rem 1.25rem; }
+.half { display: flex; flex-wrap: wrap; justify-content: center; gap: inherit; }
 .group { display: flex; align-items: center; gap: 0.5rem; }
 .panel button[aria-pressed="true"] { color: #ffc070; background: #4a3114; }
 .dial { width: 7.5rem; gap: 0; margin-right: 0.5rem; font-size: 0.8rem; }
 .dial span { display: flex; justify-content: space-between; }
 .lever { width: 6rem; }
+.same-slice { margin-left: 0.25rem; white-space: nowrap; }
 
-@media (max-width: 1380px) {
-  .wordy { display: none; }
+/* The panel's halves no longer fit side by side. */
+@media (max-width: 1600px) {
+  .panel { justify-content: center; }
 }
 
 /* The caption keeps room for the longest one, so that the foil doesn't move under a stroke. */
@@ -44,7 +47,8 @@ html, body { margin: 0; height: 100%; }
 }
 
 @media (max-width: 1100px) {
-  .panel { justify-content: center; column-gap: 0.75rem; }
+  .wordy { display: none; }
+  .panel { column-gap: 0.75rem; }
   .dial { width: 6.5rem; }
 }
 

@@ -477,18 +477,22 @@ test "the foil stays put when a long caption comes" {
   wait(100ms)
   tab.click("Cut it out")
   wait(3200ms)
-  expect tab.has_text(css(".caption"), "Your drawing.")
+  tab.press_in(css("canvas"), "ctrl+z")
+  wait(300ms)
+  expect tab.has_text(css(".caption"), "Your drawing. Its lines")
   expect tab.bounding_box(css("canvas")) == stage
 }
 
 // These include the first width after each change of layout.
-const widths = [320, 360, 381, 481, 600, 801, 1000, 1101, 1301, 1381, 1920]
+const widths = [320, 360, 381, 481, 600, 801, 1000, 1101, 1301, 1381, 1601, 1920]
 
 fn stages_at_each_width(tab: BrowserTab) -> List<(Int, F64, F64)> {
   widths
     .map(width => {
       tab.resize(width, 700)
-      for label in ["Knife", "Undo", "Draw", "Watch", "Power", "Timer"] {
+      for label in [
+        "Knife", "Undo", "Draw", "Watch", "Print again", css(".same-slice"), "Power", "Timer",
+      ] {
         box = tab.bounding_box(label)
         expect (width, label, 0 <= box.x and box.x + box.width <= F64(width))
           == (width, label, true)
@@ -515,8 +519,10 @@ test "at any width the controls fit, and the foil is where it is whatever the ca
   tab.click("Cut it out")
   wait(3200ms)
 
-  // This is the longest caption.
-  expect tab.has_text(css(".caption"), "Your drawing.")
+  // This is the longest caption, which comes once her run is over.
+  tab.press_in(css("canvas"), "ctrl+z")
+  wait(300ms)
+  expect tab.has_text(css(".caption"), "Your drawing. Its lines")
   expect stages_at_each_width(tab) == stages
 }
 
@@ -569,7 +575,7 @@ test "while she plans a second sheet, the paper has what's missing in pink, besi
   set_time_limit(300s)
   tab = open_kitchen()
   cut_out_a_v(tab)
-  expect becomes_true(20s, () => tab.has_text(css(".caption"), "Sheet 2. She's planning"))
+  expect becomes_true(20s, () => tab.has_text(css(".caption"), "planning the pink parts"))
   look_after(tab, 1500ms)
   (missing, printed) = (color(tab, on_foil(40, 59.5)), color(tab, on_foil(34.75, 30)))
   expect missing.r > 200 and missing.g < 90 and missing.b > 140
@@ -595,4 +601,14 @@ test "Print again is offered after a run, and works by keyboard" {
   wait(300ms)
   expect tab.texts(css(".caption")) == ["Your drawing. Sheet 1. 0% has printed so far."]
   expect tab.is_disabled("Print again")
+}
+
+test "the tools and Fresh foil show their names at 1200 pixels, and the layers' controls at 320" {
+  tab = open_tab("/")
+  tab.resize(1200, 700)
+  expect tab.texts(css(".wordy")) == ["Knife", "Punch", "Perforator", "Tape", "Fresh foil"]
+  expect tab.bounding_boxes(css(".wordy")).all(box => box.width > 20)
+  tab.resize(320, 568)
+  expect not tab.is_visible(css(".wordy", text: "Knife"))
+  expect tab.texts(css("[aria-label=Layers] > *")) == ["Print again", "Same slice"]
 }

@@ -47,10 +47,14 @@ pub fn hear_key(event: KeyEvent) {
 
 pub view Panel() {
   <footer class="panel">
-    <Tools/>
-    <Sheets/>
-    <Layers/>
-    <ToasterDials/>
+    <div class="half">
+      <Tools/>
+      <Sheets/>
+    </div>
+    <div class="half">
+      <Layers/>
+      <ToasterDials/>
+    </div>
   </footer>
 }
 

@@ -88,12 +88,12 @@ pub fn caption(world: World) -> Text {
 
 fn work_in_hand(world: World) -> Text {
   if world.run is some(run) and run.is_going() {
-    so_far = "{run.drawing.percent_on(world.toaster.slice)}% has printed so far."
+    share = "{run.drawing.percent_on(world.toaster.slice)}% has printed"
     if world.is_planning_later_sheet() {
-      return "Sheet {run.sheets + 1}. She's planning it for the pink parts. {so_far}"
+      return "Sheet {run.sheets + 1}. {share}, and she's planning the pink parts."
     }
 
-    return "{world.design.title}. Sheet {run.sheets}. {so_far}"
+    return "{world.design.title}. Sheet {run.sheets}. {share} so far."
   }
 
   "{world.design.title}. {world.design.note}"
@@ -104,6 +104,5 @@ const least_fine_percent = 90
 fn outcome(verdict: Verdict, percent: Int, sheets: Int) -> Text {
   share = "{percent}% printed with {sheets.with_noun("sheet", "sheets")}"
   if percent >= least_fine_percent { return "{verdict.words} {share}." }
-  if verdict == :good { return "Only {share}, so part is missing." }
-  "{verdict.words} {share}, so part is missing."
+  "{if verdict == :faint { "A faint print. " } else { "" }}Only {share}, so part is missing."
 }

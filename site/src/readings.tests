@@ -121,7 +121,7 @@ test "the caption follows her run, and then whatever slice is in the toaster" {
   while not world.is_planning_later_sheet() { world.step() }
   first = percent_in(caption(world))
   expect caption(world)
-    == "Sheet 2. She's planning it for the pink parts. {first}% has printed so far."
+    == "Sheet 2. {first}% has printed, and she's planning the pink parts."
   expect gives_true_share(world)
   expect toasts_within(edit world, 10)
   expect caption(world) == "Your drawing. Sheet 2. {first}% has printed so far."
@@ -166,5 +166,5 @@ test outcome {
   :good, 90, 3  => "A fine print. 90% printed with 3 sheets."
   :good, 89, 4  => "Only 89% printed with 4 sheets, so part is missing."
   :faint, 95, 1 => "A faint print. Try narrower metal, or more power. 95% printed with 1 sheet."
-  :faint, 7, 2  => "A faint print. Try narrower metal, or more power. 7% printed with 2 sheets, so part is missing."
+  :faint, 7, 2  => "A faint print. Only 7% printed with 2 sheets, so part is missing."
 }
