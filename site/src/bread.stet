@@ -13,10 +13,18 @@ const seconds_to_brown: F32 = 8
 const least_warmth: F32 = 0.04
 
 pub type Slice { warmth: List<F32>, pub readonly browning: List<F32> }
+  claim every method { only_darkens(old self, self) }
 
 pub fn Slice.new() -> Slice {
   zeros = List.filled(cell_count, F32(0))
   Slice { warmth: zeros, browning: zeros }
+}
+
+// No spot has faded. That leaves out one whose browning is no longer a number.
+pub spec fn only_darkens(before: Slice, after: Slice) -> Bool {
+  after.browning.size == before.browning.size and every spot, was in before.browning {
+    after.browning[spot] >= was or after.browning[spot].is_nan()
+  }
 }
 
 // A spot is warmed by the cell that it faces, by its neighbors, and a little by the whole element.

@@ -22,7 +22,14 @@ pub fn Gallery.hang(edit self, take slice: Slice) {
   @next_peg = (@next_peg + 1) % peg_count
 }
 
+pub spec fn has_same_prints(before: Gallery, after: Gallery) -> Bool {
+  after.hanging.size == before.hanging.size
+    and every k, print in before.hanging { identical(after.hanging[k].slice, print.slice) }
+}
+
 pub fn Gallery.step(edit self) {
+  claim has_same_prints(old self, self)
+
   for edit print in @hanging { print.age += step_seconds }
   if edit @falling is some(print) { print.age += step_seconds }
   if @falling is some(print) and print.age > 2 { @falling = none }

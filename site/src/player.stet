@@ -31,6 +31,10 @@ pub fn Player.release(edit self) { (@hand, @twin) = (none, none) }
 
 pub fn Player.can_undo(self) -> Bool { @shapes.can_undo() }
 
+pub spec fn is_hands_off(player: Player) -> Bool {
+  player.original is none and player.hand is none and player.twin is none
+}
+
 pub fn Player.has_changed(self, foil: Foil) -> Bool {
   @original is some(original) and original != foil.pattern
 }

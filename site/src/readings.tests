@@ -120,8 +120,7 @@ test "the caption follows her run, and then whatever slice is in the toaster" {
   expect caption(world) == "Your drawing. Sheet 1. 0% has printed so far."
   while not world.is_planning_later_sheet() { world.step() }
   first = percent_in(caption(world))
-  expect caption(world)
-    == "Sheet 2. {first}% has printed, and she's planning the pink parts."
+  expect caption(world) == "Sheet 2. {first}% has printed, and she's planning the pink parts."
   expect gives_true_share(world)
   expect toasts_within(edit world, 10)
   expect caption(world) == "Your drawing. Sheet 2. {first}% has printed so far."

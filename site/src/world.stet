@@ -2,17 +2,18 @@
 import json { Json }
 import shading { Vec2 }
 import ./aim { Aim }
+import ./bread { only_darkens }
 import ./designs { Design }
 import ./dice { Dice }
 import ./element { Element }
 import ./foil { Pattern, is_same_sheet }
-import ./gallery { Gallery }
+import ./gallery { Gallery, has_same_prints }
 import ./grid
 import ./inventor { Inventor }
 import ./motes { Air }
 import ./pencil { Pencil }
 import ./plan { Plan }
-import ./player { Player }
+import ./player { Player, is_hands_off }
 import ./run { Run }
 import ./sketch { Sketch }
 import ./stencil
@@ -69,11 +70,32 @@ pub type World {
   claim if @inventor.is_busy() or @paper is not :bare { @toaster.stage != :toasting }
   // She only cuts once the paper is out of the way.
   claim @paper is :bare or not @inventor.is_busy()
-  // The foil stays in its clamps, and so what has melted stays dead. The last three of these bring
-  // a new sheet, and the first three say when they call for one.
-  claim every method except [obey, step, let_inventor_work, begin, renew_foil, change_sheet] {
-    keeps_sheet(old self, self)
-  }
+  // Her run only goes on while the player has left its sheet alone.
+  claim if is_mid_run(@run) { is_hands_off(@player) }
+  claim if @run is not none { @design == :drawing and @paper is not :sketch }
+  claim if @paper is :sketch { @design == :drawing and is_hands_off(@player) }
+  claim not (@is_touring and @is_same_slice)
+  // The foil stays in its clamps, and so what has melted stays dead. The last five of these bring
+  // a new sheet, and the first four say when they call for one.
+  claim every method except [
+    obey,
+    step,
+    let_inventor_work,
+    review_slice,
+    cut_out,
+    print_again,
+    begin,
+    renew_foil,
+    change_sheet,
+  ] { keeps_sheet(old self, self) }
+
+spec fn is_mid_run(run: Run?) -> Bool { run is some(hers) and hers.is_going() }
+
+// The slice is still in the toaster, no paler than it was, and the string has gained nothing.
+spec fn keeps_slice(before: World, after: World) -> Bool {
+  only_darkens(before.toaster.slice, after.toaster.slice)
+    and has_same_prints(before.gallery, after.gallery)
+}
 
 spec fn keeps_sheet(before: World, after: World) -> Bool {
   is_same_sheet(before.element.foil, after.element.foil)
@@ -89,6 +111,15 @@ spec fn tour_moves_on(before: World, after: World) -> Bool {
   before.is_touring and before.toaster.stage != :toasting and after.design != before.design
 }
 
+// Her run takes a new sheet only while the lever is up, and never one that has melted or that the
+// player has changed.
+spec fn run_may_move_on(world: World) -> Bool {
+  is_mid_run(world.run)
+    and world.toaster.stage != :toasting
+    and not world.player.has_changed(world.element.foil)
+    and every cell in 0..grid.cell_count { world.element.foil.materials[cell] != :melted }
+}
+
 // It opens with a heart already cut, and the lever on its way down.
 pub fn World.new(seed: u32, take sketch: Sketch = Sketch(), take kept: Cuts? = none) -> World {
   var element = Element(), toaster = Toaster()
@@ -98,9 +129,24 @@ pub fn World.new(seed: u32, take sketch: Sketch = Sketch(), take kept: Cuts? = n
 }
 
 pub fn World.obey(edit self, command: Command) {
-  claim command is :begin(_) | :renew_foil or keeps_sheet(old self, self)
+  spec is_reprint = command is :print_again and not is_mid_run(old @run)
+  claim command is :begin(_) | :renew_foil or is_reprint or keeps_sheet(old self, self)
   claim if command is :renew_foil { is_renewed(old self, self) }
   claim @is_touring == (command is :set_touring(true))
+  claim if @is_same_slice or (is_mid_run(old @run) and is_mid_run(@run)) {
+    keeps_slice(old self, self)
+  }
+
+  // Only these leave her run going.
+  claim if is_mid_run(old @run) {
+    is_mid_run(@run)
+      == (command is :set_watts(_)
+        | :set_timer(_)
+        | :set_same_slice(_)
+        | :drag(_)
+        | :release
+        | :print_again)
+  }
 
   // Whatever else the player does, she stands back.
   @is_touring = false
@@ -126,6 +172,8 @@ fn ends_run(command: Command) -> Bool {
 }
 
 fn World.press(edit self, tool: Tool, at: Vec2, is_mirrored: Bool) {
+  proved require not is_mid_run(@run)
+
   if @paper is :sketch { @sketch.press(at, is_mirrored) }
   if @paper is not :bare { return }
   @hurry_inventor()
@@ -156,6 +204,8 @@ pub fn World.can_pull_lever(self) -> Bool {
 
 // A drawing has to be cut out before it can be toasted.
 fn World.pull_lever(edit self) {
+  proved require not is_mid_run(@run)
+
   if not @can_pull_lever() { return }
   if @paper is :sketch {
     @hang_up_toast()
@@ -172,6 +222,12 @@ fn World.pull_lever(edit self) {
 }
 
 fn World.hang_up_toast(edit self) {
+  // What goes on the string is the slice from the toaster, which is left with fresh bread.
+  claim keeps_slice(old self, self) or @toaster.slice.browning.all(spot => spot == 0)
+  claim has_same_prints(old @gallery, @gallery)
+    or (not @toaster.has_toast()
+      and identical(@gallery.hanging.last()?.slice, some(old @toaster.slice)))
+
   if @is_same_slice { return @toaster.leave_in() }
   toast = @toaster.reload() else return
   if toast.verdict() != :raw { @gallery.hang(toast) }
@@ -224,7 +280,9 @@ fn World.renew_foil(edit self) {
 }
 
 fn World.let_inventor_work(edit self) {
-  claim keeps_sheet(old self, self) or tour_moves_on(old self, self)
+  claim keeps_sheet(old self, self) or tour_moves_on(old self, self) or run_may_move_on(old self)
+  claim if old @is_same_slice or is_mid_run(old @run) { keeps_slice(old self, self) }
+  claim if old @toaster.stage == :toasting { identical(@element, old @element) }
 
   // A sheet that has melted stays in the clamps, even if it gave way after the toast had popped.
   is_between_toastings = @is_running() and @toaster.stage != :toasting
@@ -242,6 +300,8 @@ fn World.let_inventor_work(edit self) {
 
 fn World.let_inventor_cut(edit self) {
   proved require @inventor.is_busy()
+  claim is_mid_run(@run) == is_mid_run(old @run)
+  claim if @is_same_slice or @run is not none { keeps_slice(old self, self) }
 
   @inventor.step(edit @element.foil)
   if @inventor.is_busy() or @design == :bare { return }
@@ -254,10 +314,15 @@ fn World.let_inventor_cut(edit self) {
 // Half a design can melt at the whole one's power, and her later cuts would spoil the player's
 // strokes. So she finishes at once if the player takes a tool or the lever.
 fn World.hurry_inventor(edit self) {
+  claim is_mid_run(@run) == is_mid_run(old @run)
+  claim if @is_same_slice { keeps_slice(old self, self) }
+
   while @inventor.is_busy() { @let_inventor_cut() }
 }
 
 fn World.cut_out(edit self, wire: [Link]) {
+  proved require @toaster.stage != :toasting
+
   if edit @run is some(run) {
     if run.is_going() and run.sheets > 0 { @element = Element() }
     run.add(wire, @toaster.slice)
@@ -276,6 +341,8 @@ pub fn World.is_planning_later_sheet(self) -> Bool {
 }
 
 fn World.review_slice(edit self) {
+  proved require @toaster.stage != :toasting and not @inventor.is_busy()
+
   run = @run else return
   if not run.is_going() or not run.wants_another_sheet(@toaster.slice) { return @end_run() }
   if run.next_wire() is some(wire) { return @cut_out(wire) }
@@ -302,7 +369,9 @@ fn World.end_run(edit self) {
 }
 
 pub fn World.step(edit self) {
-  claim keeps_sheet(old self, self) or tour_moves_on(old self, self)
+  claim keeps_sheet(old self, self) or tour_moves_on(old self, self) or run_may_move_on(old self)
+  claim if old @is_same_slice or is_mid_run(old @run) { keeps_slice(old self, self) }
+  claim if old @toaster.stage == :toasting { @element.foil.pattern == old @element.foil.pattern }
   claim @is_touring == old @is_touring
 
   @let_inventor_work()
