@@ -18,10 +18,13 @@ const plate_width: F32 = 7.5
 const near: F32 = 2.5
 const far: F32 = 5
 
-// On a later sheet each point also gets a share of its line's worth. Otherwise she'd pass over a
-// short line such as the bar of an A, whose neighbors leave too little of it to call for a sheet.
-const point_worth = 36
-const line_worth = 3600
+// What a point is worth to her. A later sheet takes short lines first, such as the bar of an A.
+// Once its neighbors have printed, too little of it may be missing to call for another sheet.
+table worth_of(is_whole: Bool, line_size: Int) -> Int {
+  true  | _      => 40
+  false | 0..=15 => 1500
+  false | _      => 80
+}
 
 data Want { cell: Cell, worth: Int }
 
@@ -36,10 +39,8 @@ pub fn Aim.new(drawing: Pencil, slice: Slice) -> Aim {
   for line in drawing.lines {
     for point in line {
       cell = grid.cell_near(point)
-      if is_whole {
-        wants.push(Want { cell, worth: point_worth })
-      } else if not pencil.has_printed(point, slice) {
-        wants.push(Want { cell, worth: point_worth + line_worth / line.size })
+      if is_whole or not pencil.has_printed(point, slice) {
+        wants.push(Want { cell, worth: worth_of(is_whole, line.size) })
       }
 
       for other in grid.around(cell, 5) {
