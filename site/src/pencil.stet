@@ -22,6 +22,11 @@ pub fn Pencil.printed_on(self, slice: Slice) -> Int {
 
 // It's rounded down, so only a whole drawing gets 100.
 pub fn Pencil.percent_on(self, slice: Slice) -> Int {
+  spec all = @lines.sum(line => line.size)
+  claim if all > 0 {
+    result * all <= 100 * @printed_on(slice) < (result + 1) * all
+  }
+
   points = @lines.sum(line => line.size)
   if points == 0 { 100 } else { @printed_on(slice) * 100 / points }
 }
