@@ -52,9 +52,11 @@ pub table Verdict | words: Str {
   scorched        | "Scorched. Try less power, or less time."
 }
 
+pub fn Slice.marked_spots(self) -> Int { @browning.count(spot => spot > 0.15) }
+
 // A small print hasn't hundreds of spots, so a third of those that it has is enough to decide.
 pub fn Slice.verdict(self) -> Verdict {
-  marked = @browning.count(spot => spot > 0.15)
+  marked = @marked_spots()
   if @browning.count(spot => spot > burnt) > min(250, marked / 3) { return :scorched }
   if @browning.count(spot => spot > 0.5) > min(100, marked / 3) { return :good }
   if marked > 0 { :faint } else { :raw }

@@ -1,6 +1,6 @@
 // Compares a pencil drawing with a slice, to see how much of it has printed.
 import shading { Vec2 }
-import ./bread { Slice }
+import ./bread { Slice, Verdict }
 import ./grid
 import ./strokes { Line }
 
@@ -12,6 +12,8 @@ pub type Pencil { pub readonly lines: List<Line> }
 
 pub fn Pencil.new(drawing: [Line]) -> Pencil { Pencil { lines: drawing.map(strokes.evened) } }
 
+fn Pencil.size(self) -> Int { @lines.sum(line => line.size) }
+
 pub fn has_printed(point: Vec2, slice: Slice) -> Bool {
   grid.around(grid.cell_near(point), 1).any(spot => slice.browning[spot] >= bread.golden)
 }
@@ -22,13 +24,18 @@ pub fn Pencil.printed_on(self, slice: Slice) -> Int {
 
 // It's rounded down, so only a whole drawing gets 100.
 pub fn Pencil.percent_on(self, slice: Slice) -> Int {
-  spec all = @lines.sum(line => line.size)
-  claim if all > 0 {
-    result * all <= 100 * @printed_on(slice) < (result + 1) * all
+  claim if @size() > 0 {
+    result * @size() <= 100 * @printed_on(slice) < (result + 1) * @size()
   }
 
-  points = @lines.sum(line => line.size)
-  if points == 0 { 100 } else { @printed_on(slice) * 100 / points }
+  if @size() == 0 { 100 } else { @printed_on(slice) * 100 / @size() }
+}
+
+// The rush to charge a long wire can tinge the bread at its first neck, before the rest is warm.
+// That isn't a faint print of the drawing, which would mark several spots for each point.
+pub fn Pencil.verdict_on(self, slice: Slice) -> Verdict {
+  is_tinge = @printed_on(slice) == 0 and slice.marked_spots() < @size() / 2
+  if slice.verdict() == :faint and is_tinge { :raw } else { slice.verdict() }
 }
 
 // Whether a whole line is missing, or a long stretch of one.

@@ -48,3 +48,10 @@ test "a stretch runs on through the point where a line closes" {
   expect square.missing_from(slice).map(gap => gap.size) == [cells]
   expect square.needs_a_sheet(slice) == (cells == 4)
 }
+
+test "a tinge in one place is still bread, but a pale line or a golden spot is a faint print" {
+  line = Pencil([through([(10.5, 20.5), (49.5, 20.5)])])
+  (to, darkness, verdict): (Int, F32, Verdict) =
+    each((15, 0.2, Verdict.raw), (49, 0.2, Verdict.faint), (15, 0.3, Verdict.faint))
+  expect line.verdict_on(marked(in_row(20, 10, to), darkness)) == verdict
+}

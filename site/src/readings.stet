@@ -70,9 +70,8 @@ pub fn caption(world: World) -> Text {
   }
 
   (slice, has_popped) = (world.toaster.slice, world.toaster.stage == :popped)
-  if has_popped and (world.run is none or slice.verdict() is :raw | :scorched) {
-    return slice.verdict().words
-  }
+  verdict = if world.run is some(run) { run.drawing.verdict_on(slice) } else { slice.verdict() }
+  if has_popped and (world.run is none or verdict is :raw | :scorched) { return verdict.words }
 
   melted = world.element.melted_count()
   if melted > 0 {
@@ -80,7 +79,7 @@ pub fn caption(world: World) -> Text {
   }
 
   if has_popped and world.run is some(run) and not run.is_going() {
-    return outcome(slice.verdict(), run.drawing.percent_on(slice), run.sheets)
+    return outcome(verdict, run.drawing.percent_on(slice), run.sheets)
   }
 
   work_in_hand(world)

@@ -167,3 +167,10 @@ test outcome {
   :faint, 95, 1 => "A faint print. Try narrower metal, or more power. 95% printed with 1 sheet."
   :faint, 7, 2  => "A faint print. Only 7% printed with 2 sheets, so part is missing."
 }
+
+test "two seconds leave ANN still bread, even if the rush to charge it has left a tinge" {
+  set_time_limit(120s)
+  var world = cutting_out(ann(), timer: 2, seed: 3)
+  expect finish_run(edit world).size == 1 and caption(world) == "It's still bread."
+  expect world.toaster.slice.verdict() == :faint
+}
