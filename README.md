@@ -19,15 +19,16 @@ While the lever is up, a trickle of power shows where the current would go. The 
 
 ## Printing in layers
 - **What has printed.** A point of the pencil has printed when the spot that it's in, or one of the eight round that, is golden (0.3) or darker. The share is of the pencil's length, and is rounded down.
-- **Her run** starts at "Cut it out". Each time that the timer pops a sheet, she looks for a whole line, or a stretch of 4 cells or more, that's missing. She plans a new sheet for those, which are pink on the paper, and toasts the same slice again. She stops when there are none, after four sheets, or after a sheet that melted, left the slice scorched or printed nothing more. Her own designs get one sheet each.
+- **Her run** starts at "Cut it out". Each time that the timer pops a sheet, she looks for a whole line, or a stretch of 4 cells or more, that's missing. If there is one, she plans a new sheet for all that's missing, which is pink on the paper, and toasts the same slice again. She stops when there is none, after four sheets, or after a sheet that melted, left the slice scorched or printed nothing more. Her own designs get one sheet each.
 - **Ending it.** A stroke, Undo, the lever, Fresh foil, Draw, a design or Watch ends the run, and then does what it always does. The dials and Same slice don't end it. She drops the plan for a later sheet, and leaves the last one in the clamps. But she finishes her first plan, and any sheet that she has begun to cut.
-- **The caption** gives the sheet's number and the share, and at the end, the share and the number of sheets. Under 90% it says that part is missing, and never "fine". The captions for raw, scorched and melted come first.
+- **The caption** gives the sheet's number and the share, and at the end, the share and the number of sheets. Under 90% it says that part is missing, and never "fine". The captions for raw, scorched and melted come first, and a slice with only a tinge in one place counts as raw. After Toast, the share is of the new slice.
 - **Print again** repeats the sheets in order, each on new foil at the power that she picked for it, and stops early as a run does. It's offered between runs, until another design or drawing is begun or the page is reloaded. If you've changed the sheet in the clamps, that becomes "Your cuts". Toast uses only the sheet in the clamps.
 - **Same slice** is off at first. While it's on, nothing takes the slice out. What's on it counts as printed, so her first sheet is for the rest of a drawing, or for all of it if none is missing. Turning it on stops the tour, and Watch turns it off. Once it's off, the slice is hung up at the next Toast, Cut it out, Print again or new sheet, or before the design that she's cutting is toasted.
 
 ## Limits
 - **A dead end may print while it fills.** A thin neck that leads only to a large plate can glow at about 1,000 °C for five seconds, and print darker than the path that the current takes.
-- **She doesn't toast a plan unseen.** Her power is an estimate, and she only learns what a sheet prints from the slice. Four sheets may not be enough for a dense drawing.
+- **She doesn't toast a plan unseen.** Her power is an estimate, and she only learns what a sheet prints from the slice. In 300 trials of ANN at least 96% printed, always with the A's bar, but 3 left a golden spot just over 5 cells from the pencil. Dense drawings leave such marks more often.
+- **She leaves gaps of under 4 cells** once nothing longer is missing, so a drawing of very short lines can end under 90%.
 - **One sheet of cuts and one drawing are saved.** The prints and her runs aren't.
 
 ## The rules
@@ -37,17 +38,22 @@ The foil is 78 cells square, and its charges and currents are whole numbers. The
 - **The meters of charge are right** (readings.stet). In, Out and Stored are each less than a tenth of a coulomb from the foil's own count, and they add up. Writing each figure under its label is only tested.
 - **Current takes only connected metal** (foil.stet, laws.stet). It runs only between two cells of metal that share a side, and only metal holds charge. In a tick, an island with no clamp neither gains nor loses any.
 - **A dead end that has settled makes no heat** (laws.stet). Here a dead end is a region of any shape, with no clamp, that's joined to the rest through one cell. If a tick leaves its charges and currents unchanged, then no current runs in it. That it does settle is only tested, as below.
-- **A melted cell never conducts again** (foil.stet, world.stet). No tool, lever, dial or Undo, and no passing of time, brings it back or lets current cross its sides. Only a new sheet starts over, and a world has three ways to get one: choosing a design (Draw and "Your cuts" count), "Fresh foil", and the tour's next design. The tour moves on only while the lever is up, and any stroke, dial, lever or other command to the world but Watch stops it. Heat changes the foil's shape only by melting. The proof stops at `World`: that the page keeps one world, and that each control sends the right command, is only tested.
+- **A melted cell never conducts again** (foil.stet, world.stet). No tool, lever, dial or Undo, and no passing of time, brings it back or lets current cross its sides. Only a new sheet starts over, and a world has five ways to get one: choosing a design (Draw and "Your cuts" count), "Fresh foil", "Print again", the tour's next design, and her run's next sheet. The tour moves on only while the lever is up, and any stroke, dial, lever or other command to the world but Watch stops it. Heat changes the foil's shape only by melting. The proof stops at `World`: that the page keeps one world, and that each control sends the right command, is only tested.
 - **"Fresh foil" keeps the cuts** (foil.stet, world.stet), even those that were made across melted cells, and has no melted cell. Heat never changes which cells count as cut.
 - **The lever is never down while she's planning or cutting** (world.stet).
+- **Her run takes a new sheet only while the lever is up,** and never one that has melted or that the player has changed (world.stet). She cuts nothing while the lever is down. A stroke, Undo, the lever, Fresh foil, a design (Draw counts) or Watch ends the run, and no other command does.
+- **Browning never fades** (bread.stet, world.stet). Nothing that's done to a slice makes a spot paler, as long as its browning is still a number. During a run, and while Same slice is on, no spot of the slice in the toaster gets paler and the string gains nothing. The tour never goes on with Same slice on.
+- **Hanging up a slice leaves fresh bread in the toaster** (world.stet), and what goes on the string is the slice that was in it. That nothing else hangs one up, so that none is hung twice, is only tested.
+- **The share is rounded down** (pencil.stet). Which points count as printed, and that the caption gives the share of the slice in the toaster, are only tested. The caption is refreshed five times a second.
 
 These are only **tested**:
 
 - That a dead end's heat dies away, in generated rooms, in tracks and a plate that a cut or a melt breaks while the power is on, and in a track that fills the sheet. It makes heat while it fills with charge or empties, which can be enough to print (see Limits). That takes seconds for most, but the longest still makes over 1 W after 10 s at 200 W, and takes minutes to fall below 0.0001 W. Beside a live current it may never quite settle, since rounding stirs it by about a billionth of a watt. Cut loose, it stops altogether. It can also be warmed by the metal at its mouth.
 - Everything in floating point: turning current into heat, its spreading, when a cell melts, the supply, and the browning of the bread.
 - That her designs print, and what the caption says of the foil and the toast.
+- When she stops a run, which sheets Print again repeats, and that ANN and a star print whole, with no stray marks round ANN.
 - Undo, and keeping the player's drawing and cuts.
-- For generated scribbles, that her wire runs unbroken from clamp to clamp, that the slots leave the current no way round 16 cells of a line in a row, and that it prints without melting at the power that she picks. That power is an estimate, and nothing checks it as the world runs.
+- For generated scribbles, that her wire runs unbroken from clamp to clamp, that the slots leave the current no way round 16 cells of a line in a row, and that the first sheet prints without melting at the power that she picks. That power is an estimate, and nothing checks it as the world runs.
 - The picture and the page. Tests open it on a software GPU, and look for the main things in their places. They don't judge textures, shadows or the halo.
 
 No rule rests on a check at run time. The proofs say nothing of a call that panics, as a sum that overflowed would. The page hasn't been run on a real GPU or a real phone.
@@ -61,6 +67,7 @@ It's all in site/src. Start with world.stet, which steps everything, and scene.s
 | dimmer, element, bread, toaster | Power, heat, melting and toast |
 | tools, player, inventor, designs, doodles | Cutting the foil |
 | sketch, plan, wiring, wire, routes, stencil | From a drawing to its slots |
+| run, pencil, aim | Her sheets for one drawing, what has printed, and what the next is for |
 | app, controls, panel, readings, meters, shelf | The page, and what it saves |
 
-The page uses Stet's look, icons, menus, tooltips, shortcuts, storage and undo. The two dials are the browser's own sliders, and no other ready-made part has a job here.
+The page uses Stet's look, icons, menus, tooltips, shortcuts, storage and undo. The two dials and the switch are the browser's own, and no other ready-made part has a job here.
