@@ -129,7 +129,7 @@ pub fn World.new(seed: u32, take sketch: Sketch = Sketch(), take kept: Cuts? = n
 }
 
 pub fn World.obey(edit self, command: Command) {
-  spec is_reprint = command is :print_again and not is_mid_run(old @run)
+  spec is_reprint = command is :print_again and old @can_print_again()
   claim command is :begin(_) | :renew_foil or is_reprint or keeps_sheet(old self, self)
   claim if command is :renew_foil { is_renewed(old self, self) }
   claim @is_touring == (command is :set_touring(true))
