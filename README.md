@@ -9,6 +9,7 @@ A sheet of foil is clamped between two terminals and wired to a toaster. Cut slo
 ## What you can do
 - **Watch** the inventor cut and toast her ten designs. Each print is pegged on the string.
 - **Cut** the foil yourself, even while it's hot, with the knife, punch or perforator (keys 1 to 3). Tape (4) lays new foil, Mirror (M) doubles each stroke, and Undo takes one back. With no mouse, Tab to the foil, move the tool with the arrow keys, and hold Space to press it down. If she's still cutting, a stroke or the lever makes her finish at once.
+- **Flip** (F) turns the design in the clamps upside down, as below.
 - **Draw** a picture in pencil, and press "Cut it out". The inventor looks for one path that takes in all your lines, cuts the slots for it, and picks the power. One sheet can't carry lines that cross or turn sharply, so she prints in layers, as below. "Fresh foil" wipes the paper, and Undo on blank paper brings your last drawing back.
 - **Toast** (T, or click the toaster), and set the power and the timer. Too much power melts the foil. "Fresh foil" gives you the same cuts on a new sheet, with the damage gone.
 - **Print again** cuts and toasts all the sheets of her last run, on a new slice.
@@ -17,10 +18,17 @@ A sheet of foil is clamped between two terminals and wired to a toaster. Cut slo
 
 While the lever is up, a trickle of power shows where the current would go. The supply holds the power steady, and not the voltage, though it gives less than the dial says to a sheet of under 2 ohms, or one that would need over 600 V. It holds back if the rush to charge a long design gets too hot, and it drains the foil when the circuit is broken.
 
+## Flipping
+- **Every cut,** hers or the player's, goes at once from (x, y) to (x, 80 − y), whatever the tool and Mirror are set to. The lever may be up or down, and a toasting carries on. It's still the same sheet, so what has melted stays where it is.
+- **It counts as one stroke.** It stops the tour, ends her run, makes her finish first if she's cutting, and is kept in "Your cuts" if it changed anything. One Undo takes it back. It lifts a tool that's pressed down, and holding F flips only once.
+- **It never changes the slice, the string or the dials,** or pops the toast. So if Same slice went off while she was cutting a design, and the old toast is still in, she finishes cutting but leaves the lever up. Toast then hangs that slice up.
+- **While the paper is on the foil,** the button is disabled and F does nothing: the tour or her run goes on.
+- **Afterwards,** "Fresh foil" keeps the design flipped, and "Print again" prints a drawing the way up that it was drawn. While her sheet for a drawing is upside down, the caption gives no share, as for any other design. Another flip, or undoing this one, brings the share back.
+
 ## Printing in layers
 - **What has printed.** A point of the pencil has printed when the spot that it's in, or one of the eight round that, is golden (0.3) or darker. The share is of the pencil's length, and is rounded down.
 - **Her run** starts at "Cut it out". Each time that the timer pops a sheet, she looks for a whole line, or a stretch of 4 cells or more, that's missing. If there is one, she plans a new sheet for all that's missing, which is pink on the paper, and toasts the same slice again. She stops when there is none, after four sheets, or after a sheet that melted, left the slice scorched or printed nothing more. Her own designs get one sheet each.
-- **Ending it.** A stroke, Undo, the lever, Fresh foil, Draw, a design or Watch ends the run, and then does what it always does. The dials and Same slice don't end it. She drops the plan for a later sheet, and leaves the last one in the clamps. But she finishes her first plan, and any sheet that she has begun to cut.
+- **Ending it.** A stroke, a flip, Undo, the lever, Fresh foil, Draw, a design or Watch ends the run, and then does what it always does. The dials and Same slice don't end it. She drops the plan for a later sheet, and leaves the last one in the clamps. But she finishes her first plan, and any sheet that she has begun to cut.
 - **The caption** gives the sheet's number and the share, and at the end, the share and the number of sheets. Under 90% it says that part is missing, and never "fine". The captions for raw, scorched and melted come first, and a slice with only a tinge in one place counts as raw. After Toast, the share is of the new slice.
 - **Print again** repeats the sheets in order, each on new foil at the power that she picked for it, and stops early as a run does. It's offered between runs, until another design or drawing is begun or the page is reloaded. If you've changed the sheet in the clamps, that becomes "Your cuts". Toast uses only the sheet in the clamps.
 - **Same slice** is off at first. While it's on, nothing takes the slice out. What's on it counts as printed, so her first sheet is for the rest of a drawing, or for all of it if none is missing. Turning it on stops the tour, and Watch turns it off. Once it's off, the slice is hung up at the next Toast, Cut it out, Print again or new sheet, or before the design that she's cutting is toasted.
