@@ -187,6 +187,11 @@ pub fn Foil.cut_to(edit self, pattern: Pattern) {
   }
 }
 
+// Turns the pattern upside down. The metal isn't moved, so neither is what has melted.
+pub fn Foil.flip(edit self) {
+  @cut_to(List.filled_by(cell_count, cell => @pattern[grid.flipped(cell)]))
+}
+
 // ## Moving its charge
 
 // What a tick does. Away from the clamps, a cell's charge changes by just what crosses its sides.

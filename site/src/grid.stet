@@ -36,6 +36,11 @@ pub fn cell_near(point: Vec2) -> Cell {
 expect cell_near(center_of(cell_at(3, 70))) == cell_at(3, 70)
 expect cell_near(vec2(-5, 900)) == cell_at(0, 79)
 
+// The cell in the same column that's as far from the bottom as this one is from the top.
+pub fn flipped(cell: Cell) -> Cell { cell_at(cell % side, side - 1 - cell / side) }
+
+expect center_of(flipped(cell_near(vec2(3.5, 10.5)))) == vec2(3.5, 69.5)
+
 // How many moves a king would take to go between two cells.
 pub fn moves_between(a: Cell, b: Cell) -> Int {
   max((a % side - b % side).abs(), (a / side - b / side).abs())

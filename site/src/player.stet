@@ -16,10 +16,20 @@ pub type Player {
 pub fn Player.new() -> Player { Player { shapes: History<Pattern>.new(max_steps: 100) } }
 
 pub fn Player.press(edit self, edit foil: Foil, tool: Tool, at: Vec2, is_mirrored: Bool) {
-  if @original is none { @original = foil.pattern }
-  @shapes.record(foil.pattern)
+  @begin_stroke(foil)
   @hand = Hand.press(edit foil, tool, at)
   @twin = if is_mirrored { Hand.press(edit foil, tool, mirrored(at)) } else { none }
+}
+
+pub fn Player.flip(edit self, edit foil: Foil) {
+  @release()
+  @begin_stroke(foil)
+  foil.flip()
+}
+
+fn Player.begin_stroke(edit self, foil: Foil) {
+  if @original is none { @original = foil.pattern }
+  @shapes.record(foil.pattern)
 }
 
 pub fn Player.drag(edit self, edit foil: Foil, to: Vec2) {

@@ -27,6 +27,7 @@ pub type Command =
   | press(tool: Tool, at: Vec2, is_mirrored: Bool)
   | drag(Vec2)
   | release
+  | flip
   | undo
   | pull_lever
   | set_watts(Watts)
@@ -148,6 +149,8 @@ pub fn World.obey(edit self, command: Command) {
         | :print_again)
   }
 
+  if command is :flip and not @can_flip() { return }
+
   // Whatever else the player does, she stands back.
   @is_touring = false
   if ends_run(command) { @end_run() }
@@ -155,6 +158,7 @@ pub fn World.obey(edit self, command: Command) {
     :press(tool, at, is_mirrored) => @press(tool, at, is_mirrored)
     :drag(to) => @drag(to)
     :release => @release()
+    :flip => @flip()
     :undo => @undo()
     :pull_lever => @pull_lever()
     :set_watts(watts) => @toaster.watts = watts
@@ -168,7 +172,13 @@ pub fn World.obey(edit self, command: Command) {
 }
 
 fn ends_run(command: Command) -> Bool {
-  command is :press(_, _, _) | :undo | :pull_lever | :renew_foil | :begin(_) | :set_touring(_)
+  command is :press(_, _, _)
+    | :flip
+    | :undo
+    | :pull_lever
+    | :renew_foil
+    | :begin(_)
+    | :set_touring(_)
 }
 
 fn World.press(edit self, tool: Tool, at: Vec2, is_mirrored: Bool) {
@@ -188,6 +198,22 @@ fn World.drag(edit self, to: Vec2) {
 fn World.release(edit self) {
   @sketch.release()
   @player.release()
+}
+
+pub fn World.can_flip(self) -> Bool { @paper is :bare }
+
+fn World.flip(edit self) {
+  proved require @can_flip() and not is_mid_run(@run)
+
+  // She'd hang up the old toast before toasting a design of her own, and a flip mustn't do that. So
+  // then she only finishes cutting, and leaves the lever to the player.
+  if @toaster.has_toast() and not @is_same_slice and @design != :drawing {
+    while @inventor.is_busy() { @inventor.step(edit @element.foil) }
+  } else {
+    @hurry_inventor()
+  }
+
+  @player.flip(edit @element.foil)
 }
 
 pub fn World.can_undo(self) -> Bool {

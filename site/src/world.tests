@@ -203,6 +203,7 @@ type Deed =
   | press(Tool, Place, Place, Bool)
   | drag(Place, Place)
   | release
+  | flip
   | undo
   | pull_lever
   | set_watts(Watts)
@@ -218,6 +219,7 @@ fn command_for(deed: Deed) -> Command {
     :press(tool, x, y, is_mirrored) => :press(tool, vec2(F32(x), F32(y)), is_mirrored)
     :drag(x, y) => :drag(vec2(F32(x), F32(y)))
     :release => :release
+    :flip => :flip
     :undo => :undo
     :pull_lever => :pull_lever
     :set_watts(watts) => :set_watts(watts)
@@ -256,7 +258,7 @@ test "whatever the player does, the charge balances, the heat stays in range and
   }
 }
 
-type Mishap = stroke(Tool, Place, Place) | undo | melt_row(Place)
+type Mishap = stroke(Tool, Place, Place) | flip | undo | melt_row(Place)
 
 test "fresh foil is the sheet that the same strokes make if nothing melts" (mishaps: List<Mishap>) {
   set_time_limit(120s)
@@ -264,6 +266,7 @@ test "fresh foil is the sheet that the same strokes make if nothing melts" (mish
   for mishap in mishaps {
     commands: List<Command> = match mishap {
       :stroke(tool, x, y) => [:press(tool, vec2(F32(x), 0), false), :drag(vec2(F32(y), 80))]
+      :flip => [:flip]
       :undo => [:undo]
       :melt_row(row) => {
         for column in 0..grid.side {
@@ -337,7 +340,7 @@ test "the last sheet that the player cut can be got back, whatever else is done"
   world.obey(:release)
   cuts = copy world.element.foil.pattern
   for (deed, pause) in deeds {
-    if deed is not :press(_, _, _, _) | :undo { world.obey(command_for(deed)) }
+    if deed is not :press(_, _, _, _) | :flip | :undo { world.obey(command_for(deed)) }
     for _ in 0..pause { world.let_inventor_work() }
 
     // A click that misses the foil doesn't make a sheet the player's.

@@ -1,0 +1,176 @@
+// Turning the design upside down.
+import shading { vec2 }
+import ./designs { Design }
+import ./foil { Pattern }
+import ./grid { cell_at }
+import ./layers { prints, step_until_popped }
+import ./readings { caption }
+import ./run { ann, cutting_out, planning_second_sheet, toasts_within }
+import ./world { World }
+
+// This takes the rows from the bottom up, and shares no code with the flip.
+pub fn upside_down(pattern: Pattern) -> List<Bool> {
+  var cells = List<Bool>()
+  for row in reverse 0..80 { cells.extend(pattern[row * 80..row * 80 + 80]) }
+  cells
+}
+
+fn cut_along(edit world: World, row: F32, from: F32, to: F32) {
+  world.obey(:press(:knife, vec2(from, row), false))
+  world.obey(:drag(vec2(to, row)))
+  world.obey(:release)
+}
+
+fn blank_but_for(slots: [(F32, F32, F32)]) -> World {
+  var world = World(1)
+  world.obey(:begin(:blank))
+  for (row, from, to) in slots { cut_along(edit world, row, from, to) }
+  world
+}
+
+fn has_same_cuts(a: World, b: World) -> Bool {
+  a.element.foil.materials == b.element.foil.materials
+}
+
+fn spots_on_both_hearts(world: World) -> List<F32> {
+  [17, 62].map(row => world.toaster.slice.browning[cell_at(53, row)])
+}
+
+test "a flip takes a slot from row 10 to row 70, and another brings it back" {
+  var world = blank_but_for([(10, 20, 30)])
+  world.obey(:flip)
+  expect has_same_cuts(world, blank_but_for([(70, 20, 30)]))
+  expect [cell_at(25, 10), cell_at(55, 70), cell_at(25, 70)].map(
+    cell => world.element.foil.is_metal(cell)
+  ) == [true, true, false]
+  world.obey(:flip)
+  expect has_same_cuts(world, blank_but_for([(10, 20, 30)]))
+}
+
+test "one Undo takes a flip back, in its turn among the strokes" {
+  var world = blank_but_for([(10, 20, 30)])
+  world.obey(:flip)
+  cut_along(edit world, 20, 50, 60)
+  world.obey(:undo)
+  expect has_same_cuts(world, blank_but_for([(70, 20, 30)]))
+  world.obey(:undo)
+  expect has_same_cuts(world, blank_but_for([(10, 20, 30)]))
+  world.obey(:undo)
+  expect has_same_cuts(world, blank_but_for([])) and not world.can_undo()
+}
+
+test "a flip lifts the tool, and its twin in the mirror" {
+  var world = blank_but_for([])
+  world.obey(:press(:punch, vec2(20, 10), true))
+  world.obey(:flip)
+  flipped = copy world
+  world.obey(:drag(vec2(20, 30)))
+  expect has_same_cuts(world, flipped)
+}
+
+test "a flip only makes a sheet the player's if it changes something" {
+  var world = blank_but_for([])
+  world.obey(:flip)
+  expect world.players_cuts() is none
+  world.obey(:begin(:zipper))
+  world.obey(:flip)
+  expect world.players_cuts()?.pattern == world.element.foil.pattern
+  world.obey(:flip)
+  expect world.players_cuts() is none
+}
+
+test "a slice gets both hearts, dark from a toasting each, or paler from a flip halfway" {
+  set_time_limit(120s)
+  var twice = World(1)
+  step_until_popped(edit twice)
+  twice.obey(:set_same_slice(true))
+  twice.obey(:flip)
+  twice.obey(:pull_lever)
+  step_until_popped(edit twice)
+  dark = spots_on_both_hearts(twice)
+  expect dark.all(spot => spot >= 1)
+  expect prints(twice).is_empty() and twice.toaster.watts == 700
+
+  var halved = World(1)
+  for _ in 0..300 { halved.step() }
+  halved.obey(:flip)
+  expect not halved.is_touring
+  for _ in 0..299 { halved.step() }
+  expect halved.toaster.stage == :toasting
+  for _ in 0..2 { halved.step() }
+  expect halved.toaster.stage == :popped and halved.element.melted_count() == 0
+  for k, spot in spots_on_both_hearts(halved) { expect 0.3 <= spot < dark[k] }
+}
+
+test "a star that's flipped while she cuts is finished, toasted and kept upside down" {
+  set_time_limit(120s)
+  var world = World(1), star = foil.Foil()
+  for stroke in Design.star.strokes() { stroke.apply(edit star) }
+  world.obey(:begin(:star))
+  for _ in 0..30 { world.step() }
+  expect world.inventor.is_busy()
+  world.obey(:flip)
+  expect world.element.foil.pattern == upside_down(star.pattern)
+  step_until_popped(edit world)
+  expect caption(world) == "A fine print."
+  expect [16, 63].map(row => world.toaster.slice.browning[cell_at(40, row)] > 0.3) == [false, true]
+  world.obey(:renew_foil)
+  expect world.element.foil.pattern == upside_down(star.pattern)
+  world.obey(:begin(:smile))
+  world.obey(:begin(:kept))
+  expect world.element.foil.pattern == upside_down(star.pattern)
+}
+
+test "a flip while she cuts doesn't hang up old toast, or print on it unless Same slice is on" {
+  set_time_limit(120s)
+  var world = World(1)
+  world.obey(:set_timer(4))
+  step_until_popped(edit world)
+  world.obey(:set_same_slice(true))
+  world.obey(:begin(:star))
+  is_same_slice = each(true, false)
+  world.obey(:set_same_slice(is_same_slice))
+  heart = copy world.toaster.slice
+  world.obey(:flip)
+  expect not world.inventor.is_busy() and world.toaster.slice == heart
+  expect toasts_within(edit world, 1) == is_same_slice and prints(world).is_empty()
+  if is_same_slice { return }
+  world.obey(:pull_lever)
+  expect prints(world) == [heart] and world.toaster.stage == :toasting
+}
+
+test "a flip ends her run, and the sheet toasts on until the timer pops it" {
+  set_time_limit(180s)
+  var world = cutting_out(ann())
+  expect toasts_within(edit world, 10)
+  for _ in 0..300 { world.step() }
+  world.obey(:flip)
+  for _ in 0..295 { world.step() }
+  expect world.toaster.stage == :toasting and not world.is_running()
+  step_until_popped(edit world)
+  expect not toasts_within(edit world, 10) and world.run?.wires.size == 1
+}
+
+test "a flip while she cuts a later sheet has that toasted on the same slice" {
+  set_time_limit(180s)
+  var world = planning_second_sheet()
+  while not world.inventor.is_busy() { world.step() }
+  first = copy world.toaster.slice.browning
+  world.obey(:flip)
+  expect world.toaster.stage == :toasting and not world.is_running()
+  expect world.toaster.slice.browning == first and prints(world).is_empty()
+}
+
+test "a flip does nothing under the paper, and leaves her run and her tour going" {
+  set_time_limit(180s)
+  var drawing = World(1), touring = World(1)
+  drawing.obey(:begin(:drawing))
+  drawing.obey(:press(:knife, vec2(20, 25), false))
+  touring.obey(:begin(:teacup))
+  touring.obey(:set_touring(true))
+  for before in [drawing, touring, cutting_out(ann()), planning_second_sheet()] {
+    var world = copy before
+    world.obey(:flip)
+    expect not before.can_flip() and world == before
+  }
+}
