@@ -5,8 +5,9 @@ import ./foil { Pattern }
 import ./grid { cell_at }
 import ./layers { prints, step_until_popped }
 import ./readings { caption }
-import ./run { ann, cutting_out, planning_second_sheet, toasts_within }
-import ./world { World }
+import ./run { ann, cutting_out, finish_run, percent_printed, planning_second_sheet, toasts_within }
+import ./strokes { Line, through }
+import ./world { Command, World }
 
 // This takes the rows from the bottom up, and shares no code with the flip.
 pub fn upside_down(pattern: Pattern) -> List<Bool> {
@@ -149,6 +150,7 @@ test "a flip ends her run, and the sheet toasts on until the timer pops it" {
   expect world.toaster.stage == :toasting and not world.is_running()
   step_until_popped(edit world)
   expect not toasts_within(edit world, 10) and world.run?.wires.size == 1
+  expect not caption(world).contains("%")
 }
 
 test "a flip while she cuts a later sheet has that toasted on the same slice" {
@@ -173,4 +175,55 @@ test "a flip does nothing under the paper, and leaves her run and her tour going
     world.obey(:flip)
     expect not before.can_flip() and world == before
   }
+}
+
+fn line_along(row: F32) -> List<Line> { [through([(20, row), (60, row)])] }
+
+fn printed_along_25_and_55(world: World) -> List<F32> {
+  [25, 55].map(row => percent_printed(line_along(F32(row)), world.toaster.slice))
+}
+
+const whole_line = "A fine print. 100% printed with 1 sheet."
+
+test "a flipped drawing toasts upside down with no share, and Print again has it upright" {
+  set_time_limit(180s)
+  var world = cutting_out(line_along(25))
+  hers = finish_run(edit world)[0].0
+  world.obey(:flip)
+  world.obey(:pull_lever)
+  step_until_popped(edit world)
+  expect printed_along_25_and_55(world) == [0, 100] and caption(world) == "A fine print."
+  world.obey(:print_again)
+  _ = finish_run(edit world)
+  expect printed_along_25_and_55(world) == [100, 0] and caption(world) == whole_line
+  world.obey(:begin(:kept))
+  expect world.element.foil.pattern == upside_down(hers)
+}
+
+test "the share is back whenever her sheet is upright, however it got there" {
+  set_time_limit(180s)
+  var world = cutting_out(line_along(25))
+  _ = finish_run(edit world)
+  for (command, is_upright) in [
+    (Command.flip, false),
+    (Command.press(:punch, vec2(10, 70), false), false),
+    (Command.flip, true),
+    (Command.undo, false),
+    (Command.undo, false),
+    (Command.undo, true),
+    (Command.undo, true),
+    (Command.flip, false),
+  ] {
+    world.obey(command)
+    expect caption(world) == if is_upright { whole_line } else { "A fine print." }
+  }
+
+  // The slice stays in through Fresh foil, and is judged again when it next pops.
+  for command in [Command.set_same_slice(true), :renew_foil, :pull_lever, :pull_lever] {
+    world.obey(command)
+  }
+
+  expect caption(world) == "A fine print."
+  world.obey(:undo)
+  expect caption(world) == whole_line
 }

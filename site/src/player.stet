@@ -4,16 +4,19 @@ import extra/undo { History }
 import ./foil { Foil, Pattern }
 import ./tools { Hand, Tool, mirrored }
 
+data Shape { pattern: Pattern, is_flipped: Bool }
+
 // With the mirror on, `twin` makes the same stroke on the other half of the sheet. `shapes` has the
-// pattern as it was before each stroke, and `original` as it was before the first.
+// sheet as it was before each stroke, and `original` its pattern before the first.
 pub type Player {
   hand: Hand? = none,
   twin: Hand? = none,
-  shapes: History<Pattern>,
+  pub readonly is_flipped: Bool = false,
+  shapes: History<Shape>,
   original: Pattern? = none,
 }
 
-pub fn Player.new() -> Player { Player { shapes: History<Pattern>.new(max_steps: 100) } }
+pub fn Player.new() -> Player { Player { shapes: History<Shape>.new(max_steps: 100) } }
 
 pub fn Player.press(edit self, edit foil: Foil, tool: Tool, at: Vec2, is_mirrored: Bool) {
   @begin_stroke(foil)
@@ -25,11 +28,16 @@ pub fn Player.flip(edit self, edit foil: Foil) {
   @release()
   @begin_stroke(foil)
   foil.flip()
+  @is_flipped = not @is_flipped
 }
 
 fn Player.begin_stroke(edit self, foil: Foil) {
   if @original is none { @original = foil.pattern }
-  @shapes.record(foil.pattern)
+  @shapes.record(@shape_of(foil))
+}
+
+fn Player.shape_of(self, foil: Foil) -> Shape {
+  Shape { pattern: foil.pattern, is_flipped: @is_flipped }
 }
 
 pub fn Player.drag(edit self, edit foil: Foil, to: Vec2) {
@@ -51,7 +59,8 @@ pub fn Player.has_changed(self, foil: Foil) -> Bool {
 
 pub fn Player.undo(edit self, edit foil: Foil) {
   @release()
-  var shape: Pattern = copy foil.pattern
+  var shape = @shape_of(foil)
   @shapes.undo(edit shape)
-  foil.cut_to(shape)
+  foil.cut_to(shape.pattern)
+  @is_flipped = shape.is_flipped
 }

@@ -70,15 +70,18 @@ pub fn caption(world: World) -> Text {
   }
 
   (slice, has_popped) = (world.toaster.slice, world.toaster.stage == :popped)
-  verdict = if world.run is some(run) { run.drawing.verdict_on(slice) } else { slice.verdict() }
-  if has_popped and (world.run is none or verdict is :raw | :scorched) { return verdict.words }
+
+  // A sheet that's upside down doesn't print the drawing, so it's judged as any other design is.
+  upright_run = if world.is_flipped() { none } else { world.run }
+  verdict = if upright_run is some(run) { run.drawing.verdict_on(slice) } else { slice.verdict() }
+  if has_popped and (upright_run is none or verdict is :raw | :scorched) { return verdict.words }
 
   melted = world.element.melted_count()
   if melted > 0 {
     return "{melted.with_noun("cell has", "cells have")} melted."
   }
 
-  if has_popped and world.run is some(run) and not run.is_going() {
+  if has_popped and upright_run is some(run) and not run.is_going() {
     return outcome(verdict, run.drawing.percent_on(slice), run.sheets)
   }
 

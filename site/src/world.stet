@@ -202,6 +202,8 @@ fn World.release(edit self) {
 
 pub fn World.can_flip(self) -> Bool { @paper is :bare }
 
+pub fn World.is_flipped(self) -> Bool { @player.is_flipped }
+
 fn World.flip(edit self) {
   proved require @can_flip() and not is_mid_run(@run)
 
