@@ -37,7 +37,7 @@ html, body { margin: 0; height: 100%; }
 .same-slice { margin-left: 0.25rem; white-space: nowrap; }
 
 /* The panel's halves no longer fit side by side. */
-@media (max-width: 1600px) {
+@media (max-width: 1675px) {
   .panel { justify-content: center; }
 }
 

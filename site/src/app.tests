@@ -289,6 +289,13 @@ test "no control but a new sheet brings melted foil back" {
     expect tab.has_text(css(".caption"), "It melted right through.")
   }
 
+  // The slag stays where it is, and the upside-down heart's ribbons go round it.
+  for words in ["cells have melted.", "It melted right through."] {
+    tab.click("Flip")
+    wait(300ms)
+    expect tab.has_text(css(".caption"), words)
+  }
+
   tab.click("Fresh foil")
   wait(300ms)
   expect tab.has_text(css(".caption"), "Heart. Two ribbons")
@@ -484,14 +491,15 @@ test "the foil stays put when a long caption comes" {
 }
 
 // These include the first width after each change of layout.
-const widths = [320, 360, 381, 481, 600, 801, 1000, 1101, 1301, 1381, 1601, 1920]
+const widths = [320, 360, 381, 481, 600, 801, 1000, 1101, 1301, 1381, 1601, 1676, 1920]
 
 fn stages_at_each_width(tab: BrowserTab) -> List<(Int, F64, F64)> {
   widths
     .map(width => {
       tab.resize(width, 700)
       for label in [
-        "Knife", "Undo", "Draw", "Watch", "Print again", css(".same-slice"), "Power", "Timer",
+        "Knife", "Flip", "Undo", "Draw", "Watch", "Print again", css(".same-slice"), "Power",
+        "Timer", css(".lever"),
       ] {
         box = tab.bounding_box(label)
         expect (width, label, 0 <= box.x and box.x + box.width <= F64(width))
@@ -603,12 +611,114 @@ test "Print again is offered after a run, and works by keyboard" {
   expect tab.is_disabled("Print again")
 }
 
-test "the tools and Fresh foil show their names at 1200 pixels, and the layers' controls at 320" {
+test "the tools, Flip and Fresh foil are named at 1200 pixels, and the layers' controls at 320" {
   tab = open_tab("/")
   tab.resize(1200, 700)
-  expect tab.texts(css(".wordy")) == ["Knife", "Punch", "Perforator", "Tape", "Fresh foil"]
+  expect tab.texts(css(".wordy")) == ["Knife", "Punch", "Perforator", "Tape", "Flip", "Fresh foil"]
   expect tab.bounding_boxes(css(".wordy")).all(box => box.width > 20)
   tab.resize(320, 568)
   expect not tab.is_visible(css(".wordy", text: "Knife"))
   expect tab.texts(css("[aria-label=Layers] > *")) == ["Print again", "Same slice"]
+}
+
+test "Flip shows the design upside down at once, whatever the tool, and F turns it back" {
+  set_time_limit(180s)
+  tab = open_kitchen()
+  choose_design(tab, "Blank sheet")
+  drag(tab, on_foil(20, 10), on_foil(30, 10))
+  tab.click("Tape")
+  tab.click("Mirror")
+  spots = [on_foil(25, 10), on_foil(25, 70), on_foil(55, 70)]
+  tab.click("Flip")
+  look_after(tab, 0s)
+  expect spots.map(spot => hue(tab, spot) == :dark) == [false, true, false]
+  tab.press("f")
+  look_after(tab, 0s)
+  expect spots.map(spot => hue(tab, spot) == :dark) == [true, false, false]
+}
+
+test "holding F flips once, stops the tour and leaves the lever down" {
+  tab = open_tab("/")
+  tab.set_frame_rate(20)
+  tab.key_down("f")
+  for _ in 0..3 {
+    wait(100ms)
+    tab.key_repeat("f")
+  }
+
+  tab.key_up("f")
+  wait(100ms)
+  expect tab.attribute("Watch", "aria-pressed") == "false" and tab.is_visible("Pop it up")
+  tab.click("Undo")
+  wait(100ms)
+  expect tab.is_disabled("Undo")
+}
+
+test "F lifts a tool that the pointer or Space is holding down" {
+  set_time_limit(120s)
+  tab = open_tab("/")
+  tab.set_frame_rate(20)
+  if each(true, false) {
+    point(tab, on_foil(8, -1))
+    tab.pointer_down()
+    tab.press("f")
+    point(tab, on_foil(8, 81))
+  } else {
+    tab.focus(css("canvas"))
+    press_times(tab, "shift+left", 6)
+    press_times(tab, "shift+up", 9)
+    tab.key_down("space")
+    tab.press("f")
+    tab.key_repeat("space")
+    press_times(tab, "shift+down", 16)
+  }
+
+  // Had the knife stayed down, it would have parted the sheet.
+  wait(300ms)
+  expect not tab.is_disabled("Undo") and tab.has_text(css(".caption"), "Heart.")
+}
+
+test "a flipped star is upside down in Your cuts, after a reload" {
+  set_time_limit(180s)
+  tab = open_kitchen()
+  choose_design(tab, "Star")
+  wait(500ms)
+  tab.click("Flip")
+  wait(300ms)
+  tab.reload()
+  wait(300ms)
+  choose_design(tab, "Your cuts")
+
+  // The slot to the sheet's edge is short from the star's point, and long from its notch.
+  look_after(tab, 0s)
+  expect [16.0, 66.0].map(y => hue(tab, on_foil(40, y)) == :dark) == [true, false]
+}
+
+test "Flip is disabled, and F does nothing, while the paper is on the foil" {
+  set_time_limit(180s)
+  tab = open_tab("/")
+  tab.set_frame_rate(20)
+  tab.type("Timer", "2")
+  tab.click("Draw")
+  drag(tab, on_foil(20, 25), on_foil(60, 25))
+  tab.press("f")
+  wait(300ms)
+  expect tab.is_disabled("Flip")
+  tab.click("Cut it out")
+  wait(300ms)
+  tab.press("f")
+  wait(300ms)
+  expect tab.is_disabled("Flip") and tab.has_text(css(".caption"), "She's looking for one path")
+  expect becomes_true(10s, () => tab.has_text(css(".caption"), "Your drawing. Sheet 1."))
+  wait(100ms)
+  expect not tab.is_disabled("Flip") and tab.is_disabled("Undo")
+}
+
+test "typing F to find Fish in the menu doesn't flip the design" {
+  tab = open_tab("/")
+  tab.set_frame_rate(20)
+  tab.press_in("New design", "enter")
+  tab.press("f")
+  wait(100ms)
+  expect tab.is_focused("Fish") and tab.is_disabled("Undo")
 }

@@ -16,6 +16,7 @@ pub data Dials {
   is_same_slice: Bool = false,
   is_sketching: Bool = false,
   can_pull_lever: Bool = true,
+  can_flip: Bool = true,
   can_undo: Bool = false,
   can_print_again: Bool = false,
   has_cuts: Bool = false,
@@ -50,6 +51,7 @@ pub fn exchange_with(edit world: World) {
     is_same_slice: world.is_same_slice,
     is_sketching: world.paper is :sketch,
     can_pull_lever: world.can_pull_lever(),
+    can_flip: world.can_flip(),
     can_undo: world.can_undo(),
     can_print_again: world.can_print_again(),
     has_cuts: world.players_cuts() is not none,

@@ -20,7 +20,7 @@ table lever_label(is_sketching: Bool, stage: Stage) -> Str {
   false | _         => "Toast"
 }
 
-type Shortcut = choose(Tool) | mirror | undo | lever
+type Shortcut = choose(Tool) | mirror | flip | undo | lever
 
 const keys: List<shortcuts.Command<Shortcut>> = [
   shortcuts.Command { id: :choose(:knife), label: "Knife", keys: "1" },
@@ -28,6 +28,7 @@ const keys: List<shortcuts.Command<Shortcut>> = [
   shortcuts.Command { id: :choose(:perforator), label: "Perforator", keys: "3" },
   shortcuts.Command { id: :choose(:tape), label: "Tape", keys: "4" },
   shortcuts.Command { id: :mirror, label: "Mirror", keys: "m" },
+  shortcuts.Command { id: :flip, label: "Flip", keys: "f" },
   shortcuts.Command { id: :undo, label: "Undo", keys: "mod+z" },
   shortcuts.Command { id: :lever, label: "Toast or pop", keys: "t" },
 ]
@@ -40,6 +41,7 @@ pub fn hear_key(event: KeyEvent) {
   match shortcut {
     :choose(tool) => controls.choose(tool)
     :mirror => controls.toggle_mirror()
+    :flip => controls.send(:flip)
     :undo => controls.send(:undo)
     :lever => controls.send(:pull_lever)
   }
@@ -83,6 +85,16 @@ view Tools() {
       on.click={controls.toggle_mirror()}
     >
       <Icon name={icons.flip_horizontal_2}/>
+    </button>
+    <button
+      aria-label="Flip"
+      disabled={not controls.dials.can_flip}
+      data-tip="Turn the design upside down"
+      data-tip-keys="F"
+      on.click={controls.send(:flip)}
+    >
+      <Icon name={icons.flip_vertical_2}/>
+      <span class="wordy">"Flip"</span>
     </button>
     <button
       aria-label="Undo"
