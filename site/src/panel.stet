@@ -93,7 +93,7 @@ view Tools() {
       data-tip-keys="F"
       on.click={controls.send(:flip)}
     >
-      <Icon name={icons.flip_vertical_2}/>
+      <Icon name={icons.arrow_down_up}/>
       <span class="wordy">"Flip"</span>
     </button>
     <button
