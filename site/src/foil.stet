@@ -187,8 +187,15 @@ pub fn Foil.cut_to(edit self, pattern: Pattern) {
   }
 }
 
+// Each row of the one is the row of the other that's as far from the opposite edge.
+pub spec fn is_upside_down(before: Pattern, after: Pattern) -> Bool {
+  every cell in 0..cell_count { after[cell] == before[(79 - cell / 80) * 80 + cell % 80] }
+}
+
 // Turns the pattern upside down. The metal isn't moved, so neither is what has melted.
 pub fn Foil.flip(edit self) {
+  claim is_upside_down(old @pattern, @pattern)
+
   @cut_to(List.filled_by(cell_count, cell => @pattern[grid.flipped(cell)]))
 }
 

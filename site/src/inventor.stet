@@ -40,3 +40,9 @@ pub fn Inventor.step(edit self, edit foil: Foil) {
 
   if not @is_busy() { @hand = none }
 }
+
+pub fn Inventor.finish(edit self, edit foil: Foil) {
+  claim is_same_sheet(old foil, foil)
+
+  while @is_busy() { @step(edit foil) }
+}

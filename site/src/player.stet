@@ -1,7 +1,7 @@
 // The player's hold on the foil.
 import shading { Vec2 }
 import extra/undo { History }
-import ./foil { Foil, Pattern }
+import ./foil { Foil, Pattern, is_same_sheet, is_upside_down }
 import ./tools { Hand, Tool, mirrored }
 
 data Shape { pattern: Pattern, is_flipped: Bool }
@@ -25,6 +25,8 @@ pub fn Player.press(edit self, edit foil: Foil, tool: Tool, at: Vec2, is_mirrore
 }
 
 pub fn Player.flip(edit self, edit foil: Foil) {
+  claim is_upside_down(old foil.pattern, foil.pattern) and is_same_sheet(old foil, foil)
+
   @release()
   @begin_stroke(foil)
   foil.flip()

@@ -6,7 +6,7 @@ import ./bread { only_darkens }
 import ./designs { Design }
 import ./dice { Dice }
 import ./element { Element }
-import ./foil { Pattern, is_same_sheet }
+import ./foil { Pattern, is_same_sheet, is_upside_down }
 import ./gallery { Gallery, has_same_prints }
 import ./grid
 import ./inventor { Inventor }
@@ -98,6 +98,30 @@ spec fn keeps_slice(before: World, after: World) -> Bool {
     and has_same_prints(before.gallery, after.gallery)
 }
 
+// The design is upside down, and ready for another flip. If she was cutting it, she has finished.
+spec fn turns_over(before: World, after: World) -> Bool {
+  (was, now) = (before.element.foil.pattern, after.element.foil.pattern)
+  after.can_flip()
+    and not after.inventor.is_busy()
+    and (before.inventor.is_busy() or is_upside_down(was, now))
+}
+
+pub proof fn two_flips_move_no_cut(before: World, between: World, after: World) {
+  require turns_over(before, between) and turns_over(between, after)
+  require not before.inventor.is_busy()
+  claim after.element.foil.pattern == before.element.foil.pattern
+}
+
+// The slice, the string and the dials are just as they were, and the toast hasn't popped.
+spec fn leaves_toast_alone(before: World, after: World) -> Bool {
+  (was, now) = (before.toaster, after.toaster)
+  identical(now.slice.browning, was.slice.browning)
+    and identical(after.gallery, before.gallery)
+    and (now.watts, now.timer) == (was.watts, was.timer)
+    and (was.stage != :toasting or identical(now, was))
+    and (now.stage != :popped or was.stage == :popped)
+}
+
 spec fn keeps_sheet(before: World, after: World) -> Bool {
   is_same_sheet(before.element.foil, after.element.foil)
 }
@@ -131,15 +155,23 @@ pub fn World.new(seed: u32, take sketch: Sketch = Sketch(), take kept: Cuts? = n
 
 pub fn World.obey(edit self, command: Command) {
   spec is_reprint = command is :print_again and old @can_print_again()
+  spec is_flip_under_paper = command is :flip and old @paper is not :bare
   claim command is :begin(_) | :renew_foil or is_reprint or keeps_sheet(old self, self)
   claim if command is :renew_foil { is_renewed(old self, self) }
-  claim @is_touring == (command is :set_touring(true))
+  claim if is_flip_under_paper {
+    identical(self, old self)
+  } else {
+    @is_touring == (command is :set_touring(true))
+  }
+
+  claim if command is :flip { leaves_toast_alone(old self, self) }
+  claim if command is :flip and not is_flip_under_paper { turns_over(old self, self) }
   claim if @is_same_slice or (is_mid_run(old @run) and is_mid_run(@run)) {
     keeps_slice(old self, self)
   }
 
   // Only these leave her run going.
-  claim if is_mid_run(old @run) {
+  claim if is_mid_run(old @run) and not is_flip_under_paper {
     is_mid_run(@run)
       == (command is :set_watts(_)
         | :set_timer(_)
@@ -206,16 +238,22 @@ pub fn World.is_flipped(self) -> Bool { @player.is_flipped }
 
 fn World.flip(edit self) {
   proved require @can_flip() and not is_mid_run(@run)
+  claim turns_over(old self, self) and leaves_toast_alone(old self, self)
+  claim not is_mid_run(@run)
 
   // She'd hang up the old toast before toasting a design of her own, and a flip mustn't do that. So
   // then she only finishes cutting, and leaves the lever to the player.
-  if @toaster.has_toast() and not @is_same_slice and @design != :drawing {
-    while @inventor.is_busy() { @inventor.step(edit @element.foil) }
+  if @inventor.is_busy() and @would_hang_up_toast() {
+    @inventor.finish(edit @element.foil)
   } else {
     @hurry_inventor()
   }
 
   @player.flip(edit @element.foil)
+}
+
+fn World.would_hang_up_toast(self) -> Bool {
+  @toaster.has_toast() and not @is_same_slice and @design != :drawing
 }
 
 pub fn World.can_undo(self) -> Bool {
@@ -330,6 +368,7 @@ fn World.let_inventor_cut(edit self) {
   proved require @inventor.is_busy()
   claim is_mid_run(@run) == is_mid_run(old @run)
   claim if @is_same_slice or @run is not none { keeps_slice(old self, self) }
+  claim old @would_hang_up_toast() or leaves_toast_alone(old self, self)
 
   @inventor.step(edit @element.foil)
   if @inventor.is_busy() or @design == :bare { return }
@@ -344,6 +383,8 @@ fn World.let_inventor_cut(edit self) {
 fn World.hurry_inventor(edit self) {
   claim is_mid_run(@run) == is_mid_run(old @run)
   claim if @is_same_slice { keeps_slice(old self, self) }
+  claim old @would_hang_up_toast() or leaves_toast_alone(old self, self)
+  claim old @inventor.is_busy() or identical(self, old self)
 
   while @inventor.is_busy() { @let_inventor_cut() }
 }
