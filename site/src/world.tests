@@ -1,4 +1,5 @@
 import shading { vec2 }
+import ./flips { upside_down }
 import ./foil { Foil }
 import ./grid { Cell }
 import ./layers { step_until_popped }
@@ -315,6 +316,31 @@ test "a stroke does the same to her design, and is undone the same, however earl
   expect world.element.foil.pattern == patient.element.foil.pattern
   world.obey(:undo)
   expect world.element.foil.pattern == hers
+}
+
+test "after any deeds, a flip turns over all that she'd cut, and Undo or another puts it back" (
+  deeds: List<(Deed, Pause)>,
+  is_undone: Bool,
+) {
+  set_time_limit(240s)
+  var world = World(1)
+  for (deed, pause) in deeds {
+    world.obey(command_for(deed))
+    for _ in 0..pause { world.let_inventor_work() }
+  }
+
+  if not world.can_flip() { world.obey(:begin(:cat)) }
+  for row in 0..30 { world.element.foil.melt(grid.cell_at(40, row)) }
+  var patient = copy world
+  while patient.inventor.is_busy() { patient.let_inventor_work() }
+  upright = patient.element.foil
+  world.obey(:flip)
+  expect world.element.foil.pattern == upside_down(upright.pattern)
+  expect melted_cells(world) == melted_cells(patient)
+  world.obey(if is_undone { :undo } else { :flip })
+  expect world.element.foil.pattern == upright.pattern
+  expect world.element.foil.materials == upright.materials
+  expect world.is_flipped() == patient.is_flipped()
 }
 
 test "only Undo can lose a drawing" (deeds: List<(Deed, Pause)>) {
