@@ -76,6 +76,7 @@ pub proof fn a_settled_dead_end_makes_no_heat(
   require has_settled(before, after, region) and has(region, cell)
   claim after.heating(cell) == 0
 
+  // No current crosses the cell's east side.
   is_still(before, after, region, mouth, cell, 1)
 
   // The south side follows from the other three, but the argument is the same for each.
