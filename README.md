@@ -37,6 +37,7 @@ While the lever is up, a trickle of power shows where the current would go. The 
 - **A dead end may print while it fills.** A thin neck that leads only to a large plate can glow at about 1,000 °C for five seconds, and print darker than the path that the current takes.
 - **She doesn't toast a plan unseen.** Her power is an estimate, and she only learns what a sheet prints from the slice. In 300 trials of ANN at least 96% printed, always with the A's bar, but 3 left a golden spot just over 5 cells from the pencil. Dense drawings leave such marks more often.
 - **She leaves gaps of under 4 cells** once nothing longer is missing, so a drawing of very short lines can end under 90%.
+- **A flip in mid-toast can melt a long design.** Its charge stays where it was, and then rushes to suit the new shape. Of 130 such flips of her doodles, ANN and a drawn star, one melted anything, and that was 2 cells.
 - **One sheet of cuts and one drawing are saved.** The prints and her runs aren't.
 
 ## The rules
@@ -46,10 +47,12 @@ The foil is 78 cells square, and its charges and currents are whole numbers. The
 - **The meters of charge are right** (readings.stet). In, Out and Stored are each less than a tenth of a coulomb from the foil's own count, and they add up. Writing each figure under its label is only tested.
 - **Current takes only connected metal** (foil.stet, laws.stet). It runs only between two cells of metal that share a side, and only metal holds charge. In a tick, an island with no clamp neither gains nor loses any.
 - **A dead end that has settled makes no heat** (laws.stet). Here a dead end is a region of any shape, with no clamp, that's joined to the rest through one cell. If a tick leaves its charges and currents unchanged, then no current runs in it. That it does settle is only tested, as below.
-- **A melted cell never conducts again** (foil.stet, world.stet). No tool, lever, dial or Undo, and no passing of time, brings it back or lets current cross its sides. Only a new sheet starts over, and a world has five ways to get one: choosing a design (Draw and "Your cuts" count), "Fresh foil", "Print again", the tour's next design, and her run's next sheet. The tour moves on only while the lever is up, and any stroke, dial, lever or other command to the world but Watch stops it. Heat changes the foil's shape only by melting. The proof stops at `World`: that the page keeps one world, and that each control sends the right command, is only tested.
+- **A melted cell never conducts again** (foil.stet, world.stet). No tool, flip, lever, dial or Undo, and no passing of time, brings it back or lets current cross its sides. Only a new sheet starts over, and a world has five ways to get one: choosing a design (Draw and "Your cuts" count), "Fresh foil", "Print again", the tour's next design, and her run's next sheet. The tour moves on only while the lever is up, and any stroke, dial, lever or other command to the world but Watch stops it, except a flip under the paper. Heat changes the foil's shape only by melting. The proof stops at `World`: that the page keeps one world, and that each control sends the right command, is only tested.
 - **"Fresh foil" keeps the cuts** (foil.stet, world.stet), even those that were made across melted cells, and has no melted cell. Heat never changes which cells count as cut.
+- **A flip turns every cut upside down, and two in a row leave each where it was** (foil.stet, world.stet), whatever has melted. If she was cutting, a flip leaves her finished, but that it then turns over her whole design is only tested. Under the paper, it changes nothing at all.
+- **A flip leaves the toast alone** (world.stet). The slice's browning, the string and the dials are just as they were, the toast doesn't pop, and a toasting keeps its time.
 - **The lever is never down while she's planning or cutting** (world.stet).
-- **Her run takes a new sheet only while the lever is up,** and never one that has melted or that the player has changed (world.stet). She cuts nothing while the lever is down. A stroke, Undo, the lever, Fresh foil, a design (Draw counts) or Watch ends the run, and no other command does.
+- **Her run takes a new sheet only while the lever is up,** and never one that has melted or that the player has changed (world.stet). She cuts nothing while the lever is down. A stroke, a flip with the paper off, Undo, the lever, Fresh foil, a design (Draw counts) or Watch ends the run, and no other command does.
 - **Browning never fades** (bread.stet, world.stet). Nothing that's done to a slice makes a spot paler, as long as its browning is still a number. During a run, and while Same slice is on, no spot of the slice in the toaster gets paler and the string gains nothing. The tour never goes on with Same slice on.
 - **Hanging up a slice leaves fresh bread in the toaster** (world.stet), and what goes on the string is the slice that was in it. That nothing else hangs one up, so that none is hung twice, is only tested.
 - **The share is rounded down** (pencil.stet). Which points count as printed, and that the caption gives the share of the slice in the toaster, are only tested. The caption is refreshed five times a second.
@@ -61,6 +64,7 @@ These are only **tested**:
 - That her designs print, and what the caption says of the foil and the toast.
 - When she stops a run, which sheets Print again repeats, and that ANN and a star print whole, with no stray marks round ANN.
 - Undo, and keeping the player's drawing and cuts.
+- That a flip lifts the tool, and when it takes the share out of the caption.
 - For generated scribbles, that her wire runs unbroken from clamp to clamp, that the slots leave the current no way round 16 cells of a line in a row, and that the first sheet prints without melting at the power that she picks. That power is an estimate, and nothing checks it as the world runs.
 - The picture and the page. Tests open it on a software GPU, and look for the main things in their places. They don't judge textures, shadows or the halo.
 
