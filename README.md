@@ -41,21 +41,22 @@ While the lever is up, a trickle of power shows where the current would go. The 
 - **One sheet of cuts and one drawing are saved.** The prints and her runs aren't.
 
 ## The rules
-The foil is 78 cells square, and its charges and currents are whole numbers. These are **proved**, for every shape of foil and every supply:
+The foil is 78 cells square, and its charges and currents are whole numbers. The rules below are **proved**, for every shape of foil and every supply. The proofs stop short of the page: that it keeps one world, that each control sends the right command, and that each figure is under its label are only tested.
 
-- **Charge is conserved** (foil.stet). What has entered always equals what has left plus what's stored. In each tick, every cell but those under the clamps changes by exactly what crosses its sides, and only what a clamp adds or takes is counted as entering or leaving. A cell that's cut or melted takes its own charge with it, which counts as leaving, and no other cell's charge changes. A patch brings no charge, and moves none.
-- **The meters of charge are right** (readings.stet). In, Out and Stored are each less than a tenth of a coulomb from the foil's own count, and they add up. Writing each figure under its label is only tested.
+- **Charge is conserved** (foil.stet). On each sheet, what has entered always equals what has left plus what's stored. In each tick, every cell but those under the clamps changes by exactly what crosses its sides, and only what a clamp adds or takes is counted as entering or leaving. A cell that's cut or melted takes its own charge with it, which counts as leaving, and no other cell's charge changes. A patch brings no charge, and moves none.
+- **The meters of charge are right** (readings.stet). In, Out and Stored are each less than a tenth of a coulomb from the foil's own count, and they add up.
 - **Current takes only connected metal** (foil.stet, laws.stet). It runs only between two cells of metal that share a side, and only metal holds charge. In a tick, an island with no clamp neither gains nor loses any.
-- **A dead end that has settled makes no heat** (laws.stet). Here a dead end is a region of any shape, with no clamp, that's joined to the rest through one cell. If a tick leaves its charges and currents unchanged, then no current runs in it. That it does settle is only tested, as below.
-- **A melted cell never conducts again** (foil.stet, world.stet). No tool, flip, lever, dial or Undo, and no passing of time, brings it back or lets current cross its sides. Only a new sheet starts over, and a world has five ways to get one: choosing a design (Draw and "Your cuts" count), "Fresh foil", "Print again", the tour's next design, and her run's next sheet. The tour moves on only while the lever is up, and any stroke, dial, lever or other command to the world but Watch stops it, except a flip under the paper. Heat changes the foil's shape only by melting. The proof stops at `World`: that the page keeps one world, and that each control sends the right command, is only tested.
+- **A dead end that has settled makes no heat** (laws.stet). Here a dead end is a region of any shape, with no clamp, that's joined to the rest through one cell. It has settled if a tick leaves its charges and currents exactly as they were, and then no current runs in it. That leaves out one with a wider mouth, and one that's still filling, which can print or even melt its neck. That its heat dies away is only tested, as below.
+- **A melted cell never conducts again** (foil.stet, world.stet). No tool, flip, lever, dial or Undo, and no passing of time, brings it back or lets current cross its sides. Only a new sheet starts over, and there are five ways to get one: choosing a design (Draw and "Your cuts" count), "Fresh foil", "Print again", the tour's next design, and her run's next sheet. Heat changes the foil's shape only by melting.
+- **The tour moves on only while the lever is up,** and never while Same slice is on (world.stet). A stroke, a dial, the lever or any other command stops it. The two exceptions are turning Watch on, and a flip while the paper is on the foil.
 - **"Fresh foil" keeps the cuts** (foil.stet, world.stet), even those that were made across melted cells, and has no melted cell. Heat never changes which cells count as cut.
-- **A flip turns every cut upside down, and two in a row leave each where it was** (foil.stet, world.stet), whatever has melted. If she was cutting, a flip leaves her finished, but that it then turns over her whole design is only tested. Under the paper, it changes nothing at all.
-- **A flip leaves the toast alone** (world.stet). The slice's browning, the string and the dials are just as they were, the toast doesn't pop, and a toasting keeps its time.
+- **A flip turns every cut upside down, and two in a row leave each where it was** (foil.stet, world.stet), whatever has melted. If she was cutting, she finishes, but that her whole design is then upside down is only tested. While the paper is on the foil, a flip changes nothing at all.
+- **A flip leaves the toast alone** (world.stet). The slice's browning, the string and the dials are just as they were, the toast doesn't pop, and a toasting keeps its time. That's about the flip itself, and not what follows. If she was cutting, the lever may go down as she finishes. And the foil can melt just after a flip, even with the lever up.
 - **The lever is never down while she's planning or cutting** (world.stet).
-- **Her run takes a new sheet only while the lever is up,** and never one that has melted or that the player has changed (world.stet). She cuts nothing while the lever is down. A stroke, a flip with the paper off, Undo, the lever, Fresh foil, a design (Draw counts) or Watch ends the run, and no other command does.
-- **Browning never fades** (bread.stet, world.stet). Nothing that's done to a slice makes a spot paler, as long as its browning is still a number. During a run, and while Same slice is on, no spot of the slice in the toaster gets paler and the string gains nothing. The tour never goes on with Same slice on.
-- **Hanging up a slice leaves fresh bread in the toaster** (world.stet), and what goes on the string is the slice that was in it. That nothing else hangs one up, so that none is hung twice, is only tested.
-- **The share is rounded down** (pencil.stet). Which points count as printed, and that the caption gives the share of the slice in the toaster, are only tested. The caption is refreshed five times a second.
+- **Her run changes sheets only while the lever is up** (world.stet). It never throws away a sheet that has melted, or that the player has changed. She cuts nothing while the lever is down. A stroke, a flip with no paper on the foil, Undo, the lever, Fresh foil, a design (Draw counts) or Watch ends the run, and no other command does.
+- **Browning never fades** (bread.stet, world.stet). Nothing that's done to a slice makes a spot paler, as long as its browning is still a number. During a run, and while Same slice is on, no spot of the slice in the toaster gets paler and the string gains nothing. That Same slice stays as it was set, until the switch or Watch changes it, is only tested.
+- **A slice that's hung up is the one from the toaster,** which is left with fresh bread (world.stet). That toast reaches the string at all, and just once, is only tested. An unmarked slice is thrown away, and the string holds only the last four.
+- **The share is rounded down** (pencil.stet). It counts points about a cell apart along the pencil. Which of them count as printed, and that the caption gives the share of the slice in the toaster, are only tested. The caption is refreshed five times a second.
 
 These are only **tested**:
 
