@@ -1,5 +1,6 @@
 // What's saved when the page is open in several tabs.
 import test_tabs { BrowserTab, css, open_tab, wait }
+import ./grid { cell_at }
 import ./viewing { choose_design, drag, on_foil }
 
 with test_tabs
@@ -90,4 +91,106 @@ test "the power is saved with a tab's sheet, unless another tab has cut one sinc
   wait(500ms)
   expect (caption_of_saved_cuts(b), b.texts(css(".dial b"))[0])
     == if has_newer { (parted, "700 W") } else { (whole, "650 W") }
+}
+
+// ## Three tabs against a model
+
+type Tab = Int where 0 <= it < 3
+
+// There are few places for a dot, so that tabs often do the same work.
+type Column = Int where 41 <= it <= 43
+type Deed = dot(Column) | undo | power | start_afresh | reload
+type Deeds = List<(Tab, Deed)> where it.size <= 14
+
+// `turn` is when the last of the dots was made.
+data Dots { columns: List<Int> = [], watts: Int = 700, turn: Int = -1 }
+
+// `strokes` has the dots after each stroke that Undo can take back, and `earlier` the last that
+// were put away.
+data Visitor {
+  tab: BrowserTab,
+  cursor: Int = 40,
+  watts: Int = 700,
+  strokes: List<Dots> = [],
+  earlier: Dots = Dots {},
+}
+
+fn Visitor.dots(self) -> Dots {
+  Dots { ..@strokes.last() else return @earlier, watts: @watts }
+}
+
+fn Visitor.dot(edit self, column: Column, turn: Int, is_drawing: Bool) {
+  @tab.focus(css("canvas"))
+  for _ in @cursor..column { @tab.press("right") }
+  for _ in column..@cursor { @tab.press("left") }
+  @cursor = column
+  @tab.press("space")
+  before = @strokes.last() else Dots {}
+  cuts_nothing = before.columns.has(column) and not is_drawing
+  @strokes.push(
+    if cuts_nothing { before } else { Dots { columns: before.columns + [column], turn } }
+  )
+}
+
+fn visit(tab: BrowserTab, is_drawing: Bool) -> Visitor {
+  tab.set_frame_rate(4)
+  if is_drawing { tab.click("Draw") } else { choose_design(tab, "Blank sheet") }
+  Visitor { tab }
+}
+
+fn has_saved(tab: BrowserTab, dots: Dots, is_drawing: Bool) -> Bool {
+  if is_drawing {
+    lines = json.decode<SavedDrawing>(tab.stored(:local, "drawing") else `{}`).lines
+    return lines.map(line => line[0].0.to_int_clamped()) == dots.columns
+  }
+
+  saved = json.decode<SavedCuts>(tab.stored(:local, "cuts") else `{}`)
+  cuts = saved.cuts else return dots.columns.is_empty()
+  [41, 42, 43].filter(column => cuts.pattern[cell_at(column, 40)]) == dots.columns.sorted()
+    and cuts.watts == dots.watts
+}
+
+fn expect_newest_saved(deeds: [(Tab, Deed)], is_drawing: Bool) {
+  var visitors = [0, 1, 2].map(_ => visit(open_tab("/"), is_drawing)), closed = List<Dots>()
+  for turn, (k, deed) in deeds {
+    edit visitor = visitors[k]
+    tab = visitor.tab
+    match deed {
+      :dot(column) => visitor.dot(column, turn, is_drawing)
+      :undo => if visitor.strokes.pop() is not none { tab.press("ctrl+z") }
+      :power => {
+        visitor.watts -= 50
+        if visitor.watts < 100 { visitor.watts = 700 }
+        tab.type("Power", "{visitor.watts}")
+      }
+      :start_afresh => {
+        visitor = Visitor { tab, cursor: visitor.cursor, earlier: visitor.dots() }
+        if is_drawing { tab.click("Fresh foil") } else { choose_design(tab, "Blank sheet") }
+      }
+      :reload => {
+        closed.push(visitor.dots())
+        tab.reload()
+        visitor = visit(tab, is_drawing)
+      }
+    }
+
+    wait(500ms)
+    newest = (visitors.map(other => other.dots()) + closed).max_by(dots => dots.turn) else Dots {}
+    expect has_saved(tab, newest, is_drawing)
+  }
+}
+
+test "what's saved is the work with the newest stroke that isn't undone, in whichever tab" (
+  deeds: Deeds,
+  is_drawing: Bool,
+) {
+  set_time_limit(240s)
+  expect_newest_saved(deeds, is_drawing)
+}
+
+test "tabs that take turns can undo their strokes in any order" {
+  set_time_limit(120s)
+  strokes: List<(Tab, Deed)> = [(0, :dot(41)), (1, :dot(42)), (0, :dot(43)), (2, :dot(42))]
+  order = each([1, 0, 2], [2, 1, 0], [2, 0, 1])
+  expect_newest_saved(strokes + order.map(k => (Tab(k), Deed.undo)), each(false, true))
 }
