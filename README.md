@@ -18,6 +18,10 @@ A sheet of foil is clamped between two terminals and wired to a toaster. Cut slo
 
 While the lever is up, a trickle of power shows where the current would go. The supply holds the power steady, and not the voltage, though it gives less than the dial says to a sheet of under 2 ohms, or one that would need over 600 V. It holds back if the rush to charge a long design gets too hot, and it drains the foil when the circuit is broken.
 
+## Saving
+- **With several tabs open,** the sheet that's saved is the one with the newest stroke that changed something and isn't undone. A flip is a stroke. The same goes for the drawing and its pencil lines. So undoing a stroke brings back the work that it replaced, even if that tab has closed.
+- **The power** is saved with a tab's sheet, but turning the dial doesn't make that sheet any newer.
+
 ## Flipping
 - **Every cut,** hers or the player's, goes at once from (x, y) to (x, 80 − y), whatever the tool and Mirror are set to. The lever may be up or down, and a toasting carries on. It's still the same sheet, so what has melted stays where it is.
 - **It counts as one stroke.** It stops the tour, ends her run, makes her finish first if she's cutting, and is kept in "Your cuts" if it changed anything. One Undo takes it back. It lifts a tool that's pressed down, and holding F flips only once.
@@ -38,7 +42,7 @@ While the lever is up, a trickle of power shows where the current would go. The 
 - **She doesn't toast a plan unseen.** Her power is an estimate, and she only learns what a sheet prints from the slice. In 300 trials of ANN at least 96% printed, always with the A's bar, but 3 left a golden spot just over 5 cells from the pencil. Dense drawings leave such marks more often.
 - **She leaves gaps of under 4 cells** once nothing longer is missing, so a drawing of very short lines can end under 90%.
 - **A flip in mid-toast can melt a long design.** Its charge stays where it was, and then rushes to suit the new shape. Of 130 such flips of her doodles, ANN and a drawn star, one melted anything, and that was 2 cells.
-- **One sheet of cuts and one drawing are saved.** The prints and her runs aren't.
+- **One sheet of cuts and one drawing are saved.** The prints and her runs aren't. Under each, the browser keeps the last work of three other tabs or visits, for Undo to uncover. So a tab's work can be lost if four others replace it, and then all undo theirs.
 
 ## The rules
 The foil is 78 cells square, and its charges and currents are whole numbers. The rules below are **proved**, for every shape of foil and every supply. The proofs stop short of the page: that it keeps one world, that each control sends the right command, and that each figure is under its label are only tested.
@@ -57,6 +61,7 @@ The foil is 78 cells square, and its charges and currents are whole numbers. The
 - **Browning never fades** (bread.stet, world.stet). Nothing that's done to a slice makes a spot paler, as long as its browning is still a number. During a run, and while Same slice is on, no spot of the slice in the toaster gets paler and the string gains nothing. That Same slice stays as it was set, until the switch or Watch changes it, is only tested.
 - **A slice that's hung up is the one from the toaster,** which is left with fresh bread (world.stet). That toast reaches the string at all, and just once, is only tested. An unmarked slice is thrown away, and the string holds only the last four.
 - **The share is rounded down** (pencil.stet). It counts points about a cell apart along the pencil. Which of them count as printed, and that the caption gives the share of the slice in the toaster, are only tested. The caption is refreshed five times a second.
+- **The work that another tab has saved since this one opened gives way to a newer stroke, and to nothing else** (pile.stet). That's about one save. Dating the strokes, and bringing work back when they're undone, are only tested. A browser has no lock on its storage, so it leaves out two tabs that save within a few milliseconds.
 
 These are only **tested**:
 
@@ -64,7 +69,7 @@ These are only **tested**:
 - Everything in floating point: turning current into heat, its spreading, when a cell melts, the supply, and the browning of the bread.
 - That her designs print, and what the caption says of the foil and the toast.
 - When she stops a run, which sheets Print again repeats, and that ANN and a star print whole, with no stray marks round ANN.
-- Undo, and keeping the player's drawing and cuts.
+- Undo, and keeping the player's drawing and cuts. Generated deeds in three tabs are compared with a model.
 - That a flip lifts the tool, and when it takes the share out of the caption.
 - For generated scribbles, that her wire runs unbroken from clamp to clamp, that the slots leave the current no way round 16 cells of a line in a row, and that the first sheet prints without melting at the power that she picks. That power is an estimate, and nothing checks it as the world runs.
 - The picture and the page. Tests open it on a software GPU, and look for the main things in their places. They don't judge textures, shadows or the halo.
@@ -81,6 +86,6 @@ It's all in site/src. Start with world.stet, which steps everything, and scene.s
 | tools, player, inventor, designs, doodles | Cutting the foil |
 | sketch, plan, wiring, wire, routes, stencil | From a drawing to its slots |
 | run, pencil, aim | Her sheets for one drawing, what has printed, and what the next is for |
-| app, controls, panel, readings, meters, shelf | The page, and what it saves |
+| app, controls, panel, readings, meters, shelf, pile | The page, and what it saves |
 
 The page uses Stet's look, icons, menus, tooltips, shortcuts, storage and undo. The two dials and the switch are the browser's own, and no other ready-made part has a job here.

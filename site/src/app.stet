@@ -37,6 +37,7 @@ task play {
     // Steps are all the same length. A hidden tab gets no frames, so the gap is limited.
     unspent = min(unspent + F32(now - last_frame) / 1000, 3.25 * step_seconds)
     last_frame = now
+    world.set_time(shelf.time_for_strokes())
     controls.exchange_with(edit world)
     while unspent >= step_seconds {
       world.step()

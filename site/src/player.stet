@@ -4,33 +4,46 @@ import extra/undo { History }
 import ./foil { Foil, Pattern, is_same_sheet, is_upside_down }
 import ./tools { Hand, Tool, mirrored }
 
-data Shape { pattern: Pattern, is_flipped: Bool }
+data Shape { pattern: Pattern, is_flipped: Bool, stroked_at: Moment? }
 
 // With the mirror on, `twin` makes the same stroke on the other half of the sheet. `shapes` has the
-// sheet as it was before each stroke, and `original` its pattern before the first.
+// sheet as it was before each stroke, and `original` its pattern before the first. `stroked_at` is
+// when a stroke last changed it, of those that haven't been undone.
 pub type Player {
   hand: Hand? = none,
   twin: Hand? = none,
   pub readonly is_flipped: Bool = false,
+  pub readonly stroked_at: Moment? = none,
   shapes: History<Shape>,
   original: Pattern? = none,
 }
 
 pub fn Player.new() -> Player { Player { shapes: History<Shape>.new(max_steps: 100) } }
 
-pub fn Player.press(edit self, edit foil: Foil, tool: Tool, at: Vec2, is_mirrored: Bool) {
+pub fn Player.press(
+  edit self,
+  edit foil: Foil,
+  tool: Tool,
+  at: Vec2,
+  is_mirrored: Bool,
+  now: Moment,
+) {
+  before = copy foil.pattern
   @begin_stroke(foil)
   @hand = Hand.press(edit foil, tool, at)
   @twin = if is_mirrored { Hand.press(edit foil, tool, mirrored(at)) } else { none }
+  if foil.pattern != before { @stroked_at = now }
 }
 
-pub fn Player.flip(edit self, edit foil: Foil) {
+pub fn Player.flip(edit self, edit foil: Foil, now: Moment) {
   claim is_upside_down(old foil.pattern, foil.pattern) and is_same_sheet(old foil, foil)
 
+  before = copy foil.pattern
   @release()
   @begin_stroke(foil)
   foil.flip()
   @is_flipped = not @is_flipped
+  if foil.pattern != before { @stroked_at = now }
 }
 
 fn Player.begin_stroke(edit self, foil: Foil) {
@@ -39,12 +52,14 @@ fn Player.begin_stroke(edit self, foil: Foil) {
 }
 
 fn Player.shape_of(self, foil: Foil) -> Shape {
-  Shape { pattern: foil.pattern, is_flipped: @is_flipped }
+  Shape { pattern: foil.pattern, is_flipped: @is_flipped, stroked_at: @stroked_at }
 }
 
-pub fn Player.drag(edit self, edit foil: Foil, to: Vec2) {
+pub fn Player.drag(edit self, edit foil: Foil, to: Vec2, now: Moment) {
+  before = copy foil.pattern
   if edit @hand is some(hand) { hand.drag(edit foil, to) }
   if edit @twin is some(twin) { twin.drag(edit foil, mirrored(to)) }
+  if foil.pattern != before { @stroked_at = now }
 }
 
 pub fn Player.release(edit self) { (@hand, @twin) = (none, none) }
@@ -64,5 +79,5 @@ pub fn Player.undo(edit self, edit foil: Foil) {
   var shape = @shape_of(foil)
   @shapes.undo(edit shape)
   foil.cut_to(shape.pattern)
-  @is_flipped = shape.is_flipped
+  (@is_flipped, @stroked_at) = (shape.is_flipped, shape.stroked_at)
 }

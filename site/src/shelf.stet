@@ -1,6 +1,7 @@
 // Keeps the player's last drawing and last cuts in the browser, so that a reload doesn't lose them.
 import json { Json }
 import storage
+import ./pile { Pile, Tab, Work, time_after, topped_with }
 import ./sketch { Sketch }
 import ./strokes
 import ./world { Cuts, World }
@@ -9,27 +10,43 @@ data SavedDrawing is Json { lines: List<List<(F32, F32)>> = [] }
 data SavedCuts is Json { cuts: Cuts? = none }
 
 live saved_drawing = storage.slot("drawing", SavedDrawing {})
-live saved_cuts = storage.slot("cuts", SavedCuts {})
+live drawing_pile = storage.slot("drawing-pile", Pile<SavedDrawing>())
+live drawing_saver = saver(@saved_drawing, @drawing_pile)
 
-// Each is saved only when this tab changes it, so an idle tab doesn't overwrite a busy one's work.
-var last_drawing = SavedDrawing {}
-var last_cuts = SavedCuts {}
+live saved_cuts = storage.slot("cuts", SavedCuts {})
+live cuts_pile = storage.slot("cuts-pile", Pile<SavedCuts>())
+live cuts_saver = saver(@saved_cuts, @cuts_pile)
+
+// Keeps the newest work of any tab in `top`.
+helper saver<T: Json + Copy + Equal + Owned>(top: storage.slot<T>, layers: storage.slot<Pile<T>>) {
+  var tab = Tab(topped_with(layers.value, top.value))
+
+  pub fn save(work: Work<T>) {
+    if @tab.has_put(work) { return }
+
+    // A tab that was frozen has missed the others' saves.
+    top.read_again()
+    layers.read_again()
+    var newer = topped_with(layers.value, top.value)
+    newest = @tab.put(edit newer, work)
+    top.set(newest)
+    layers.set(newer)
+  }
+}
 
 pub fn open_world(seed: u32) -> World {
   lines = @saved_drawing.value.lines.map(points => strokes.through(points))
-  world = World(seed, sketch: Sketch.after(lines), kept: @saved_cuts.value.cuts)
-  (@last_drawing, @last_cuts) = work_in(world)
-  world
+  World(seed, sketch: Sketch.after(lines), kept: @saved_cuts.value.cuts)
+}
+
+// A new stroke is newer than all that's saved, even if the clock has been set back.
+pub fn time_for_strokes() -> Moment {
+  max(Clock.now(), max(time_after(@drawing_pile.value), time_after(@cuts_pile.value)))
 }
 
 pub fn save(world: World) {
-  (drawing, cuts) = work_in(world)
-  if drawing != @last_drawing { @saved_drawing.set(drawing) }
-  if cuts != @last_cuts { @saved_cuts.set(cuts) }
-  (@last_drawing, @last_cuts) = (drawing, cuts)
-}
-
-fn work_in(world: World) -> (SavedDrawing, SavedCuts) {
-  lines = world.sketch.last_drawing().map(line => line.map(point => (point.x, point.y)))
-  (SavedDrawing { lines }, SavedCuts { cuts: world.players_cuts() })
+  (drawing, sheet) = (world.sketch.last_drawing(), world.players_sheet())
+  lines = drawing.value.map(line => line.map(point => (point.x, point.y)))
+  @drawing_saver.save(Work { value: SavedDrawing { lines }, stroked_at: drawing.stroked_at })
+  @cuts_saver.save(Work { value: SavedCuts { cuts: sheet.value }, stroked_at: sheet.stroked_at })
 }

@@ -95,12 +95,12 @@ test "the power is saved with a tab's sheet, unless another tab has cut one sinc
 
 // ## Three tabs against a model
 
-type Tab = Int where 0 <= it < 3
+type Who = Int where 0 <= it < 3
 
 // There are few places for a dot, so that tabs often do the same work.
 type Column = Int where 41 <= it <= 43
 type Deed = dot(Column) | undo | power | start_afresh | reload
-type Deeds = List<(Tab, Deed)> where it.size <= 14
+type Deeds = List<(Who, Deed)> where it.size <= 14
 
 // `turn` is when the last of the dots was made.
 data Dots { columns: List<Int> = [], watts: Int = 700, turn: Int = -1 }
@@ -139,18 +139,14 @@ fn visit(tab: BrowserTab, is_drawing: Bool) -> Visitor {
 }
 
 fn has_saved(tab: BrowserTab, dots: Dots, is_drawing: Bool) -> Bool {
-  if is_drawing {
-    lines = json.decode<SavedDrawing>(tab.stored(:local, "drawing") else `{}`).lines
-    return lines.map(line => line[0].0.to_int_clamped()) == dots.columns
-  }
-
+  if is_drawing { return saved_columns(tab) == dots.columns }
   saved = json.decode<SavedCuts>(tab.stored(:local, "cuts") else `{}`)
   cuts = saved.cuts else return dots.columns.is_empty()
   [41, 42, 43].filter(column => cuts.pattern[cell_at(column, 40)]) == dots.columns.sorted()
     and cuts.watts == dots.watts
 }
 
-fn expect_newest_saved(deeds: [(Tab, Deed)], is_drawing: Bool) {
+fn expect_newest_saved(deeds: [(Who, Deed)], is_drawing: Bool) {
   var visitors = [0, 1, 2].map(_ => visit(open_tab("/"), is_drawing)), closed = List<Dots>()
   for turn, (k, deed) in deeds {
     edit visitor = visitors[k]
@@ -174,7 +170,7 @@ fn expect_newest_saved(deeds: [(Tab, Deed)], is_drawing: Bool) {
       }
     }
 
-    wait(500ms)
+    wait(250ms)
     newest = (visitors.map(other => other.dots()) + closed).max_by(dots => dots.turn) else Dots {}
     expect has_saved(tab, newest, is_drawing)
   }
@@ -190,7 +186,72 @@ test "what's saved is the work with the newest stroke that isn't undone, in whic
 
 test "tabs that take turns can undo their strokes in any order" {
   set_time_limit(120s)
-  strokes: List<(Tab, Deed)> = [(0, :dot(41)), (1, :dot(42)), (0, :dot(43)), (2, :dot(42))]
+  strokes: List<(Who, Deed)> = [(0, :dot(41)), (1, :dot(42)), (0, :dot(43)), (2, :dot(42))]
   order = each([1, 0, 2], [2, 1, 0], [2, 0, 1])
-  expect_newest_saved(strokes + order.map(k => (Tab(k), Deed.undo)), each(false, true))
+  expect_newest_saved(strokes + order.map(k => (Who(k), Deed.undo)), each(false, true))
+}
+
+test "the same cut in two tabs is still saved when one of them undoes it" {
+  set_time_limit(120s)
+  expect_newest_saved([(0, :dot(41)), (1, :dot(41)), (0, :undo)], false)
+}
+
+// ## Work from earlier visits
+
+fn one_dot(column: Int) -> Text {
+  `{"lines":[[[COLUMN.5,40.5]]]}`.replace("COLUMN", "{column}")
+}
+
+fn saved_columns(tab: BrowserTab) -> List<Int> {
+  saved = json.decode<SavedDrawing>(tab.stored(:local, "drawing") else `{}`)
+  saved.lines.map(line => line[0].0.to_int_clamped())
+}
+
+test "undoing on past a wipe erases the drawing that was found, but not one that's saved since" {
+  a = open_tab("/")
+  a.store(:local, "drawing", one_dot(20))
+  a.reload()
+  var visitors = [a, open_tab("/")].map(tab => visit(tab, true))
+  has_newer = each(false, true)
+  if has_newer { visitors[1].dot(42, 0, true) }
+  wait(500ms)
+  for _ in 0..2 { press(a, "ctrl+z") }
+  expect saved_columns(a) == if has_newer { [42].list() } else { [] }
+}
+
+test "work that's saved with no pile, as by an older page, comes back when a stroke is undone" {
+  var visitor = visit(open_tab("/"), true)
+  visitor.dot(41, 0, true)
+  wait(500ms)
+  visitor.tab.store(:local, "drawing", one_dot(20), is_heard: each(true, false))
+  visitor.dot(42, 1, true)
+  wait(500ms)
+  expect saved_columns(visitor.tab) == [41, 42]
+  press(visitor.tab, "ctrl+z")
+  expect saved_columns(visitor.tab) == [20]
+}
+
+test "a new stroke is saved, though the last was dated far in the future" {
+  tab = open_tab("/")
+  tab.store(:local, "drawing", one_dot(20))
+  layer = `[{"stroked_at":"9000-01-01T00:00:00.000Z","value":DOT}]`
+  tab.store(:local, "drawing-pile", layer.replace("DOT", one_dot(20)))
+  tab.reload()
+  var visitor = visit(tab, true)
+  visitor.dot(41, 0, true)
+  wait(500ms)
+  expect saved_columns(tab) == [41]
+  expect tab.stored(:local, "drawing-pile")?.contains("9000-01-01T00:00:00.002Z") == true
+}
+
+test "the pile doesn't grow with each visit" {
+  tab = open_tab("/")
+  for _ in 0..6 {
+    var visitor = visit(tab, true)
+    visitor.dot(41, 0, true)
+    wait(500ms)
+    tab.reload()
+  }
+
+  expect json.decode<Pile<SavedDrawing>>(tab.stored(:local, "drawing-pile") else "[]").size == 4
 }

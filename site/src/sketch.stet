@@ -2,6 +2,7 @@
 import shading { Vec2, vec2 }
 import ./chains { Chain }
 import ./grid
+import ./pile { Work }
 import ./strokes { Line, Stroke }
 import ./tools
 
@@ -15,7 +16,8 @@ const pencil_length = 1500
 // She cuts a dot as a dash of this many cells, so that's the least that a line can use.
 const dash_length = 5
 
-data Mark { line: Line, is_mirrored: Bool }
+// A mark that was found saved has no `drawn_at`.
+data Mark { line: Line, is_mirrored: Bool, drawn_at: Moment? = none }
 
 // `wiped` has the earlier drawings, oldest first.
 pub type Sketch { marks: List<Mark> = [], wiped: List<List<Mark>> = [], is_pressed: Bool = false }
@@ -40,9 +42,11 @@ pub fn Sketch.is_full(self) -> Bool {
     >= pencil_length
 }
 
-pub fn Sketch.press(edit self, at: Vec2, is_mirrored: Bool) {
+pub fn Sketch.press(edit self, at: Vec2, is_mirrored: Bool, now: Moment) {
   @is_pressed = not @is_full() and (at - on_paper(at)).length() < 4
-  if @is_pressed { @marks.push(Mark { line: [on_paper(at)], is_mirrored }) }
+  if @is_pressed {
+    @marks.push(Mark { line: [on_paper(at)], is_mirrored, drawn_at: now })
+  }
 }
 
 pub fn Sketch.drag(edit self, to: Vec2) {
@@ -77,8 +81,9 @@ fn on_paper(at: Vec2) -> Vec2 {
 pub fn Sketch.lines(self) -> List<Line> { lines_of(@marks) }
 
 // What's on the paper, or if that's blank, what Undo would bring back.
-pub fn Sketch.last_drawing(self) -> List<Line> {
-  if @is_empty() and @wiped.last() is some(marks) { lines_of(marks) } else { @lines() }
+pub fn Sketch.last_drawing(self) -> Work<List<Line>> {
+  marks = if @is_empty() and @wiped.last() is some(earlier) { earlier } else { @marks }
+  Work { value: lines_of(marks), stroked_at: marks.last()?.drawn_at }
 }
 
 fn lines_of(marks: [Mark]) -> List<Line> {

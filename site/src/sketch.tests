@@ -1,9 +1,9 @@
 test "the pencil stays on the paper, and the mirror doubles its line" {
   var sketch = Sketch()
-  sketch.press(vec2(2, 2), false)
+  sketch.press(vec2(2, 2), false, Moment.epoch())
   sketch.drag(vec2(30, 30))
   expect sketch.is_empty()
-  sketch.press(vec2(12, 20), true)
+  sketch.press(vec2(12, 20), true, Moment.epoch())
   sketch.drag(vec2(-50, 20))
   sketch.release()
   sketch.drag(vec2(30, 30))
@@ -15,7 +15,7 @@ test "the pencil stays on the paper, and the mirror doubles its line" {
 
 test "the pencil wears out" {
   var sketch = Sketch()
-  sketch.press(vec2(10, 10), false)
+  sketch.press(vec2(10, 10), false, Moment.epoch())
   for k in 1..100 { sketch.drag(vec2(F32(k % 2) * 60 + 10, 10)) }
   expect sketch.is_full() and sketch.lines()[0].size == 1501
 }
@@ -37,7 +37,7 @@ test "a saved drawing comes back on the paper, and without any empty line" {
 test "tapping wears the pencil out too, since she cuts each dot as a dash" {
   var sketch = Sketch()
   for k in 0..1500 {
-    sketch.press(vec2(F32(10 + k % 60), F32(10 + k / 60 * 2)), false)
+    sketch.press(vec2(F32(10 + k % 60), F32(10 + k / 60 * 2)), false, Moment.epoch())
   }
 
   expect sketch.is_full() and sketch.lines().size == 300
@@ -51,7 +51,7 @@ test "whatever the length of its strokes, the pencil gives her no more than it's
 ) {
   var sketch = Sketch()
   while not sketch.is_full() {
-    sketch.press(vec2(20, 20), is_mirrored)
+    sketch.press(vec2(20, 20), is_mirrored, Moment.epoch())
     sketch.drag(vec2(20 + F32(length), 20))
   }
 

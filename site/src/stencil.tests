@@ -132,7 +132,7 @@ fn penciled(scribbles: [Scribble], is_mirrored: Bool) -> List<Line> {
   for scribble in scribbles {
     for k, (x, y) in scribble {
       at = vec2(10, 10) + vec2(F32(x), F32(y)) * 0.75
-      if k == 0 { paper.press(at, is_mirrored) } else { paper.drag(at) }
+      if k == 0 { paper.press(at, is_mirrored, Moment.epoch()) } else { paper.drag(at) }
     }
   }
 

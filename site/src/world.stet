@@ -12,6 +12,7 @@ import ./grid
 import ./inventor { Inventor }
 import ./motes { Air }
 import ./pencil { Pencil }
+import ./pile { Work }
 import ./plan { Plan }
 import ./player { Player, is_hands_off }
 import ./run { Run }
@@ -49,7 +50,8 @@ const seconds_to_admire: F32 = 3.5
 
 // While `is_touring`, the inventor goes through her designs by herself. `kept` is the last of the
 // earlier sheets that the player cut. While `is_same_slice`, the toast stays in the toaster. `run`
-// is for the drawing that was last cut out, until another design or drawing is begun.
+// is for the drawing that was last cut out, until another design or drawing is begun. `now` is the
+// time of day, which only serves to date the player's strokes.
 pub type World {
   pub readonly element: Element,
   pub readonly toaster: Toaster,
@@ -64,7 +66,8 @@ pub type World {
   pub readonly is_same_slice: Bool = false,
   pub readonly run: Run?,
   player: Player = Player(),
-  kept: Cuts?,
+  kept: Work<Cuts?>,
+  now: Moment = Moment.epoch(),
   dice: Dice,
 }
   // The lever is never down on half a design.
@@ -150,8 +153,18 @@ pub fn World.new(seed: u32, take sketch: Sketch = Sketch(), take kept: Cuts? = n
   var element = Element(), toaster = Toaster()
   for stroke in Design.heart.strokes() { stroke.apply(edit element.foil) }
   toaster.push_down()
-  World { element, toaster, design: :heart, sketch, run: none, kept, dice: Dice(seed) }
+  World {
+    element,
+    toaster,
+    design: :heart,
+    sketch,
+    run: none,
+    kept: Work { value: kept },
+    dice: Dice(seed),
+  }
 }
+
+pub fn World.set_time(edit self, now: Moment) { @now = now }
 
 pub fn World.obey(edit self, command: Command) {
   spec is_reprint = command is :print_again and old @can_print_again()
@@ -216,15 +229,15 @@ fn ends_run(command: Command) -> Bool {
 fn World.press(edit self, tool: Tool, at: Vec2, is_mirrored: Bool) {
   proved require not is_mid_run(@run)
 
-  if @paper is :sketch { @sketch.press(at, is_mirrored) }
+  if @paper is :sketch { @sketch.press(at, is_mirrored, @now) }
   if @paper is not :bare { return }
   @hurry_inventor()
-  @player.press(edit @element.foil, tool, at, is_mirrored)
+  @player.press(edit @element.foil, tool, at, is_mirrored, @now)
 }
 
 fn World.drag(edit self, to: Vec2) {
   if @paper is :sketch { @sketch.drag(to) }
-  @player.drag(edit @element.foil, to)
+  @player.drag(edit @element.foil, to, @now)
 }
 
 fn World.release(edit self) {
@@ -249,7 +262,7 @@ fn World.flip(edit self) {
     @hurry_inventor()
   }
 
-  @player.flip(edit @element.foil)
+  @player.flip(edit @element.foil, @now)
 }
 
 fn World.would_hang_up_toast(self) -> Bool {
@@ -308,19 +321,22 @@ fn World.change_sheet(edit self, take element: Element) {
 }
 
 // The last sheet that the player cut, which may be this one.
-pub fn World.players_cuts(self) -> Cuts? {
+pub fn World.players_sheet(self) -> Work<Cuts?> {
   if not @player.has_changed(@element.foil) { return @kept }
-  Cuts { pattern: @element.foil.pattern, watts: @toaster.watts }
+  cuts = Cuts { pattern: @element.foil.pattern, watts: @toaster.watts }
+  Work { value: cuts, stroked_at: @player.stroked_at }
 }
 
+pub fn World.players_cuts(self) -> Cuts? { @players_sheet().value }
+
 fn World.begin(edit self, design: Design) {
-  @kept = @players_cuts()
+  @kept = @players_sheet()
   @change_sheet(Element())
   @design = design
   @run = none
   @player = Player()
   @toaster.watts = design.watts
-  if design == :kept and @kept is some(cuts) {
+  if design == :kept and @kept.value is some(cuts) {
     @element.foil.cut_to(cuts.pattern)
     @toaster.watts = cuts.watts
   }
@@ -424,7 +440,7 @@ pub fn World.can_print_again(self) -> Bool {
 
 fn World.print_again(edit self) {
   if not @can_print_again() { return }
-  @kept = @players_cuts()
+  @kept = @players_sheet()
   @change_sheet(Element())
   @player = Player()
   if edit @run is some(run) { run.repeat() }
