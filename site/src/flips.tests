@@ -227,3 +227,33 @@ test "the share is back whenever her sheet is upright, however it got there" {
   world.obey(:undo)
   expect caption(world) == whole_line
 }
+
+fn eight_lines() -> List<Line> {
+  List.filled_by(8, k => through([(12, F32(12 + 7 * k)), (68, F32(12 + 7 * k))]))
+}
+
+fn step_times(edit world: World, steps: Int) {
+  for _ in 0..steps { world.step() }
+}
+
+test "eight long lines don't melt when they're flipped, in mid-toast or just after it" {
+  set_time_limit(240s)
+  var popped = cutting_out(eight_lines(), seed: u32(each(1..=20)))
+  expect toasts_within(edit popped, 10)
+  upright = copy popped.element.foil.pattern
+  step_times(edit popped, 300)
+
+  var toasting = copy popped
+  toasting.obey(:flip)
+  step_times(edit toasting, 295)
+  expect toasting.toaster.stage == :toasting
+  step_times(edit toasting, 10)
+  expect toasting.toaster.stage == :popped and toasting.element.melted_count() == 0
+
+  step_times(edit popped, 240)
+  popped.obey(:pull_lever)
+  step_times(edit popped, 30)
+  popped.obey(:flip)
+  step_times(edit popped, 300)
+  expect popped.element.foil.pattern == upside_down(upright) and popped.element.melted_count() == 0
+}
