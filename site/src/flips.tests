@@ -7,6 +7,7 @@ import ./layers { prints, step_until_popped }
 import ./readings { caption }
 import ./run { ann, cutting_out, finish_run, percent_printed, planning_second_sheet, toasts_within }
 import ./strokes { Line, through }
+import ./toaster { Watts }
 import ./world { Command, World }
 
 // This takes the rows from the bottom up, and shares no code with the flip.
@@ -256,4 +257,42 @@ test "eight long lines don't melt when they're flipped, in mid-toast or just aft
   popped.obey(:flip)
   step_times(edit popped, 300)
   expect popped.element.foil.pattern == upside_down(upright) and popped.element.melted_count() == 0
+}
+
+type Along = Int where 0 <= it <= 80
+type Slots = List<(Along, Along, Along)> where it.size <= 12
+type Turn = flip | undo | lever
+type Pause = Int where 1 <= it <= 25
+type Turns = List<(Turn, Pause)> where it.size <= 4
+
+// Which way up a sheet is makes no difference to how hot it gets, so neither should changing that.
+test "a sheet that's flipped, or flipped back by Undo, is as hot as one that's left alone" (
+  slots: Slots,
+  watts: Watts,
+  turns: Turns,
+) {
+  set_time_limit(120s)
+  var alone = blank_but_for(slots.map(((row, from, to)) => (F32(row), F32(from), F32(to))))
+  alone.obey(:set_watts(watts))
+  alone.obey(:pull_lever)
+  step_times(edit alone, 15)
+  var flipped = copy alone, flips = 0
+  for (turn, pause) in turns {
+    if turn == :lever {
+      alone.obey(:pull_lever)
+      flipped.obey(:pull_lever)
+    } else {
+      is_undone = turn == :undo and flips > 0
+      flipped.obey(if is_undone { :undo } else { :flip })
+      flips += if is_undone { -1 } else { 1 }
+    }
+
+    for _ in 0..pause {
+      alone.step()
+      flipped.step()
+      expect flipped.element.hottest().is_near(alone.element.hottest(), 0.1)
+      if alone.element.melted_count() > 0 { return }
+      expect flipped.element.melted_count() == 0
+    }
+  }
 }
