@@ -24,6 +24,7 @@ While the lever is up, a trickle of power shows where the current would go. The 
 
 ## Flipping
 - **Every cut,** hers or the player's, goes at once from (x, y) to (x, 80 − y), whatever the tool and Mirror are set to. The lever may be up or down, and a toasting carries on. It's still the same sheet, so what has melted stays where it is.
+- **The charge, the current and the heat** turn over with the cuts, and back with Undo. So a sheet that hasn't melted goes on just as it would have, and a flip doesn't melt it. Charge that would land on a melted cell counts as leaving. The colors that heat has left on the foil don't move.
 - **It counts as one stroke.** It stops the tour, ends her run, makes her finish first if she's cutting, and is kept in "Your cuts" if it changed anything. One Undo takes it back. It lifts a tool that's pressed down, and holding F flips only once.
 - **It never changes the slice, the string or the dials,** or pops the toast. So if Same slice went off while she was cutting a design, and the old toast is still in, she finishes cutting but leaves the lever up. Toast then hangs that slice up.
 - **While the paper is on the foil,** the button is disabled and F does nothing: the tour or her run goes on.
@@ -41,7 +42,6 @@ While the lever is up, a trickle of power shows where the current would go. The 
 - **A dead end may print while it fills.** A thin neck that leads only to a large plate can glow at about 1,000 °C for five seconds, and print darker than the path that the current takes.
 - **She doesn't toast a plan unseen.** Her power is an estimate, and she only learns what a sheet prints from the slice. In 300 trials of ANN at least 96% printed, always with the A's bar, but 3 left a golden spot just over 5 cells from the pencil. Dense drawings leave such marks more often.
 - **She leaves gaps of under 4 cells** once nothing longer is missing, so a drawing of very short lines can end under 90%.
-- **A flip in mid-toast can melt a long design.** Its charge stays where it was, and then rushes to suit the new shape. Of 130 such flips of her doodles, ANN and a drawn star, one melted anything, and that was 2 cells.
 - **One sheet of cuts and one drawing are saved.** The prints and her runs aren't. Under each, the browser keeps the last work of three other tabs or visits, for Undo to uncover. So a tab's work can be lost if four others replace it, and then all undo theirs.
 
 ## The rules
@@ -55,7 +55,8 @@ The foil is 78 cells square, and its charges and currents are whole numbers. The
 - **The tour moves on only while the lever is up,** and never while Same slice is on (world.stet). A stroke, a dial, the lever or any other command stops it. The two exceptions are turning Watch on, and a flip while the paper is on the foil.
 - **"Fresh foil" keeps the cuts** (foil.stet, world.stet), even those that were made across melted cells, and has no melted cell. Heat never changes which cells count as cut.
 - **A flip turns every cut upside down, and two in a row leave each where it was** (foil.stet, world.stet), whatever has melted. If she was cutting, she finishes, but that her whole design is then upside down is only tested. While the paper is on the foil, a flip changes nothing at all.
-- **A flip leaves the toast alone** (world.stet). The slice's browning, the string and the dials are just as they were, the toast doesn't pop, and a toasting keeps its time. That's about the flip itself, and not what follows. If she was cutting, the lever may go down as she finishes. And the foil can melt just after a flip, even with the lever up.
+- **A flip takes each cell's charge with it** (foil.stet), unless that would land on a melted cell. It brings in no charge, and leaves the same cells melted. That the sheet doesn't melt afterwards is only tested.
+- **A flip leaves the toast alone** (world.stet). The slice's browning, the string and the dials are just as they were, the toast doesn't pop, and a toasting keeps its time. That's about the flip itself, and not what follows. If she was cutting, the lever may go down as she finishes.
 - **The lever is never down while she's planning or cutting** (world.stet).
 - **Her run changes sheets only while the lever is up** (world.stet). It never throws away a sheet that has melted, or that the player has changed. She cuts nothing while the lever is down. A stroke, a flip with no paper on the foil, Undo, the lever, Fresh foil, a design (Draw counts) or Watch ends the run, and no other command does.
 - **Browning never fades** (bread.stet, world.stet). Nothing that's done to a slice makes a spot paler, as long as its browning is still a number. During a run, and while Same slice is on, no spot of the slice in the toaster gets paler and the string gains nothing. That Same slice stays as it was set, until the switch or Watch changes it, is only tested.
@@ -70,6 +71,7 @@ These are only **tested**:
 - That her designs print, and what the caption says of the foil and the toast.
 - When she stops a run, which sheets Print again repeats, and that ANN and a star print whole, with no stray marks round ANN.
 - Undo, and keeping the player's drawing and cuts. Generated deeds in three tabs are compared with a model.
+- That a generated sheet with nothing melted is as hot after flips and their Undo as it would have been without them, to a tenth of a degree, and melts no sooner.
 - That a flip lifts the tool, and when it takes the share out of the caption.
 - For generated scribbles, that her wire runs unbroken from clamp to clamp, that the slots leave the current no way round 16 cells of a line in a row, and that the first sheet prints without melting at the power that she picks. That power is an estimate, and nothing checks it as the world runs.
 - The picture and the page. Tests open it on a software GPU, and look for the main things in their places. They don't judge textures, shadows or the halo.

@@ -1,6 +1,6 @@
 // The heating element: a foil, the heat that its current makes, and the melting that follows.
 import ./dimmer { Dimmer }
-import ./foil { Foil, is_same_sheet }
+import ./foil { Foil, is_same_sheet, is_upside_down }
 import ./grid { Cell, cell_count, side }
 
 // Everything in the world moves in steps of this length.
@@ -97,6 +97,24 @@ fn Element.melt(edit self) {
       @just_melted.push(cell)
     }
   }
+}
+
+// The heat turns over with the design, so that it goes on just as it would have. Slag cools where
+// it is, and the metal that comes to face it starts cold.
+pub fn Element.flip(edit self) {
+  claim is_upside_down(old @foil.pattern, @foil.pattern) and is_same_sheet(old @foil, @foil)
+
+  @foil.flip()
+  grid.flip(edit @soft_steps)
+  @temperatures = List.filled_by(cell_count, cell => {
+    if @foil.materials[cell] == :melted {
+      @temperatures[cell]
+    } else if @foil.materials[grid.flipped(cell)] == :melted {
+      0
+    } else {
+      @temperatures[grid.flipped(cell)]
+    }
+  })
 }
 
 // How strongly a cell shines on the bread. It's 1 at a good heat for toast.

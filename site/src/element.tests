@@ -153,3 +153,17 @@ test "draining a broken foil doesn't melt a thin wire that the charge goes back 
   run(edit element, 3, 12)
   expect element.melted_count() == 0
 }
+
+test "slag keeps its place and its heat through a flip, and the charge that would land on it leaves" {
+  var element = bridged([10, 11, 12, 13, 14, 15, 69])
+  run(edit element, 1, 100)
+  (slag, facing) = (cell_at(40, 10), cell_at(40, 69))
+  element.foil.melt(slag)
+  before = copy element
+  expect before.at(40, 10) > 100 and before.foil.charges[facing] > 0
+  element.flip()
+  expect element.foil.materials[slag] == :melted and element.foil.is_metal(facing)
+  expect [10, 69, 68].map(row => element.at(40, row)) == [before.at(40, 10), 0, before.at(40, 11)]
+  expect element.foil.left == before.foil.left + before.foil.charges[facing]
+  expect element.foil.stored() == before.foil.stored() - before.foil.charges[facing]
+}

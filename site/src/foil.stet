@@ -192,11 +192,53 @@ pub spec fn is_upside_down(before: Pattern, after: Pattern) -> Bool {
   every cell in 0..cell_count { after[cell] == before[(79 - cell / 80) * 80 + cell % 80] }
 }
 
-// Turns the pattern upside down. The metal isn't moved, so neither is what has melted.
+// Turns the pattern upside down, with its charges and currents, which would otherwise rush to suit
+// the new shape. What has melted stays where it is, and the charge that would land on it leaves.
 pub fn Foil.flip(edit self) {
-  claim is_upside_down(old @pattern, @pattern)
+  claim is_upside_down(old @pattern, @pattern) and @entered == old @entered
+  claim every cell in 0..cell_count {
+    (@materials[cell] == :melted) == ((old @materials)[cell] == :melted)
+  }
 
-  @cut_to(List.filled_by(cell_count, cell => @pattern[grid.flipped(cell)]))
+  claim every cell in 0..cell_count {
+    @materials[cell] == :melted or @charges[cell] == (old @charges)[grid.flipped(cell)]
+  }
+
+  var pattern = copy @pattern
+  grid.flip(edit pattern)
+  @cut_out_opposite_slag()
+  @pattern = pattern
+  @materials = List.filled_by(cell_count, cell => {
+    if @materials[cell] == :melted {
+      Material.melted
+    } else if pattern[cell] {
+      :gap
+    } else {
+      :metal
+    }
+  })
+
+  grid.flip(edit @charges)
+  grid.flip(edit @east)
+
+  // A current that ran south now runs north, and is counted at its other end.
+  @south = List.filled_by(cell_count, cell => {
+    if cell + side < cell_count { -@south[grid.flipped(cell + side)] } else { 0 }
+  })
+}
+
+fn Foil.cut_out_opposite_slag(edit self) {
+  for cell in 0..cell_count {
+    invariant every other in 0..cell_count {
+      is_cut = other < cell
+        and (old @materials)[other] == :metal
+        and (old @materials)[grid.flipped(other)] == :melted
+      @materials[other] == (if is_cut { :gap } else { (old @materials)[other] })
+        and @charges[other] == (if is_cut { 0 } else { (old @charges)[other] })
+    }
+
+    if @materials[grid.flipped(cell)] == :melted { @cut(cell) }
+  }
 }
 
 // ## Moving its charge

@@ -41,6 +41,22 @@ pub fn flipped(cell: Cell) -> Cell { cell_at(cell % side, side - 1 - cell / side
 
 expect center_of(flipped(cell_near(vec2(3.5, 10.5)))) == vec2(3.5, 69.5)
 
+// Gives each cell the value that its flipped cell had.
+pub fn flip<T: Copy>(edit values: List<T>) {
+  require values.size == cell_count
+  claim is_permutation(values, old values)
+  claim every cell in 0..cell_count { identical(values[cell], (old values)[flipped(cell)]) }
+
+  for cell in 0..cell_count / 2 {
+    invariant every other in 0..cell_count {
+      is_done = other < cell or flipped(other) < cell
+      identical(values[other], (old values)[if is_done { flipped(other) } else { other }])
+    }
+
+    values.swap(cell, flipped(cell))
+  }
+}
+
 // How many moves a king would take to go between two cells.
 pub fn moves_between(a: Cell, b: Cell) -> Int {
   max((a % side - b % side).abs(), (a / side - b / side).abs())

@@ -1,6 +1,7 @@
 // The player's hold on the foil.
 import shading { Vec2 }
 import extra/undo { History }
+import ./element { Element }
 import ./foil { Foil, Pattern, is_same_sheet, is_upside_down }
 import ./tools { Hand, Tool, mirrored }
 
@@ -35,15 +36,16 @@ pub fn Player.press(
   if foil.pattern != before { @stroked_at = now }
 }
 
-pub fn Player.flip(edit self, edit foil: Foil, now: Moment) {
-  claim is_upside_down(old foil.pattern, foil.pattern) and is_same_sheet(old foil, foil)
+pub fn Player.flip(edit self, edit element: Element, now: Moment) {
+  claim is_upside_down(old element.foil.pattern, element.foil.pattern)
+  claim is_same_sheet(old element.foil, element.foil)
 
-  before = copy foil.pattern
+  before = copy element.foil.pattern
   @release()
-  @begin_stroke(foil)
-  foil.flip()
+  @begin_stroke(element.foil)
+  element.flip()
   @is_flipped = not @is_flipped
-  if foil.pattern != before { @stroked_at = now }
+  if element.foil.pattern != before { @stroked_at = now }
 }
 
 fn Player.begin_stroke(edit self, foil: Foil) {
@@ -74,10 +76,11 @@ pub fn Player.has_changed(self, foil: Foil) -> Bool {
   @original is some(original) and original != foil.pattern
 }
 
-pub fn Player.undo(edit self, edit foil: Foil) {
+pub fn Player.undo(edit self, edit element: Element) {
   @release()
-  var shape = @shape_of(foil)
+  var shape = @shape_of(element.foil)
   @shapes.undo(edit shape)
-  foil.cut_to(shape.pattern)
+  if shape.is_flipped != @is_flipped { element.flip() }
+  element.foil.cut_to(shape.pattern)
   (@is_flipped, @stroked_at) = (shape.is_flipped, shape.stroked_at)
 }

@@ -262,7 +262,7 @@ fn World.flip(edit self) {
     @hurry_inventor()
   }
 
-  @player.flip(edit @element.foil, @now)
+  @player.flip(edit @element, @now)
 }
 
 fn World.would_hang_up_toast(self) -> Bool {
@@ -274,7 +274,7 @@ pub fn World.can_undo(self) -> Bool {
 }
 
 fn World.undo(edit self) {
-  if @paper is :sketch { @sketch.undo() } else { @player.undo(edit @element.foil) }
+  if @paper is :sketch { @sketch.undo() } else { @player.undo(edit @element) }
 }
 
 pub fn World.can_pull_lever(self) -> Bool {
