@@ -1,4 +1,6 @@
 import test_tabs { BrowserTab, becomes_true, css, open_blank_tab, open_tab, wait }
+import ./readings { percent_in }
+import ./run { ann }
 import ./viewing {
   Spot, choose_design, color, colors_down, drag, hour_shown, hue, is_knob, look_after, main_hue,
   on_foil, on_slice, open_kitchen, point,
@@ -721,4 +723,59 @@ test "typing F to find Fish in the menu doesn't flip the design" {
   tab.press("f")
   wait(100ms)
   expect tab.is_focused("Fish") and tab.is_disabled("Undo")
+}
+
+fn draw_ann(tab: BrowserTab) {
+  tab.click("Draw")
+  wait(100ms)
+  for line in ann() {
+    for k, corner in line {
+      point(tab, on_foil(F64(corner.x), F64(corner.y)))
+      if k == 0 { tab.pointer_down() }
+    }
+
+    tab.pointer_up()
+  }
+
+  wait(100ms)
+}
+
+fn click_at(tab: BrowserTab, spot: Spot) { drag(tab, spot, spot) }
+
+test "her run goes on through clicks that cut nothing, and keys whose buttons are disabled" {
+  set_time_limit(400s)
+  tab = open_tab("/")
+  tab.set_frame_rate(20)
+  draw_ann(tab)
+  point(tab, in_window)
+  tab.double_click(css("canvas"))
+  wait(300ms)
+  click_at(tab, on_foil(40, 40))
+
+  // This goes on until the last frame of her plan.
+  while tab.is_disabled("Toast") {
+    for key in ["t", "ctrl+z"] { tab.press(key) }
+    wait(50ms)
+  }
+
+  expect becomes_true(10s, () => tab.is_visible("Pop it up"))
+  click_at(tab, on_foil(91, 32))
+  tab.press("ctrl+z")
+  expect becomes_true(70s, () => not tab.is_disabled("Print again"))
+  wait(300ms)
+  words = tab.texts(css(".caption"))[0]
+  expect words.starts_with("A fine print.") and words.ends_with("sheets.")
+  expect percent_in(words) >= 90
+}
+
+test "the tools' keys do nothing while the tools are disabled" {
+  tab = open_tab("/")
+  tab.set_frame_rate(20)
+  tab.press("2")
+  tab.click("Draw")
+  wait(100ms)
+  tab.press(each("1", "3", "4"))
+  choose_design(tab, "Blank sheet")
+  wait(100ms)
+  expect tab.attribute("Punch", "aria-pressed") == "true"
 }

@@ -97,7 +97,7 @@ test "the caption counts the melted cells while the zipper holds" {
   expect caption(world) == "2 cells have melted."
 }
 
-fn percent_in(words: Str) -> Int {
+pub fn percent_in(words: Str) -> Int {
   figure = words.words().list().first_where(word => word.ends_with("%")) else panic("no share")
   figure.replace("%", "").to_int() else panic("the share isn't whole")
 }

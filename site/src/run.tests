@@ -287,3 +287,19 @@ test "with Same slice on, Print again leaves the slice in" {
   expect world.toaster.slice.browning == first.browning
   expect finish_run(edit world).size == 1 and prints(world).is_empty()
 }
+
+test "a knife that comes in from the wall ends her run when it gets to the foil" {
+  set_time_limit(180s)
+  var world = cutting_out(ann())
+  expect toasts_within(edit world, 10)
+  slot = [75, 76, 77].map(column => cell_at(column, 32))
+  expect slot.all(cell => world.element.foil.is_metal(cell))
+  world.obey(:press(:knife, vec2(91, 32), false))
+  world.obey(:drag(vec2(81, 32)))
+  expect world.is_running() and not world.can_undo()
+  world.obey(:drag(vec2(75, 32)))
+  expect not world.is_running() and not slot.any(cell => world.element.foil.is_metal(cell))
+  world.obey(:release)
+  step_until_popped(edit world)
+  expect not toasts_within(edit world, 10)
+}
