@@ -779,3 +779,38 @@ test "the tools' keys do nothing while the tools are disabled" {
   wait(100ms)
   expect tab.attribute("Punch", "aria-pressed") == "true"
 }
+
+const keys_and_buttons: List<(Text, Text)> = [
+  ("1", "Knife"),
+  ("2", "Punch"),
+  ("3", "Perforator"),
+  ("4", "Tape"),
+  ("m", "Mirror"),
+  ("f", "Flip"),
+  ("ctrl+z", "Undo"),
+  ("t", css(".lever")),
+]
+
+// One tab gets the keys, and its twin doesn't. Watch is on in both, since most commands stop it.
+test "no key does anything while its button is disabled" {
+  set_time_limit(120s)
+  tabs = [open_tab("/"), open_tab("/", browser: "twin")]
+  design = each("Star", "Teacup", "Draw")
+  for tab in tabs {
+    tab.set_frame_rate(20)
+    if design == "Draw" { tab.click("Draw") } else { choose_design(tab, design) }
+    tab.click("Watch")
+  }
+
+  wait(100ms)
+  for (key, button) in keys_and_buttons {
+    if tabs[0].is_disabled(button) { tabs[0].press(key) }
+  }
+
+  for _ in 0..2 {
+    wait(100ms)
+    pressed = tabs.map(tab => tab.texts(css(".panel [aria-pressed=true]")))
+    expect pressed[0] == pressed[1]
+    for tab in tabs { choose_design(tab, "Blank sheet") }
+  }
+}

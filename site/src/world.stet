@@ -148,6 +148,17 @@ spec fn run_may_move_on(world: World) -> Bool {
     and every cell in 0..grid.cell_count { world.element.foil.materials[cell] != :melted }
 }
 
+// Whether the page disables the button for a command.
+spec fn is_disabled(world: World, command: Command) -> Bool {
+  match command {
+    :flip => not world.can_flip()
+    :undo => not world.can_undo()
+    :pull_lever => not world.can_pull_lever()
+    :print_again => not world.can_print_again()
+    else => false
+  }
+}
+
 // It opens with a heart already cut, and the lever on its way down.
 pub fn World.new(seed: u32, take sketch: Sketch = Sketch(), take kept: Cuts? = none) -> World {
   var element = Element(), toaster = Toaster()
@@ -177,6 +188,7 @@ pub fn World.obey(edit self, command: Command) {
     @is_touring == (command is :set_touring(true))
   }
 
+  claim if is_disabled(old self, command) { identical(self, old self) }
   claim if command is :flip { leaves_toast_alone(old self, self) }
   claim if command is :flip and not is_flip_under_paper { turns_over(old self, self) }
   claim if @is_same_slice or (is_mid_run(old @run) and is_mid_run(@run)) {

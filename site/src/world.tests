@@ -395,3 +395,86 @@ test "she leaves a sheet that melts, whether that's under the toast or under her
   expect not toasts_within(edit world, 10)
   expect world.element.melted_count() == 1 and world.paper is :bare and not world.is_running()
 }
+
+// What she may be busy with when the player makes a stroke.
+type Task = toasting_heart | cutting_star | planning_teacup | planning_drawing | cutting_drawing
+
+// She's on her tour, or in a run.
+fn busy_with(task: Task) -> World {
+  var world = if task is :planning_drawing | :cutting_drawing { with_a_drawing() } else { World(1) }
+  match task {
+    :toasting_heart => {}
+    :cutting_star => world.begin(:star)
+    :planning_teacup => world.begin(:teacup)
+    :planning_drawing | :cutting_drawing => world.obey(:pull_lever)
+  }
+
+  while task == :cutting_drawing and not world.inventor.is_busy() { world.let_inventor_work() }
+  expect world.is_touring or world.is_running()
+  world
+}
+
+fn make_stroke(edit world: World, tool: Tool, is_mirrored: Bool, path: [Vec2]) {
+  world.obey(:press(tool, path[0], is_mirrored))
+  for point in path[1..] { world.obey(:drag(point)) }
+  world.obey(:release)
+}
+
+type Edge = left | right | top | bottom
+
+// Even the punch is clear of the foil, this far out.
+type Clearance = Int where 2 <= it <= 14
+type WallPath = List<(Clearance, Place)> where 1 <= it.size <= 4
+
+fn beyond(edge: Edge, path: WallPath) -> List<Vec2> {
+  path.map(((clearance, along)) => {
+    out = F32(if edge is :left | :top { -clearance } else { 80 + clearance })
+    if edge is :left | :right { vec2(out, F32(along)) } else { vec2(F32(along), out) }
+  })
+}
+
+test "a stroke that stays on the wall does nothing at all, and nor does one during her first plan" (
+  task: Task,
+  tool: Tool,
+  is_mirrored: Bool,
+  edge: Edge,
+  wall: WallPath,
+  anywhere: List<(Place, Place)>,
+) {
+  set_time_limit(120s)
+  before = busy_with(task)
+  var world = copy before, path = beyond(edge, wall)
+  make_stroke(edit world, tool, is_mirrored, path)
+  expect world == before
+  if before.paper is :bare { return }
+  path = anywhere.map(((x, y)) => vec2(F32(x), F32(y))) + path + [vec2(40, 40)]
+  make_stroke(edit world, tool, is_mirrored, path)
+  expect world == before
+}
+
+test "a stroke from the wall counts when it gets to the foil, and cuts all along its way" (
+  task: Task,
+  tool: Tool,
+  edge: Edge,
+  wall: WallPath,
+) {
+  set_time_limit(120s)
+  var world = busy_with(task)
+  path = beyond(edge, wall)
+  world.obey(:press(tool, path[0], false))
+  for point in path[1..] { world.obey(:drag(point)) }
+  while world.paper is :plan(_) { world.let_inventor_work() }
+  expect (world.is_touring or world.is_running()) and not world.can_undo()
+
+  var patient = copy world
+  while patient.inventor.is_busy() { patient.let_inventor_work() }
+  var expected = copy patient.element.foil
+  var hand = tools.Hand.press(edit expected, tool, path[0])
+  for point in path[1..] + [vec2(40, 40)] { hand.drag(edit expected, point) }
+
+  world.obey(:drag(vec2(40, 40)))
+  expect not world.is_touring and not world.is_running()
+  expect world.element.foil.pattern == expected.pattern
+  world.obey(:undo)
+  expect world.element.foil.pattern == patient.element.foil.pattern and not world.can_undo()
+}
