@@ -18,6 +18,12 @@ A sheet of foil is clamped between two terminals and wired to a toaster. Cut slo
 
 While the lever is up, a trickle of power shows where the current would go. The supply holds the power steady, and not the voltage, though it gives less than the dial says to a sheet of under 2 ohms, or one that would need over 600 V. It holds back if the rush to charge a long design gets too hot, and it drains the foil when the circuit is broken.
 
+## What does nothing
+These leave everything as it was, so her tour or her run goes on.
+- **A key whose button is disabled,** or a click on the toaster while the lever's button is. Undo is disabled throughout a run, and the tools while you draw.
+- **A stroke during her first plan,** for your drawing or for one of her own.
+- **A stroke whose tool never reaches the foil.** One may start on the wall, up to 14 cells out, and counts from when it gets there. A slot or a clamp is part of the foil, so a stroke there counts even if it cuts nothing.
+
 ## Saving
 - **With several tabs open,** the sheet that's saved is the one with the newest stroke that changed something and isn't undone. A flip is a stroke. The same goes for the drawing and its pencil lines. So undoing a stroke brings back the work that it replaced, even if that tab has closed.
 - **The power** is saved with a tab's sheet, but turning the dial doesn't make that sheet any newer.
@@ -33,7 +39,7 @@ While the lever is up, a trickle of power shows where the current would go. The 
 ## Printing in layers
 - **What has printed.** A point of the pencil has printed when the spot that it's in, or one of the eight round that, is golden (0.3) or darker. The share is of the pencil's length, and is rounded down.
 - **Her run** starts at "Cut it out". Each time that the timer pops a sheet, she looks for a whole line, or a stretch of 4 cells or more, that's missing. If there is one, she plans a new sheet for all that's missing, which is pink on the paper, and toasts the same slice again. She stops when there is none, after four sheets, or after a sheet that melted, left the slice scorched or printed nothing more. Her own designs get one sheet each.
-- **Ending it.** A stroke, a flip, Undo, the lever, Fresh foil, Draw, a design or Watch ends the run, and then does what it always does. The dials and Same slice don't end it. She drops the plan for a later sheet, and leaves the last one in the clamps. But she finishes her first plan, and any sheet that she has begun to cut.
+- **Ending it.** A stroke, a flip, the lever, Fresh foil, Draw, a design or Watch ends the run, and then does what it always does, unless it's one of those that do nothing. The dials and Same slice don't end it. She drops the plan for a later sheet, and leaves the last one in the clamps. But she finishes her first plan, and any sheet that she has begun to cut.
 - **The caption** gives the sheet's number and the share, and at the end, the share and the number of sheets. Under 90% it says that part is missing, and never "fine". The captions for raw, scorched and melted come first, and a slice with only a tinge in one place counts as raw. After Toast, the share is of the new slice.
 - **Print again** repeats the sheets in order, each on new foil at the power that she picked for it, and stops early as a run does. It's offered between runs, until another design or drawing is begun or the page is reloaded. If you've changed the sheet in the clamps, that becomes "Your cuts". Toast uses only the sheet in the clamps.
 - **Same slice** is off at first. While it's on, nothing takes the slice out. What's on it counts as printed, so her first sheet is for the rest of a drawing, or for all of it if none is missing. Turning it on stops the tour, and Watch turns it off. Once it's off, the slice is hung up at the next Toast, Cut it out, Print again or new sheet, or before the design that she's cutting is toasted.
@@ -52,13 +58,14 @@ The foil is 78 cells square, and its charges and currents are whole numbers. The
 - **Current takes only connected metal** (foil.stet, laws.stet). It runs only between two cells of metal that share a side, and only metal holds charge. In a tick, an island with no clamp neither gains nor loses any.
 - **A dead end that has settled makes no heat** (laws.stet). Here a dead end is a region of any shape, with no clamp, that's joined to the rest through one cell. It has settled if a tick leaves its charges and currents exactly as they were, and then no current runs in it. That leaves out one with a wider mouth, and one that's still filling, which can print or even melt its neck. That its heat dies away is only tested, as below.
 - **A melted cell never conducts again** (foil.stet, world.stet). No tool, flip, lever, dial or Undo, and no passing of time, brings it back or lets current cross its sides. Only a new sheet starts over, and there are five ways to get one: choosing a design (Draw and "Your cuts" count), "Fresh foil", "Print again", the tour's next design, and her run's next sheet. Heat changes the foil's shape only by melting.
-- **The tour moves on only while the lever is up,** and never while Same slice is on (world.stet). A stroke, a dial, the lever or any other command stops it. The two exceptions are turning Watch on, and a flip while the paper is on the foil.
+- **The tour moves on only while the lever is up,** and never while Same slice is on (world.stet). A stroke, a dial, the lever or any other command stops it. The exceptions are turning Watch on, and the commands in the next rule.
+- **A command whose button is disabled changes nothing** (world.stet). That's Flip, Undo, the lever and Print again. Nor does a stroke during her first plan, or a press that misses the foil, except that the tool is followed along the wall. Whether a tool reaches the foil, what dragging it there does, and the tools' keys are only tested.
 - **"Fresh foil" keeps the cuts** (foil.stet, world.stet), even those that were made across melted cells, and has no melted cell. Heat never changes which cells count as cut.
 - **A flip turns every cut upside down, and two in a row leave each where it was** (foil.stet, world.stet), whatever has melted. If she was cutting, she finishes, but that her whole design is then upside down is only tested. While the paper is on the foil, a flip changes nothing at all.
 - **A flip takes each cell's charge with it** (foil.stet), unless that would land on a melted cell. It brings in no charge, and leaves the same cells melted. That the sheet doesn't melt afterwards is only tested.
 - **A flip leaves the toast alone** (world.stet). The slice's browning, the string and the dials are just as they were, the toast doesn't pop, and a toasting keeps its time. That's about the flip itself, and not what follows. If she was cutting, the lever may go down as she finishes.
 - **The lever is never down while she's planning or cutting** (world.stet).
-- **Her run changes sheets only while the lever is up** (world.stet). It never throws away a sheet that has melted, or that the player has changed. She cuts nothing while the lever is down. A stroke, a flip with no paper on the foil, Undo, the lever, Fresh foil, a design (Draw counts) or Watch ends the run, and no other command does.
+- **Her run changes sheets only while the lever is up** (world.stet). It never throws away a sheet that has melted, or that the player has changed. She cuts nothing while the lever is down. A press on the foil, a flip, the lever, Fresh foil, a design (Draw counts) or Watch ends the run, unless it's one of those that change nothing. The dials and Same slice don't, and Undo is disabled throughout.
 - **Browning never fades** (bread.stet, world.stet). Nothing that's done to a slice makes a spot paler, as long as its browning is still a number. During a run, and while Same slice is on, no spot of the slice in the toaster gets paler and the string gains nothing. That Same slice stays as it was set, until the switch or Watch changes it, is only tested.
 - **A slice that's hung up is the one from the toaster,** which is left with fresh bread (world.stet). That toast reaches the string at all, and just once, is only tested. An unmarked slice is thrown away, and the string holds only the last four.
 - **The share is rounded down** (pencil.stet). It counts points about a cell apart along the pencil. Which of them count as printed, and that the caption gives the share of the slice in the toaster, are only tested. The caption is refreshed five times a second.
@@ -85,7 +92,7 @@ It's all in site/src. Start with world.stet, which steps everything, and scene.s
 |-|-|
 | grid, foil, laws | The circuit, and its proofs |
 | dimmer, element, bread, toaster | Power, heat, melting and toast |
-| tools, player, inventor, designs, doodles | Cutting the foil |
+| tools, approach, player, inventor, designs, doodles | Cutting the foil |
 | sketch, plan, wiring, wire, routes, stencil | From a drawing to its slots |
 | run, pencil, aim | Her sheets for one drawing, what has printed, and what the next is for |
 | app, controls, panel, readings, meters, shelf, pile | The page, and what it saves |

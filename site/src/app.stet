@@ -38,11 +38,13 @@ task play {
     unspent = min(unspent + F32(now - last_frame) / 1000, 3.25 * step_seconds)
     last_frame = now
     world.set_time(shelf.time_for_strokes())
-    controls.exchange_with(edit world)
+    controls.pass_commands(edit world)
     while unspent >= step_seconds {
       world.step()
       unspent -= step_seconds
     }
+
+    controls.read_dials(world)
 
     // Figures that changed on every frame would be a blur, and saving that often would be slow.
     if now >= next_reading {

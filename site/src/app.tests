@@ -190,6 +190,7 @@ test "the tool is lifted if the focus leaves while Space is down" {
   tab.focus(css("canvas"))
   press_times(tab, "shift+left", 6)
   press_times(tab, "shift+up", 9)
+  tab.press("down")
   tab.key_down("space")
   tab.focus("Power")
   tab.key_up("space")
@@ -486,7 +487,7 @@ test "the foil stays put when a long caption comes" {
   wait(100ms)
   tab.click("Cut it out")
   wait(3200ms)
-  tab.press_in(css("canvas"), "ctrl+z")
+  tab.click("Fresh foil")
   wait(300ms)
   expect tab.has_text(css(".caption"), "Your drawing. Its lines")
   expect tab.bounding_box(css("canvas")) == stage
@@ -530,7 +531,7 @@ test "at any width the controls fit, and the foil is where it is whatever the ca
   wait(3200ms)
 
   // This is the longest caption, which comes once her run is over.
-  tab.press_in(css("canvas"), "ctrl+z")
+  tab.click("Fresh foil")
   wait(300ms)
   expect tab.has_text(css(".caption"), "Your drawing. Its lines")
   expect stages_at_each_width(tab) == stages

@@ -39,9 +39,12 @@ var commands: List<Command> = []
 
 pub fn send(command: Command) { @commands.push(command) }
 
-// Has the world do what's been asked, and reads its dials back.
-pub fn exchange_with(edit world: World) {
+pub fn pass_commands(edit world: World) {
   for command in replace(edit @commands, []) { world.obey(command) }
+}
+
+// This comes after a frame's steps, so that the next commands meet the world that the buttons show.
+pub fn read_dials(world: World) {
   toaster = world.toaster
   latest = Dials {
     watts: toaster.watts,
@@ -60,7 +63,9 @@ pub fn exchange_with(edit world: World) {
   if latest != @dials { @dials = latest }
 }
 
-pub fn choose(chosen: Tool) { @tool = chosen }
+pub fn choose(chosen: Tool) {
+  if not @dials.is_sketching { @tool = chosen }
+}
 
 pub fn toggle_mirror() { @is_mirrored = not @is_mirrored }
 

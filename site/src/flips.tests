@@ -296,3 +296,12 @@ test "a sheet that's flipped, or flipped back by Undo, is as hot as one that's l
     }
   }
 }
+
+test "a flip lifts a tool that's still on the wall, and the lever doesn't" {
+  var world = blank_but_for([])
+  world.obey(:press(:knife, vec2(-5, 10), false))
+  command = each(Command.flip, Command.pull_lever)
+  world.obey(command)
+  world.obey(:drag(vec2(20, 10)))
+  expect has_same_cuts(world, blank_but_for([])) == (command is :flip)
+}

@@ -66,10 +66,12 @@ pub fn Player.drag(edit self, edit foil: Foil, to: Vec2, now: Moment) {
 
 pub fn Player.release(edit self) { (@hand, @twin) = (none, none) }
 
+pub fn Player.is_pressing(self) -> Bool { @hand is not none }
+
 pub fn Player.can_undo(self) -> Bool { @shapes.can_undo() }
 
 pub spec fn is_hands_off(player: Player) -> Bool {
-  player.original is none and player.hand is none and player.twin is none
+  player.original is none and player.hand is none and player.twin is none and not player.can_undo()
 }
 
 pub fn Player.has_changed(self, foil: Foil) -> Bool {

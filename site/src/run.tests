@@ -173,9 +173,10 @@ test "while she plans a later sheet, a command ends her run and acts on the shee
   planning = planning_second_sheet()
   (sheet, slice) = (planning.element.foil.pattern, planning.toaster.slice)
   expect planning.can_pull_lever() and planning.toaster.stage == :popped
+
+  // The knife is pressed on a clamp, where it cuts nothing.
   for (command, is_hung) in [
-    (Command.press(:knife, vec2(-9, -9), false), false),
-    (Command.undo, false),
+    (Command.press(:knife, vec2(1.5, 40), false), false),
     (Command.set_touring(true), false),
     (Command.pull_lever, true),
     (Command.renew_foil, true),
@@ -187,19 +188,27 @@ test "while she plans a later sheet, a command ends her run and acts on the shee
     expect toasts_within(edit world, 2) == (command is :pull_lever) and world.paper is :bare
   }
 
-  for command in [Command.set_watts(300), :set_timer(12), :set_same_slice(true), :release] {
+  on_wall = Command.press(:knife, vec2(-9, -9), false)
+  for command in [
+    on_wall,
+    :undo,
+    :set_watts(300),
+    :set_timer(12),
+    :set_same_slice(true),
+    :release,
+  ] {
     var world = copy planning
     world.obey(command)
     expect world.is_planning_later_sheet()
   }
 }
 
-test "if the lever ends her run before she has cut a sheet, that sheet is still toasted" {
+test "if her run is ended before she has cut a sheet, that sheet is still toasted" {
   set_time_limit(180s)
   is_first = each(true, false)
   var world = if is_first { cutting_out(ann()) } else { planning_second_sheet() }
   while not is_first and not world.inventor.is_busy() { world.step() }
-  world.obey(:pull_lever)
+  world.obey(if is_first { :renew_foil } else { :pull_lever })
   step_until_popped(edit world)
   expect world.run?.sheets == (if is_first { 1 } else { 2 }) and prints(world).is_empty()
   expect not toasts_within(edit world, 10)
@@ -256,7 +265,7 @@ test "Print again has only the sheets that she cut, though part is still missing
   var world = planning_second_sheet()
   world.obey(:print_again)
   expect world.is_planning_later_sheet()
-  world.obey(:undo)
+  world.obey(:renew_foil)
   world.obey(:print_again)
   expect finish_run(edit world).size == 1
 }

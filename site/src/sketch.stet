@@ -20,7 +20,11 @@ const dash_length = 5
 data Mark { line: Line, is_mirrored: Bool, drawn_at: Moment? = none }
 
 // `wiped` has the earlier drawings, oldest first.
-pub type Sketch { marks: List<Mark> = [], wiped: List<List<Mark>> = [], is_pressed: Bool = false }
+pub type Sketch {
+  marks: List<Mark> = [],
+  wiped: List<List<Mark>> = [],
+  pub readonly is_pressed: Bool = false,
+}
 
 pub fn Sketch.new() -> Sketch { Sketch {} }
 

@@ -43,3 +43,26 @@ test "a stroke that misses the sheet leaves it whole" {
   stroke(edit foil, :punch, vec2(-9, -200), vec2(-9, 200))
   expect foil.materials == Foil().materials
 }
+
+// In sixteenths of a cell, around the sheet's top left corner.
+type Near = Int where -64 <= it <= 48
+
+test "a blade reaches the foil just when it would cut a whole sheet, at any corner" (
+  is_punch: Bool,
+  from: (Near, Near),
+  to: (Near, Near),
+  is_right: Bool,
+  is_bottom: Bool,
+) {
+  [start, end] = [from, to].map(((x, y)) => {
+    (across, down) = (F32(x) / 16, F32(y) / 16)
+    vec2(if is_right { 80 - across } else { across }, if is_bottom { 80 - down } else { down })
+  }) else panic("there are two points")
+
+  tool = if is_punch { Tool.punch } else { :knife }
+  var foil = Foil()
+  stroke(edit foil, tool, start, end)
+  expect tool.reaches_foil(start, end) == (foil.pattern != Foil().pattern)
+}
+
+expect Tool.knife.reaches_foil(vec2(-10, 20), vec2(90, 20))

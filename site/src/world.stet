@@ -2,6 +2,7 @@
 import json { Json }
 import shading { Vec2 }
 import ./aim { Aim }
+import ./approach { Approach }
 import ./bread { only_darkens }
 import ./designs { Design }
 import ./dice { Dice }
@@ -66,6 +67,7 @@ pub type World {
   pub readonly is_same_slice: Bool = false,
   pub readonly run: Run?,
   player: Player = Player(),
+  approach: Approach? = none,
   kept: Work<Cuts?>,
   now: Moment = Moment.epoch(),
   dice: Dice,
@@ -77,7 +79,8 @@ pub type World {
   // Her run only goes on while the player has left its sheet alone.
   claim if is_mid_run(@run) { is_hands_off(@player) }
   claim if @run is not none { @design == :drawing and @paper is not :sketch }
-  claim if @paper is :sketch { @design == :drawing and is_hands_off(@player) }
+  claim if @paper is :sketch { @design == :drawing }
+  claim @paper is :bare or is_hands_off(@player)
   claim not (@is_touring and @is_same_slice)
   // The foil stays in its clamps, and so what has melted stays dead. The last five of these bring
   // a new sheet, and the first four say when they call for one.
@@ -159,6 +162,11 @@ spec fn is_disabled(world: World, command: Command) -> Bool {
   }
 }
 
+// Nothing has changed, but for where a tool is on the wall.
+spec fn is_undisturbed(before: World, after: World) -> Bool {
+  identical(after, World { ..before, approach: after.approach })
+}
+
 // It opens with a heart already cut, and the lever on its way down.
 pub fn World.new(seed: u32, take sketch: Sketch = Sketch(), take kept: Cuts? = none) -> World {
   var element = Element(), toaster = Toaster()
@@ -178,42 +186,48 @@ pub fn World.new(seed: u32, take sketch: Sketch = Sketch(), take kept: Cuts? = n
 pub fn World.set_time(edit self, now: Moment) { @now = now }
 
 pub fn World.obey(edit self, command: Command) {
+  spec is_heeded = old @heeds(command)
+  spec is_stroke = command is :press(_, _, _) | :drag(_) | :release
   spec is_reprint = command is :print_again and old @can_print_again()
-  spec is_flip_under_paper = command is :flip and old @paper is not :bare
   claim command is :begin(_) | :renew_foil or is_reprint or keeps_sheet(old self, self)
   claim if command is :renew_foil { is_renewed(old self, self) }
-  claim if is_flip_under_paper {
-    identical(self, old self)
-  } else {
-    @is_touring == (command is :set_touring(true))
+  claim if is_disabled(old self, command) { identical(self, old self) }
+  claim if is_stroke and old @is_planning_first_sheet() { is_undisturbed(old self, self) }
+  claim is_heeded
+    or is_disabled(old self, command)
+    or (is_stroke and is_undisturbed(old self, self))
+  claim if command is :press(tool, at, _) and not old @is_planning_first_sheet() {
+    if tool.reaches_foil(at, at) {
+      not @is_touring and not is_mid_run(@run)
+    } else {
+      is_undisturbed(old self, self)
+    }
   }
 
-  claim if is_disabled(old self, command) { identical(self, old self) }
+  claim if is_heeded { @is_touring == (command is :set_touring(true)) }
   claim if command is :flip { leaves_toast_alone(old self, self) }
-  claim if command is :flip and not is_flip_under_paper { turns_over(old self, self) }
+  claim if command is :flip and old @paper is :bare { turns_over(old self, self) }
   claim if @is_same_slice or (is_mid_run(old @run) and is_mid_run(@run)) {
     keeps_slice(old self, self)
   }
 
-  // Only these leave her run going.
-  claim if is_mid_run(old @run) and not is_flip_under_paper {
-    is_mid_run(@run)
-      == (command is :set_watts(_)
-        | :set_timer(_)
-        | :set_same_slice(_)
-        | :drag(_)
-        | :release
-        | :print_again)
+  // Of the commands that she heeds, only these leave her run going.
+  claim if is_mid_run(old @run) and is_heeded {
+    is_mid_run(@run) == (command is :set_watts(_) | :set_timer(_) | :set_same_slice(_))
   }
 
-  if command is :flip and not @can_flip() { return }
+  if not @heeds(command) { return @follow_along_wall(command) }
 
   // Whatever else the player does, she stands back.
   @is_touring = false
   if ends_run(command) { @end_run() }
+  approach = if keeps_tool_down(command) { none } else { @approach.take() }
   match command {
     :press(tool, at, is_mirrored) => @press(tool, at, is_mirrored)
-    :drag(to) => @drag(to)
+    :drag(to) => {
+      if approach is some(stroke) { @catch_up(stroke) }
+      @drag(to)
+    }
     :release => @release()
     :flip => @flip()
     :undo => @undo()
@@ -228,14 +242,44 @@ pub fn World.obey(edit self, command: Command) {
   }
 }
 
+fn World.heeds(self, command: Command) -> Bool {
+  match command {
+    :press(tool, at, _) => tool.reaches_foil(at, at) and not @is_planning_first_sheet()
+    :drag(to) if @approach is some(approach) =>
+      approach.arrives(to) and not @is_planning_first_sheet()
+    :drag(_) | :release => @player.is_pressing() or (@paper is :sketch and @sketch.is_pressed)
+    :flip => @can_flip()
+    :undo => @can_undo()
+    :pull_lever => @can_pull_lever()
+    :print_again => @can_print_again()
+    else => true
+  }
+}
+
 fn ends_run(command: Command) -> Bool {
-  command is :press(_, _, _)
-    | :flip
-    | :undo
-    | :pull_lever
-    | :renew_foil
-    | :begin(_)
-    | :set_touring(_)
+  command is not :set_watts(_) | :set_timer(_) | :set_same_slice(_)
+}
+
+fn keeps_tool_down(command: Command) -> Bool {
+  command is :pull_lever | :set_watts(_) | :set_timer(_) | :set_touring(_) | :set_same_slice(_)
+}
+
+// A stroke that gets to the foil during her first plan is dropped.
+fn World.follow_along_wall(edit self, command: Command) {
+  match command {
+    :press(tool, at, is_mirrored) => @approach = Approach.start(tool, at, is_mirrored)
+    :drag(to) => if @approach is some(approach) { @approach = approach.moved(to) }
+    :release => @approach = none
+    else => {}
+  }
+}
+
+fn World.catch_up(edit self, approach: Approach) {
+  proved require not is_mid_run(@run)
+  claim not is_mid_run(@run) and (if @is_same_slice { keeps_slice(old self, self) })
+
+  @press(approach.tool, approach.from, approach.is_mirrored)
+  for point in approach.path { @drag(point) }
 }
 
 fn World.press(edit self, tool: Tool, at: Vec2, is_mirrored: Bool) {
@@ -295,9 +339,8 @@ pub fn World.can_pull_lever(self) -> Bool {
 
 // A drawing has to be cut out before it can be toasted.
 fn World.pull_lever(edit self) {
-  proved require not is_mid_run(@run)
+  proved require not is_mid_run(@run) and @paper is not :plan(_)
 
-  if not @can_pull_lever() { return }
   if @paper is :sketch {
     @hang_up_toast()
     drawing = Pencil(@sketch.lines())
@@ -437,6 +480,11 @@ pub fn World.is_planning_later_sheet(self) -> Bool {
   @paper is :plan(_) and @run is some(run) and run.is_going() and run.sheets > 0
 }
 
+// That may be for one of her own doodles, which only get one sheet.
+fn World.is_planning_first_sheet(self) -> Bool {
+  @paper is :plan(_) and not @is_planning_later_sheet()
+}
+
 fn World.review_slice(edit self) {
   proved require @toaster.stage != :toasting and not @inventor.is_busy()
 
@@ -451,7 +499,8 @@ pub fn World.can_print_again(self) -> Bool {
 }
 
 fn World.print_again(edit self) {
-  if not @can_print_again() { return }
+  proved require @can_print_again()
+
   @kept = @players_sheet()
   @change_sheet(Element())
   @player = Player()
