@@ -1,7 +1,10 @@
 import shading { vec2 }
 import ./layers { step_until_popped }
-import ./run { ann, cutting_out, finish_run, one_line, percent_printed, toasts_within }
+import ./run {
+  ann, cutting_out, draw_and_cut_out, finish_run, one_line, percent_printed, toasts_within,
+}
 import ./tools
+import ./world { Command }
 
 fn run(edit world: World, seconds: Int) {
   for _ in 0..seconds * 60 { world.step() }
@@ -173,4 +176,44 @@ test "two seconds leave ANN still bread, even if the rush to charge it has left 
   var world = cutting_out(ann(), timer: 2, seed: 3)
   expect finish_run(edit world).size == 1 and caption(world) == "It's still bread."
   expect world.toaster.slice.verdict() == :faint
+}
+
+const scorched = "Scorched. Try less power, or less time."
+
+// The line has scorched, and its slice is staying in.
+fn with_a_scorched_line() -> World {
+  var world = cutting_out(one_line(), timer: 30)
+  _ = finish_run(edit world)
+  expect caption(world) == scorched
+  world.obey(:set_same_slice(true))
+  world.obey(:set_timer(10))
+  world
+}
+
+test "a scorched line is still scorched under a star, and the next slice is judged afresh" {
+  set_time_limit(240s)
+  var world = with_a_scorched_line()
+  world.obey(:begin(:star))
+  step_until_popped(edit world)
+  expect caption(world) == scorched
+  world.obey(:set_same_slice(false))
+  world.obey(:pull_lever)
+  step_until_popped(edit world)
+  expect caption(world) == "A fine print."
+}
+
+test "her run stops after one sheet on a slice that was scorched before it began" {
+  set_time_limit(240s)
+  var world = with_a_scorched_line()
+  draw_and_cut_out(edit world, ann())
+  expect finish_run(edit world).size == 1 and caption(world) == scorched
+}
+
+test "the heart and its flip on one slice are a fine print" {
+  set_time_limit(120s)
+  var world = World(1)
+  step_until_popped(edit world)
+  for command in [Command.set_same_slice(true), :flip, :pull_lever] { world.obey(command) }
+  step_until_popped(edit world)
+  expect caption(world) == "A fine print."
 }
