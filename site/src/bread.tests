@@ -5,7 +5,16 @@ pub fn marked(spots: [Cell], darkness: F32) -> Slice {
   slice
 }
 
-type Spots = Int where 1 <= it <= cell_count
+pub type Spots = Int where 1 <= it <= cell_count
+
+pub fn darken(edit slice: Slice, spots: Spots, by: F32) {
+  for edit spot in slice.browning[..spots] { spot += by }
+}
+
+// The verdict on a slice that has this one's browning, and no past.
+pub fn judged_afresh(slice: Slice) -> Verdict {
+  (Slice { ..Slice(), browning: slice.browning }).verdict()
+}
 
 test "an even print is judged by how dark it is, whatever its size" (spots: Spots) {
   (darkness, verdict): (F32, Verdict) =

@@ -1,3 +1,4 @@
+import ./bread { darken, judged_afresh }
 import ./designs { Design }
 import ./grid { cell_at }
 
@@ -60,4 +61,46 @@ test "toast that's left in gets no darker over cold foil" {
   toaster.push_down()
   for _ in 0..60 { toaster.step(Element()) }
   expect toaster.stage == :toasting and toaster.slice.browning == print
+}
+
+// A layer is some patches of browning, which are small enough to burn or large enough to outweigh
+// a burn.
+type Patch = burn | small_print | large_print
+type Ending = by_hand | by_timer
+data Layer { patches: List<Patch>, ending: Ending, is_left_in: Bool }
+
+test "a slice that has popped up scorched stays so, and any other is judged by its browning alone" (
+  layers: List<Layer>,
+) {
+  var toaster = Toaster(), has_scorched = false
+  for layer in layers {
+    toaster.push_down()
+    for patch in layer.patches {
+      match patch {
+        :burn => darken(edit toaster.slice, 100, 2)
+        :small_print => darken(edit toaster.slice, 200, 0.2)
+        :large_print => darken(edit toaster.slice, 1000, 0.6)
+      }
+
+      toaster.step(Element())
+      expect toaster.slice.verdict()
+        == if has_scorched { :scorched } else { judged_afresh(toaster.slice) }
+    }
+
+    if layer.ending == :by_hand {
+      toaster.pop()
+    } else {
+      toaster.seconds_in_stage = F32(toaster.timer)
+    }
+
+    toaster.step(Element())
+    expect toaster.stage == :popped
+    has_scorched = has_scorched or judged_afresh(toaster.slice) == :scorched
+    if layer.is_left_in {
+      toaster.leave_in()
+    } else {
+      _ = toaster.reload()
+      has_scorched = false
+    }
+  }
 }
