@@ -41,6 +41,7 @@ These leave everything as it was, so her tour or her run goes on.
 - **Her run** starts at "Cut it out". Each time that the timer pops a sheet, she looks for a whole line, or a stretch of 4 cells or more, that's missing. If there is one, she plans a new sheet for all that's missing, which is pink on the paper, and toasts the same slice again. She stops when there is none, after four sheets, or after a sheet that melted, left the slice scorched or printed nothing more. Her own designs get one sheet each.
 - **Ending it.** A stroke, a flip, the lever, Fresh foil, Draw, a design or Watch ends the run, and then does what it always does, unless it's one of those that do nothing. The dials and Same slice don't end it. She drops the plan for a later sheet, and leaves the last one in the clamps. But she finishes her first plan, and any sheet that she has begun to cut.
 - **The caption** gives the sheet's number and the share, and at the end, the share and the number of sheets. Under 90% it says that part is missing, and never "fine". The captions for raw, scorched and melted come first, and a slice with only a tinge in one place counts as raw. After Toast, the share is of the new slice.
+- **A slice that has popped up scorched** counts as scorched, for the caption and for her run, until it leaves the toaster. Any other is judged by its browning as it is.
 - **Print again** repeats the sheets in order, each on new foil at the power that she picked for it, and stops early as a run does. It's offered between runs, until another design or drawing is begun or the page is reloaded. If you've changed the sheet in the clamps, that becomes "Your cuts". Toast uses only the sheet in the clamps.
 - **Same slice** is off at first. While it's on, nothing takes the slice out. What's on it counts as printed, so her first sheet is for the rest of a drawing, or for all of it if none is missing. Turning it on stops the tour, and Watch turns it off. Once it's off, the slice is hung up at the next Toast, Cut it out, Print again or new sheet, or before the design that she's cutting is toasted.
 
@@ -75,7 +76,7 @@ These are only **tested**:
 
 - That a dead end's heat dies away, in generated rooms, in tracks and a plate that a cut or a melt breaks while the power is on, and in a track that fills the sheet. It makes heat while it fills with charge or empties, which can be enough to print (see Limits). That takes seconds for most, but the longest still makes over 1 W after 10 s at 200 W, and takes minutes to fall below 0.0001 W. Beside a live current it may never quite settle, since rounding stirs it by about a billionth of a watt. Cut loose, it stops altogether. It can also be warmed by the metal at its mouth.
 - Everything in floating point: turning current into heat, its spreading, when a cell melts, the supply, and the browning of the bread.
-- That her designs print, and what the caption says of the foil and the toast.
+- That her designs print, and what the caption says of the foil and the toast, such as that a scorched slice stays so.
 - When she stops a run, which sheets Print again repeats, and that ANN and a star print whole, with no stray marks round ANN.
 - Undo, and keeping the player's drawing and cuts. Generated deeds in three tabs are compared with a model.
 - That a generated sheet with nothing melted is as hot after flips and their Undo as it would have been without them, to a tenth of a degree, and melts no sooner.

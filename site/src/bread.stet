@@ -12,7 +12,7 @@ const seconds_to_brown: F32 = 8
 // Bread only dries out until it's this warm, on the scale of `Element.shine`.
 const least_warmth: F32 = 0.04
 
-pub type Slice { warmth: List<F32>, pub readonly browning: List<F32> }
+pub type Slice { warmth: List<F32>, pub readonly browning: List<F32>, has_scorched: Bool = false }
   claim every method { only_darkens(old self, self) }
 
 pub fn Slice.new() -> Slice {
@@ -54,8 +54,12 @@ pub table Verdict | words: Str {
 
 pub fn Slice.marked_spots(self) -> Int { @browning.count(spot => spot > 0.15) }
 
+// Later layers would mark more spots, and so make the burnt ones seem few.
+pub fn Slice.remember_scorching(edit self) { @has_scorched = @verdict() == :scorched }
+
 // A small print hasn't hundreds of spots, so a third of those that it has is enough to decide.
 pub fn Slice.verdict(self) -> Verdict {
+  if @has_scorched { return :scorched }
   marked = @marked_spots()
   if @browning.count(spot => spot > burnt) > min(250, marked / 3) { return :scorched }
   if @browning.count(spot => spot > 0.5) > min(100, marked / 3) { return :good }

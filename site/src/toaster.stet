@@ -40,6 +40,7 @@ pub fn Toaster.push_down(edit self) {
 pub fn Toaster.pop(edit self) {
   if @stage != :toasting { return }
   @enter(:popped)
+  @slice.remember_scorching()
 
   // The spring is only as tight as the lever has been pushed.
   @lift_speed = 5.6 * max(1 - @lift, 0).sqrt()
