@@ -85,3 +85,18 @@ test "Watch turns the switch off, and each design of the tour gets one sheet and
     step_until_popped(edit world)
   }
 }
+
+test "if the switch goes off while she plans or cuts a drawing, it gets the slice she planned for" {
+  set_time_limit(120s)
+  var world = with_a_heart_left_in()
+  heart = copy world.toaster.slice.browning
+  world.obey(:begin(:drawing))
+  world.obey(:press(:knife, vec2(30, 30), false))
+  world.obey(:pull_lever)
+  (is_cutting, is_hurried) = each((false, false), (true, false), (true, true))
+  while is_cutting and not world.inventor.is_busy() { world.step() }
+  world.obey(:set_same_slice(false))
+  if is_hurried { world.obey(:pull_lever) }
+  while world.toaster.stage != :toasting { world.step() }
+  expect prints(world).is_empty() and world.toaster.slice.browning == heart
+}
