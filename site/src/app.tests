@@ -1,4 +1,4 @@
-import test_tabs { BrowserTab, becomes_true, css, open_blank_tab, open_tab, wait }
+import test_tabs { BoundingBox, BrowserTab, becomes_true, css, open_blank_tab, open_tab, wait }
 import ./readings { percent_in }
 import ./run { ann }
 import ./viewing {
@@ -524,16 +524,7 @@ test "at any width the controls fit, and the foil is where it is whatever the ca
   wait(300ms)
   expect tab.texts(css(".caption")) == ["It's still bread."]
   stages = stages_at_each_width(tab)
-  tab.click("Draw")
-  tab.press_in(css("canvas"), "space")
-  wait(100ms)
-  tab.click("Cut it out")
-  wait(3200ms)
-
-  // This is the longest caption, which comes once her run is over.
-  tab.click("Fresh foil")
-  wait(300ms)
-  expect tab.has_text(css(".caption"), "Your drawing. Its lines")
+  get_longest_caption(tab)
   expect stages_at_each_width(tab) == stages
 }
 
@@ -814,4 +805,46 @@ test "no key does anything while its button is disabled" {
     expect pressed[0] == pressed[1]
     for tab in tabs { choose_design(tab, "Blank sheet") }
   }
+}
+
+// The span has the words' own box, however much of that is hidden.
+fn shows_whole_caption(tab: BrowserTab) -> Bool {
+  words = tab.bounding_box(css(".caption span"))
+  [css(".caption"), css(".top")].all(target => {
+    room = tab.bounding_box(target)
+    words.y + words.height <= room.y + room.height + 1
+      and words.x + words.width <= room.x + room.width + 1
+  })
+}
+
+// She has cut the first sheet for a dot, and Fresh foil has ended her run.
+fn get_longest_caption(tab: BrowserTab) {
+  tab.click("Draw")
+  tab.press_in(css("canvas"), "space")
+  wait(100ms)
+  tab.click("Cut it out")
+  wait(3200ms)
+  tab.click("Fresh foil")
+  wait(300ms)
+  expect tab.has_text(css(".caption"), "too wide to glow.")
+}
+
+fn stages_under_whole_captions(tab: BrowserTab, sizes: [Int]) -> List<BoundingBox> {
+  sizes.map(width => {
+    tab.resize(width, 1100)
+    expect (width, shows_whole_caption(tab)) == (width, true)
+    tab.bounding_box(css("canvas"))
+  })
+}
+
+test "on a tablet, the captions for Teacup and a drawing show whole, over the same foil" {
+  set_time_limit(120s)
+  tablets = [801, 810, 820, 844]
+  tab = open_tab("/")
+  tab.set_frame_rate(20)
+  choose_design(tab, "Teacup")
+  expect becomes_true(5s, () => tab.has_text(css(".caption"), "stay cool."))
+  stages = stages_under_whole_captions(tab, tablets)
+  get_longest_caption(tab)
+  expect stages_under_whole_captions(tab, tablets) == stages
 }

@@ -13,7 +13,7 @@ pub view Heading() {
   <header class="top">
     <hgroup>
       <h1>"Draw Your Own Toaster"</h1>
-      <p class="caption">{@caption}</p>
+      <p class="caption"><span>{@caption}</span></p>
     </hgroup>
     <dl class="meters">
       <Meter label="Voltage" figure="{@shown.volts.to_fixed(0)} V"/>
