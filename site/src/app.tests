@@ -1,4 +1,5 @@
 import test_tabs { BoundingBox, BrowserTab, becomes_true, css, open_blank_tab, open_tab, wait }
+import ./designs { Design }
 import ./readings { percent_in }
 import ./run { ann }
 import ./viewing {
@@ -847,4 +848,33 @@ test "on a tablet, the captions for Teacup and a drawing show whole, over the sa
   stages = stages_under_whole_captions(tab, tablets)
   get_longest_caption(tab)
   expect stages_under_whole_captions(tab, tablets) == stages
+}
+
+test "at every width, the longest caption shows whole, and the foil is where it is under the shortest" {
+  set_time_limit(300s)
+  var sizes = widths.list()
+  for width in 323..1400 by 7 { sizes.push(width) }
+  tab = open_tab("/")
+  tab.set_frame_rate(20)
+  tab.click("Pop it up")
+  wait(300ms)
+  expect tab.texts(css(".caption")) == ["It's still bread."]
+  stages = stages_under_whole_captions(tab, sizes)
+  get_longest_caption(tab)
+  expect stages_under_whole_captions(tab, sizes) == stages
+}
+
+test "each design's caption shows whole where there's least room, and doesn't move the foil" {
+  set_time_limit(300s)
+  sizes = [320, 381, 801, 1301]
+  tab = open_tab("/")
+  tab.set_frame_rate(20)
+  wait(300ms)
+  stages = stages_under_whole_captions(tab, sizes)
+  for design in Design.all {
+    if design is :kept | :drawing { continue }
+    choose_design(tab, design.title)
+    expect becomes_true(5s, () => tab.has_text(css(".caption"), design.note))
+    expect stages_under_whole_captions(tab, sizes) == stages
+  }
 }
