@@ -82,6 +82,7 @@ These are only **tested**:
 - That a generated sheet with nothing melted is as hot after flips and their Undo as it would have been without them, to a tenth of a degree, and melts no sooner.
 - That a flip lifts the tool, and when it takes the share out of the caption.
 - For generated scribbles, that her wire runs unbroken from clamp to clamp, that the slots leave the current no way round 16 cells of a line in a row, and that the first sheet prints without melting at the power that she picks. That power is an estimate, and nothing checks it as the world runs.
+- That the captions show whole, and the foil stays put under them, at about 170 widths from 320 pixels up. The heading keeps room for the designs' captions, which are the longest.
 - The picture and the page. Tests open it on a software GPU, and look for the main things in their places. They don't judge textures, shadows or the halo.
 
 No rule rests on a check at run time. The proofs say nothing of a call that panics, as a sum that overflowed would. The page hasn't been run on a real GPU or a real phone.

@@ -5,9 +5,10 @@ html, body { margin: 0; height: 100%; }
 .kitchen { height: 100dvh; min-height: 26rem; display: grid; grid-template: auto minmax(0, 1fr) auto / minmax(0, 1fr); }
 
 .top { display: flex; align-items: center; justify-content: space-between; gap: 0.25rem 1.5rem; padding: 0.5rem 1.25rem; }
-.top hgroup { flex: 1; min-width: 0; }
+.top hgroup { display: grid; flex: 1; min-width: 0; }
 .top h1 { margin: 0; font: italic 700 1.4rem/1.25 Georgia, serif; color: #ffd9a0; }
-.caption { margin: 0; font-size: 0.9rem; line-height: 1.3; }
+.top hgroup p { grid-area: 2 / 1; margin: 0; font-size: 0.9rem; line-height: 1.3; }
+.caption-room { visibility: hidden; }
 
 .meters { display: flex; margin: 0; text-align: right; }
 .meters div { width: 4.6rem; }
@@ -41,11 +42,6 @@ html, body { margin: 0; height: 100%; }
   .panel { justify-content: center; }
 }
 
-/* The caption keeps room for the longest one, so that the foil doesn't move under a stroke. */
-@media (max-width: 1300px) {
-  .caption { height: 2.6em; overflow: hidden; }
-}
-
 @media (max-width: 1100px) {
   .wordy { display: none; }
   .panel { column-gap: 0.75rem; }
@@ -64,7 +60,7 @@ html, body { margin: 0; height: 100%; }
 }
 
 @media (max-width: 380px) {
-  .caption { font-size: 0.8rem; }
+  .top hgroup p { font-size: 0.8rem; }
   .meters { font-size: 0.65rem; }
   .meters dt { font-size: 0.6rem; }
   .group { gap: 0.25rem; }

@@ -26,6 +26,8 @@ pub table Design | title: Str     | watts: Int | note: Str {
   bare           | "Bare board"   | 400        | "Draw a line of tape from one clamp to the other."
 }
 
+pub fn Design.caption(self) -> Text { "{@title}. {@note}" }
+
 // The other designs are only something for the player to start from.
 pub fn Design.is_picture(self) -> Bool { self is not :kept | :drawing | :blank | :bare }
 

@@ -1,4 +1,5 @@
 // The heading, with the caption under it and the meters beside it.
+import ./designs { Design }
 import ./readings { Readings }
 import ./world { World }
 
@@ -14,6 +15,10 @@ pub view Heading() {
     <hgroup>
       <h1>"Draw Your Own Toaster"</h1>
       <p class="caption"><span>{@caption}</span></p>
+
+      // The designs' captions are the longest. These copies keep room for them in any font, so that
+      // the foil doesn't move under a stroke.
+      for design in Design.all { <p class="caption-room">{design.caption()}</p> }
     </hgroup>
     <dl class="meters">
       <Meter label="Voltage" figure="{@shown.volts.to_fixed(0)} V"/>

@@ -98,7 +98,7 @@ fn work_in_hand(world: World) -> Text {
     return "{world.design.title}. Sheet {run.sheets}. {share} so far."
   }
 
-  "{world.design.title}. {world.design.note}"
+  world.design.caption()
 }
 
 const least_fine_percent = 90
