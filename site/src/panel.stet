@@ -84,7 +84,8 @@ view Tools() {
       data-tip-keys="M"
       on.click={controls.toggle_mirror()}
     >
-      <Icon name={icons.flip_horizontal_2}/>
+      // It's named for its axis, and shows a left-and-right reflection.
+      <Icon name={icons.flip_vertical_2}/>
     </button>
     <button
       aria-label="Flip"
