@@ -46,9 +46,13 @@ These leave everything as it was, so her tour or her run goes on.
 - **Same slice** is off at first. While it's on, nothing takes the slice out. What's on it counts as printed, so her first sheet is for the rest of a drawing, or for all of it if none is missing. Turning it on stops the tour, and Watch turns it off. Once it's off, the slice is hung up at the next Toast, Cut it out, Print again or new sheet, or before a design of her own that she's cutting is toasted. But if it goes off while she's planning or cutting your drawing, that gets the slice that she planned for, even if Toast hurries her.
 
 ## Limits
-- **A dead end may print while it fills.** A thin neck that leads only to a large plate can glow at about 1,000 °C for five seconds, and print darker than the path that the current takes.
+- **A dead end may print while it fills.** A thin neck that leads only to a large plate can glow at about 1,000 °C for five seconds, and print darker than the path that the current takes. It can even melt that neck, if the lever goes down on fresh foil before the trickle has filled the plate.
+- **A small burnt patch may pass as fine.** A slice is only scorched if over a third of its marked spots are burnt, or over 250 of them.
+- **She changes small shapes.** A line that fits in about 5 cells each way becomes a dot, which she cuts as a short upright dash. A longer one whose ends are under 5 cells apart is closed into a ring.
 - **She doesn't toast a plan unseen.** Her power is an estimate, and she only learns what a sheet prints from the slice. In 300 trials of ANN at least 96% printed, always with the A's bar, but 3 left a golden spot just over 5 cells from the pencil. Dense drawings leave such marks more often.
 - **She leaves gaps of under 4 cells** once nothing longer is missing, so a drawing of very short lines can end under 90%.
+- **Undo goes back 100 strokes** on the foil.
+- **Undoing on past a wipe erases the earlier drawing.** Undo brings it back, and then takes its lines off one by one, from the saved copy too. There's no Redo.
 - **One sheet of cuts and one drawing are saved.** The prints and her runs aren't. Under each, the browser keeps the last work of three other tabs or visits, for Undo to uncover. So a tab's work can be lost if four others replace it, and then all undo theirs.
 
 ## The rules
