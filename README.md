@@ -30,7 +30,7 @@ These leave everything as it was, so her tour or her run goes on.
 
 ## Flipping
 - **Every cut,** hers or the player's, goes at once from (x, y) to (x, 80 − y), whatever the tool and Mirror are set to. The lever may be up or down, and a toasting carries on. It's still the same sheet, so what has melted stays where it is.
-- **The charge, the current and the heat** turn over with the cuts, and back with Undo. So a sheet that hasn't melted goes on just as it would have, and a flip doesn't melt it. Charge that would land on a melted cell counts as leaving. The colors that heat has left on the foil don't move.
+- **The charge, the current and the heat** turn over with the cuts, and back with Undo. So a sheet that hasn't melted goes on just as it would have, and a flip doesn't melt it. One that has melted may melt more, since its slag is in the new design's way. Charge that would land on a melted cell counts as leaving. The colors that heat has left on the foil don't move.
 - **It counts as one stroke.** It stops the tour, ends her run, makes her finish first if she's cutting, and is kept in "Your cuts" if it changed anything. One Undo takes it back. It lifts a tool that's pressed down, and holding F flips only once.
 - **It never changes the slice, the string or the dials,** or pops the toast. So if Same slice went off while she was cutting a design, and the old toast is still in, she finishes cutting but leaves the lever up. Toast then hangs that slice up.
 - **While the paper is on the foil,** the button is disabled and F does nothing: the tour or her run goes on.

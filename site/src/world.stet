@@ -154,7 +154,7 @@ spec fn run_may_move_on(world: World) -> Bool {
 // Whether the page disables the button for a command.
 spec fn is_disabled(world: World, command: Command) -> Bool {
   match command {
-    :flip => not world.can_flip()
+    :flip => world.paper is not :bare
     :undo => not world.can_undo()
     :pull_lever => not world.can_pull_lever()
     :print_again => not world.can_print_again()
@@ -242,6 +242,7 @@ pub fn World.obey(edit self, command: Command) {
   }
 }
 
+// Whether a command counts. One that doesn't leaves her tour or her run going.
 fn World.heeds(self, command: Command) -> Bool {
   match command {
     :press(tool, at, _) => tool.reaches_foil(at, at) and not @is_planning_first_sheet()
@@ -274,6 +275,8 @@ fn World.follow_along_wall(edit self, command: Command) {
   }
 }
 
+// Makes the part of a stroke that was on the wall, so that the perforator's dashes start from
+// there.
 fn World.catch_up(edit self, approach: Approach) {
   proved require not is_mid_run(@run)
   claim not is_mid_run(@run) and (if @is_same_slice { keeps_slice(old self, self) })
