@@ -1,7 +1,7 @@
 import test_tabs { BoundingBox, BrowserTab, becomes_true, css, open_blank_tab, open_tab, wait }
 import ./designs { Design }
-import ./readings { percent_in }
-import ./run { ann }
+import ./drawings { ann }
+import ./playing { percent_in }
 import ./viewing {
   Spot, choose_design, color, colors_down, drag, hour_shown, hue, is_knob, look_after, main_hue,
   on_foil, on_slice, open_kitchen, point,

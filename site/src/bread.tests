@@ -1,3 +1,5 @@
+// Other tests borrow these helpers, which are here because they reach into a Slice.
+
 // A slice that's this dark at these spots, and fresh elsewhere.
 pub fn marked(spots: [Cell], darkness: F32) -> Slice {
   var slice = Slice()

@@ -1,14 +1,10 @@
 // laws.stet proves that a dead end makes no heat once it has settled. These test that it settles.
-import ./designs { Design }
 import ./dimmer
 import ./element { Element }
 import ./foil { Foil, Supply }
 import ./grid { Cell, cell_at, cell_count, side }
+import ./playing { element_for, heat_for }
 import ./strokes
-
-fn run(edit element: Element, seconds: Int, watts: F32) {
-  for _ in 0..seconds * 60 { element.step(watts) }
-}
 
 fn watts_made(element: Element, cells: [Cell]) -> F32 {
   var total: F32 = 0
@@ -69,11 +65,11 @@ test "the longest dead end fills for minutes, but never warms, and its heat dies
   set_time_limit(600s)
   track = winding(37)
   var element = sheet_with(track)
-  run(edit element, 10, 200)
+  heat_for(edit element, 10, 200)
   var watts = watts_made(element, track)
   expect 1 < watts < 3
   while watts > 100 * microwatt {
-    run(edit element, 20, 200)
+    heat_for(edit element, 20, 200)
     expect watts_made(element, track) < watts / 2
     watts = watts_made(element, track)
   }
@@ -100,12 +96,12 @@ test "a live track that's broken anywhere is two dead ends, which soon make no h
   lanes = 2 * pairs + 1
   track = winding(lanes) + List.filled_by(3, k => cell_at(74 + k, 76 - 2 * lanes))
   var element = sheet_with(track)
-  run(edit element, 2, F32(power))
+  heat_for(edit element, 2, F32(power))
   expect track.all(cell => element.foil.heating(cell) > 0)
 
   cell = track[Int(place) % track.size]
   if how == :cut { element.foil.cut(cell) } else { element.foil.melt(cell) }
-  run(edit element, 3 + 4 * pairs, F32(power))
+  heat_for(edit element, 3 + 4 * pairs, F32(power))
   expect watts_made(element, track) < microwatt and element.amps > 0.3
   expect settles_alone(element.foil, track, 20)
 }
@@ -118,11 +114,11 @@ test "a plate whose way out melts soon makes no heat, while the current goes rou
   plate = grid.around(cell_at(36, 40), 32)
   wires = [3, 69, 70, 71, 72, 73, 74, 75, 76].map(column => cell_at(column, 40))
   var element = sheet_with(plate + wires)
-  run(edit element, 4, 12)
+  heat_for(edit element, 4, 12)
   expect element.melted_count() == 0 and watts_made(element, plate) > 0.5
-  run(edit element, 2, 80)
+  heat_for(edit element, 2, 80)
   expect element.melted_count() > 0 and element.foil.is_metal(cell_at(3, 40))
-  run(edit element, 18, 80)
+  heat_for(edit element, 18, 80)
   expect watts_made(element, plate + wires) < microwatt and element.amps > 1
   expect settles_alone(element.foil, plate + wires, 10)
 }
@@ -144,17 +140,16 @@ test "a plate's thin neck glows while the plate fills, and then goes cold with t
   for points in fences { (strokes.Stroke { points }).apply(edit element.foil) }
   for lane in lanes { lane.apply(edit element.foil) }
   neck = cell_at(12, 40)
-  run(edit element, 2, 700)
+  heat_for(edit element, 2, 700)
   expect element.temperatures[neck] > 850
-  run(edit element, 13, 700)
+  heat_for(edit element, 13, 700)
   expect element.temperatures[neck] < 5 and element.amps > 1 and element.melted_count() == 0
 }
 
 test "a heart that has melted right through goes cold, though the power is still on" {
   set_time_limit(120s)
-  var element = Element()
-  for stroke in Design.heart.strokes() { stroke.apply(edit element.foil) }
-  run(edit element, 10, 2500)
+  var element = element_for(:heart)
+  heat_for(edit element, 10, 2500)
   expect element.melted_count() > 0 and element.hottest() < 1
   for cell in 0..cell_count { expect element.foil.heating(cell) == 0 }
 }

@@ -1,11 +1,11 @@
 import ./bread { Slice }
 import ./element { Element }
 import ./grid { cell_at }
+import ./playing { element_for, heat_for }
 
 fn heated(design: Design, seconds: Int) -> Element {
-  var element = Element()
-  for stroke in design.strokes() { stroke.apply(edit element.foil) }
-  for _ in 0..seconds * 60 { element.step(F32(design.watts)) }
+  var element = element_for(design)
+  heat_for(edit element, seconds, F32(design.watts))
   element
 }
 
@@ -13,7 +13,7 @@ test "at its own power, each set of slots but the zipper makes a fine print with
   set_time_limit(180s)
   for design in Design.all {
     if design == :zipper or not design.is_picture() or design.doodle() is not none { continue }
-    var element = heated(design, 0), slice = Slice()
+    var element = element_for(design), slice = Slice()
     for _ in 0..600 {
       element.step(F32(design.watts))
       slice.toast(element)
@@ -29,7 +29,7 @@ test "a blank sheet glows beside its clamps, and doesn't melt" {
 }
 
 test "the zipper comes apart from the top down" {
-  var element = heated(:zipper, 0), rows = List<Int>()
+  var element = element_for(:zipper), rows = List<Int>()
   for _ in 0..600 {
     element.step(F32(Design.zipper.watts))
     for cell in element.just_melted {

@@ -1,8 +1,5 @@
 import ./grid { cell_at }
-
-fn run(edit element: Element, seconds: Int, watts: F32) {
-  for _ in 0..seconds * 60 { element.step(watts) }
-}
+import ./playing { heat_for }
 
 // A sheet that's slit down column 40, but for a bridge in each of these rows.
 fn bridged(rows: [Int]) -> Element {
@@ -18,7 +15,7 @@ fn Element.at(self, column: Int, row: Int) -> F32 { @temperatures[cell_at(column
 
 test "a neck is hotter than open foil, and its corners are hottest" {
   var element = bridged([36, 37, 38, 39, 40, 41, 42, 43])
-  run(edit element, 3, 300)
+  heat_for(edit element, 3, 300)
   expect element.at(40, 40) > 10 * element.at(20, 40)
   expect element.at(40, 36) > 1.2 * element.at(40, 40)
   expect element.melted_count() == 0
@@ -26,14 +23,14 @@ test "a neck is hotter than open foil, and its corners are hottest" {
 
 test "the heat that's made is the power on the dial, and fades when that's off" {
   var element = bridged([36, 37, 38, 39, 40, 41, 42, 43])
-  run(edit element, 3, 300)
+  heat_for(edit element, 3, 300)
   var watts: F32 = 0
   for cell in 0..cell_count { watts += dimmer.watts_in(element.foil, cell) }
 
   // The foil's friction takes a few percent, and makes no heat.
   expect 285 < watts <= 300
   expect (element.amps * dimmer.volts_across(element.foil)).is_near(300, 1)
-  run(edit element, 5, 0)
+  heat_for(edit element, 5, 0)
   expect element.hottest() < 5
 }
 
@@ -47,7 +44,7 @@ test "heat spreads into a dead end from its mouth, but not across a slot" {
     }
   }
 
-  run(edit element, 4, 80)
+  heat_for(edit element, 4, 80)
   expect element.foil.heating(cell_at(40, 37)) == 0
   expect 100 < element.at(40, 37) < element.at(40, 38)
   expect element.at(40, 35) == 0
@@ -67,14 +64,14 @@ test "a bridge that melts sends its current to the next, until the sheet has unz
 
 test "tape across a break that has had the power on doesn't blow at once" {
   var element = bridged([])
-  run(edit element, 8, 700)
-  run(edit element, 2, 12)
+  heat_for(edit element, 8, 700)
+  heat_for(edit element, 2, 12)
   for row in 38..42 {
     element.foil.patch(cell_at(40, row))
     for _ in 0..6 { element.step(12) }
   }
 
-  run(edit element, 2, 12)
+  heat_for(edit element, 2, 12)
   expect element.melted_count() == 0 and element.amps > 1
 }
 
@@ -96,13 +93,13 @@ test "a long ribbon's first stretch isn't melted by the rush to charge the rest"
     }
   }
 
-  run(edit element, 10, 1250)
+  heat_for(edit element, 10, 1250)
   expect element.melted_count() == 0 and element.at(64, 40) > 700
 }
 
 test "charge that drains back out of a broken foil isn't counted as current through it" {
   var element = bridged([36, 37, 38, 39, 40, 41, 42, 43])
-  run(edit element, 2, 300)
+  heat_for(edit element, 2, 300)
   for row in 0..side { element.foil.cut(cell_at(77, row)) }
   for _ in 0..20 { element.step(300) }
   left_before = element.foil.left
@@ -127,7 +124,7 @@ test "a dead end of any shape soon makes no heat, while the rest of the sheet ca
   }
 
   for (column, row) in holes { element.foil.cut(cell_at(column + 1, row + 1)) }
-  run(edit element, 4, 500)
+  heat_for(edit element, 4, 500)
   expect element.amps > 10
   for cell in grid.around(cell_at(7, 7), 7) { expect dimmer.watts_in(element.foil, cell) < 0.00001 }
 }
@@ -147,16 +144,16 @@ test "draining a broken foil doesn't melt a thin wire that the charge goes back 
     }
   }
 
-  run(edit element, 6, 110)
+  heat_for(edit element, 6, 110)
   expect element.melted_count() == 0
   element.foil.cut(cell_at(60, 40))
-  run(edit element, 3, 12)
+  heat_for(edit element, 3, 12)
   expect element.melted_count() == 0
 }
 
 test "slag keeps its place and its heat through a flip, and the charge that would land on it leaves" {
   var element = bridged([10, 11, 12, 13, 14, 15, 69])
-  run(edit element, 1, 100)
+  heat_for(edit element, 1, 100)
   (slag, facing) = (cell_at(40, 10), cell_at(40, 69))
   element.foil.melt(slag)
   before = copy element

@@ -1,32 +1,21 @@
 // Turning the design upside down.
 import shading { vec2 }
-import ./designs { Design }
-import ./foil { Pattern }
+import ./drawings { ann, line_along }
 import ./grid { cell_at }
-import ./layers { prints, step_until_popped }
+import ./models { percent_printed, upside_down }
+import ./playing {
+  cutting_out, element_for, finish_run, make_stroke, planning_second_sheet, prints, step_times,
+  step_until_popped, toasts_within,
+}
 import ./readings { caption }
-import ./run { ann, cutting_out, finish_run, percent_printed, planning_second_sheet, toasts_within }
 import ./strokes { Line, through }
 import ./toaster { Watts }
 import ./world { Command, World }
 
-// This takes the rows from the bottom up, and shares no code with the flip.
-pub fn upside_down(pattern: Pattern) -> List<Bool> {
-  var cells = List<Bool>()
-  for row in reverse 0..80 { cells.extend(pattern[row * 80..row * 80 + 80]) }
-  cells
-}
-
-fn cut_along(edit world: World, row: F32, from: F32, to: F32) {
-  world.obey(:press(:knife, vec2(from, row), false))
-  world.obey(:drag(vec2(to, row)))
-  world.obey(:release)
-}
-
 fn blank_but_for(slots: [(F32, F32, F32)]) -> World {
   var world = World(1)
   world.obey(:begin(:blank))
-  for (row, from, to) in slots { cut_along(edit world, row, from, to) }
+  for (row, from, to) in slots { make_stroke(edit world, [vec2(from, row), vec2(to, row)]) }
   world
 }
 
@@ -52,7 +41,7 @@ test "a flip takes a slot from row 10 to row 70, and another brings it back" {
 test "one Undo takes a flip back, in its turn among the strokes" {
   var world = blank_but_for([(10, 20, 30)])
   world.obey(:flip)
-  cut_along(edit world, 20, 50, 60)
+  make_stroke(edit world, [vec2(50, 20), vec2(60, 20)])
   world.obey(:undo)
   expect has_same_cuts(world, blank_but_for([(70, 20, 30)]))
   world.obey(:undo)
@@ -94,22 +83,22 @@ test "a slice gets both hearts, dark from a toasting each, or paler from a flip 
   expect prints(twice).is_empty() and twice.toaster.watts == 700
 
   var halved = World(1)
-  for _ in 0..300 { halved.step() }
+  step_times(edit halved, 300)
   halved.obey(:flip)
   expect not halved.is_touring
-  for _ in 0..299 { halved.step() }
+  step_times(edit halved, 299)
   expect halved.toaster.stage == :toasting
-  for _ in 0..2 { halved.step() }
+  step_times(edit halved, 2)
   expect halved.toaster.stage == :popped and halved.element.melted_count() == 0
   for k, spot in spots_on_both_hearts(halved) { expect 0.3 <= spot < dark[k] }
 }
 
 test "a star that's flipped while she cuts is finished, toasted and kept upside down" {
   set_time_limit(120s)
-  var world = World(1), star = foil.Foil()
-  for stroke in Design.star.strokes() { stroke.apply(edit star) }
+  star = element_for(:star).foil
+  var world = World(1)
   world.obey(:begin(:star))
-  for _ in 0..30 { world.step() }
+  step_times(edit world, 30)
   expect world.inventor.is_busy()
   world.obey(:flip)
   expect world.element.foil.pattern == upside_down(star.pattern)
@@ -145,9 +134,9 @@ test "a flip ends her run, and the sheet toasts on until the timer pops it" {
   set_time_limit(180s)
   var world = cutting_out(ann())
   expect toasts_within(edit world, 10)
-  for _ in 0..300 { world.step() }
+  step_times(edit world, 300)
   world.obey(:flip)
-  for _ in 0..295 { world.step() }
+  step_times(edit world, 295)
   expect world.toaster.stage == :toasting and not world.is_running()
   step_until_popped(edit world)
   expect not toasts_within(edit world, 10) and world.run?.wires.size == 1
@@ -177,8 +166,6 @@ test "a flip does nothing under the paper, and leaves her run and her tour going
     expect not before.can_flip() and world == before
   }
 }
-
-fn line_along(row: F32) -> List<Line> { [through([(20, row), (60, row)])] }
 
 fn printed_along_25_and_55(world: World) -> List<F32> {
   [25, 55].map(row => percent_printed(line_along(F32(row)), world.toaster.slice))
@@ -231,10 +218,6 @@ test "the share is back whenever her sheet is upright, however it got there" {
 
 fn eight_lines() -> List<Line> {
   List.filled_by(8, k => through([(12, F32(12 + 7 * k)), (68, F32(12 + 7 * k))]))
-}
-
-fn step_times(edit world: World, steps: Int) {
-  for _ in 0..steps { world.step() }
 }
 
 test "eight long lines don't melt when they're flipped, in mid-toast or just after it" {

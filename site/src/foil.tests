@@ -1,6 +1,6 @@
 const mains = Supply { voltage: 2_000_000, limit: 100_000 }
 
-fn run(edit foil: Foil, ticks: Int, supply: Supply = mains) {
+fn tick_times(edit foil: Foil, ticks: Int, supply: Supply = mains) {
   for _ in 0..ticks { foil.tick(supply) }
 }
 
@@ -17,7 +17,7 @@ fn flow_across(foil: Foil, column: Int) -> Int {
 
 test "all the current gets round a slot, and crowds at its tip" {
   var foil = slotted(50)
-  run(edit foil, 3000)
+  tick_times(edit foil, 3000)
   for column in [10, 40, 70] { expect (flow_across(foil, column) - 1_600_000).abs() < 1000 }
   expect foil.east[cell_at(40, 49)] == 0
   expect foil.east[cell_at(40, 50)] > 3 * foil.east[cell_at(40, 75)]
@@ -25,13 +25,13 @@ test "all the current gets round a slot, and crowds at its tip" {
 
 test "no charge crosses a slot that parts the sheet, and it drains when the supply is off" {
   var foil = slotted(side)
-  run(edit foil, 300)
+  tick_times(edit foil, 300)
 
   // The clamp's voltage is rounded down, which costs less than one unit for each of its cells.
   expect 300 * (1_600_000 - 16) < foil.entered <= 300 * 1_600_000
   expect foil.stored() == foil.entered
   for cell in 0..cell_count { expect cell % side < 40 or foil.charges[cell] == 0 }
-  run(edit foil, 2500, supply: Supply { ..mains, voltage: 0 })
+  tick_times(edit foil, 2500, supply: Supply { ..mains, voltage: 0 })
   expect foil.stored().abs() < foil.entered / 500
 }
 
@@ -43,12 +43,12 @@ test "a dead end takes current while it fills, and then none at all" {
     if along != 10 { foil.cut(cell_at(along, 20)) }
   }
 
-  run(edit foil, 100)
+  tick_times(edit foil, 100)
   expect foil.south[cell_at(10, 19)] < -10_000
   expect foil.heating(cell_at(10, 19)) > 0
-  run(edit foil, 4000)
+  tick_times(edit foil, 4000)
   before = copy foil
-  run(edit foil, 1)
+  tick_times(edit foil, 1)
   for cell in 0..cell_at(0, 20) {
     if cell % side >= 20 { continue }
     expect before.heating(cell) == 0 and foil.heating(cell) == 0
@@ -60,14 +60,14 @@ test "a clamp is one conductor, so a pocket beside it takes none of the current"
   var foil = Foil()
   for column in 0..=10 { foil.cut(cell_at(column, 36)) }
   for row in 0..36 { foil.cut(cell_at(10, row)) }
-  run(edit foil, 3000)
+  tick_times(edit foil, 3000)
   expect (flow_across(foil, 40) - 1_600_000).abs() < 1000
   expect foil.heating(cell_at(2, 34)) == 0
 }
 
 test "a cell that's cut out takes just its own charge, and the patch that replaces it is empty" {
   var foil = Foil()
-  run(edit foil, 100)
+  tick_times(edit foil, 100)
   (before, cell) = (copy foil, cell_at(10, 40))
   expect before.charges[cell] > 0 and before.charges[cell + 1] > 0
   foil.cut(cell)

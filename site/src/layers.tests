@@ -1,19 +1,10 @@
 // Prints that the player layers by hand, with Same slice.
 import shading { vec2 }
 import ./bread { Slice }
-import ./grid { cell_at, cell_count }
+import ./grid { cell_at }
+import ./models { is_no_paler }
+import ./playing { prints, step_until_popped }
 import ./world { Command, World }
-
-pub fn step_until_popped(edit world: World) {
-  while world.toaster.stage != :toasting { world.step() }
-  while world.toaster.stage == :toasting { world.step() }
-}
-
-pub fn is_no_paler(before: Slice, after: Slice) -> Bool {
-  List.filled_by(cell_count, spot => after.browning[spot] >= before.browning[spot]).all(ok => ok)
-}
-
-pub fn prints(world: World) -> List<Slice> { world.gallery.hanging.map(print => print.slice) }
 
 // The heart has been toasted for long enough to hang up.
 fn with_a_heart_left_in() -> World {

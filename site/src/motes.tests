@@ -1,10 +1,9 @@
-import ./designs { Design }
+import ./playing { element_for }
 
 // The kinds of mote that are seen over the foil and over the toaster while a heart is toasted.
 fn kinds_seen(watts: toaster.Watts, seconds: Int) -> (List<Kind>, List<Kind>) {
-  var element = Element(), oven = Toaster(), air = Air(), dice = Dice(1)
+  var element = element_for(:heart), oven = Toaster(), air = Air(), dice = Dice(1)
   var over_foil = Set<Kind>(), over_toaster = Set<Kind>()
-  for stroke in Design.heart.strokes() { stroke.apply(edit element.foil) }
   (oven.watts, oven.timer) = (watts, 30)
   oven.push_down()
   for _ in 0..seconds * 60 {

@@ -1,20 +1,17 @@
 import shading { vec2 }
-import ./layers { step_until_popped }
-import ./run {
-  ann, cutting_out, draw_and_cut_out, finish_run, one_line, percent_printed, toasts_within,
+import ./drawings { ann, line_along }
+import ./models { percent_printed }
+import ./playing {
+  cutting_out, draw_and_cut_out, finish_run, percent_in, step_for, step_until_popped, toasts_within,
 }
 import ./tools
 import ./world { Command }
 
-fn run(edit world: World, seconds: Int) {
-  for _ in 0..seconds * 60 { world.step() }
-}
-
 test "the meters agree with the dial, and a steady amp adds a coulomb in each second" {
   var world = World(1)
-  run(edit world, 4)
+  step_for(edit world, 4)
   before = of(world.element)
-  run(edit world, 1)
+  step_for(edit world, 1)
   now = of(world.element)
   expect (now.volts * now.amps).is_near(700, 2) and 1000 < now.degrees < 1100
   expect F32(now.ledger.left - before.ledger.left).is_near(now.amps * 10, 2)
@@ -30,7 +27,7 @@ test "charge that went missing would show on the meters" {
 
 test "the charge in metal that's punched out moves from Stored to Out" {
   var world = World(1)
-  run(edit world, 2)
+  step_for(edit world, 2)
   before = of(world.element).ledger
   world.obey(:press(:punch, vec2(6, 0), false))
   world.obey(:drag(vec2(6, 80)))
@@ -49,7 +46,7 @@ test "the caption tells a cut from a melt, and knows when tape has mended it" {
   world.obey(:press(:tape, vec2(8, 40), false))
   expect caption(world).starts_with("Heart. Two ribbons")
   world.obey(:set_watts(2500))
-  run(edit world, 3)
+  step_for(edit world, 3)
   expect caption(world).starts_with("It melted right through.")
 }
 
@@ -71,7 +68,7 @@ test "the caption offers fresh foil just when that would mend the circuit" (
   set_time_limit(120s)
   var world = World(1)
   world.obey(:set_watts(if is_overheated { 2500 } else { 700 }))
-  run(edit world, 1)
+  step_for(edit world, 1)
   expect (world.element.melted_count() > 0) == is_overheated
   for (tool, top, bottom) in strokes {
     world.obey(:press(tool, vec2(F32(top), 0), false))
@@ -100,18 +97,13 @@ test "the caption counts the melted cells while the zipper holds" {
   expect caption(world) == "2 cells have melted."
 }
 
-pub fn percent_in(words: Str) -> Int {
-  figure = words.words().list().first_where(word => word.ends_with("%")) else panic("no share")
-  figure.replace("%", "").to_int() else panic("the share isn't whole")
-}
-
 fn gives_true_share(world: World) -> Bool {
   F32(percent_in(caption(world))).is_near(percent_printed(ann(), world.toaster.slice), 2)
 }
 
 test "a straight line is a fine print, and all there" {
   set_time_limit(120s)
-  var world = cutting_out(one_line())
+  var world = cutting_out(line_along(40))
   _ = finish_run(edit world)
   expect caption(world) == "A fine print. 100% printed with 1 sheet."
 }
@@ -143,7 +135,7 @@ test "a drawing that's popped up early has part missing, and gets no second shee
   set_time_limit(120s)
   var world = cutting_out(ann())
   expect toasts_within(edit world, 10)
-  run(edit world, 9)
+  step_for(edit world, 9)
   world.obey(:pull_lever)
   expect not toasts_within(edit world, 10)
   percent = percent_in(caption(world))
@@ -182,7 +174,7 @@ const scorched = "Scorched. Try less power, or less time."
 
 // The line has scorched, and its slice is staying in.
 fn with_a_scorched_line() -> World {
-  var world = cutting_out(one_line(), timer: 30)
+  var world = cutting_out(line_along(40), timer: 30)
   _ = finish_run(edit world)
   expect caption(world) == scorched
   world.obey(:set_same_slice(true))

@@ -1,114 +1,20 @@
 import shading { vec2 }
 import ./designs { Design }
-import ./foil { Pattern }
+import ./drawings { ann, line_along, star }
 import ./grid { cell_at, cell_count }
-import ./layers { is_no_paler, prints, step_until_popped }
-import ./strokes { Line, through }
-import ./toaster { Seconds }
+import ./models { closely_traced, percent_printed }
+import ./playing {
+  cutting_out, draw_and_cut_out, finish_run, make_stroke, planning_second_sheet, prints, step_times,
+  step_until_popped, toasts_within,
+}
+import ./strokes { through }
 import ./world { Command, World }
-
-pub fn ann() -> List<Line> {
-  [
-    through([(12, 55), (19, 25), (26, 55)]),
-    through([(15, 44), (23, 44)]),
-    through([(32, 55), (32, 25), (46, 55), (46, 25)]),
-    through([(53, 55), (53, 25), (67, 55), (67, 25)]),
-  ]
-}
-
-pub fn star() -> List<Line> {
-  [through([(40, 12), (57, 66), (12, 32), (68, 32), (23, 66), (40, 12)])]
-}
-
-pub fn one_line() -> List<Line> { [through([(20, 40), (60, 40)])] }
-
-pub fn draw_and_cut_out(edit world: World, drawing: [Line]) {
-  world.obey(:begin(:drawing))
-  for line in drawing {
-    world.obey(:press(:knife, line[0], false))
-    for point in line[1..] { world.obey(:drag(point)) }
-    world.obey(:release)
-  }
-
-  world.obey(:pull_lever)
-}
-
-pub fn cutting_out(drawing: [Line], timer: Seconds = 10, seed: u32 = 1) -> World {
-  var world = World(seed)
-  world.obey(:set_timer(timer))
-  draw_and_cut_out(edit world, drawing)
-  world
-}
-
-// Returns each sheet that she toasts, with its power. None is changed while the lever is down, and
-// the slice only darkens, and stays off the string.
-pub fn finish_run(edit world: World) -> List<(Pattern, Int)> {
-  var sheets = List<(Pattern, Int)>()
-  hung = prints(world)
-  while world.is_running() {
-    before = copy world.toaster.slice
-    if world.toaster.stage == :toasting {
-      sheets.push((world.element.foil.pattern, world.toaster.watts))
-      step_until_popped(edit world)
-      expect world.element.foil.pattern == sheets[sheets.size - 1].0
-    } else {
-      world.step()
-    }
-
-    expect is_no_paler(before, world.toaster.slice) and prints(world) == hung
-  }
-
-  sheets
-}
-
-// This is worked out from the corners, at every tenth of a cell, and shares no code with Pencil.
-pub fn percent_printed(drawing: [Line], slice: Slice) -> F32 {
-  var printed = 0, all = 0
-  for point in drawing.flat_map(closely_traced) {
-    (column, row) = (point.x.to_int_clamped(), point.y.to_int_clamped())
-    all += 1
-    if [-81, -80, -79, -1, 0, 1, 79, 80, 81].any(
-      k => slice.browning[row * 80 + column + k] >= 0.3
-    ) {
-      printed += 1
-    }
-  }
-
-  100 * F32(printed) / F32(all)
-}
-
-fn closely_traced(line: Line) -> Line {
-  var points = Line()
-  for k in 1..line.size {
-    tenths = ((line[k] - line[k - 1]).length() * 10).to_int_clamped(1, 1000)
-    points.extend(strokes.curve(tenths, t => line[k - 1].mix(line[k], t)))
-  }
-
-  points
-}
-
-pub fn toasts_within(edit world: World, seconds: Int) -> Bool {
-  for _ in 0..seconds * 60 {
-    world.step()
-    if world.toaster.stage == :toasting { return true }
-  }
-
-  false
-}
-
-pub fn planning_second_sheet() -> World {
-  var world = cutting_out(ann())
-  step_until_popped(edit world)
-  for _ in 0..10 { world.step() }
-  expect world.is_planning_later_sheet()
-  world
-}
 
 test "a straight line takes one sheet" {
   set_time_limit(120s)
-  var world = cutting_out(one_line())
+  var world = cutting_out(line_along(40))
   expect finish_run(edit world).size == 1
-  expect percent_printed(one_line(), world.toaster.slice) == 100
+  expect percent_printed(line_along(40), world.toaster.slice) == 100
 }
 
 test "ANN is printed whole, on one slice, with no stray marks" {
@@ -153,11 +59,9 @@ test "a stroke on the second sheet ends her run, and loses nothing" {
   var world = planning_second_sheet()
   expect toasts_within(edit world, 10)
   hers = copy world.element.foil.pattern
-  world.obey(:press(:knife, vec2(3, 75), false))
-  world.obey(:drag(vec2(6, 75)))
-  world.obey(:release)
+  make_stroke(edit world, [vec2(3, 75), vec2(6, 75)])
   expect world.toaster.stage == :toasting and not world.is_running()
-  for _ in 0..590 { world.step() }
+  step_times(edit world, 590)
   expect world.toaster.stage == :toasting
   step_until_popped(edit world)
   expect not toasts_within(edit world, 10) and world.element.foil.pattern != hers
@@ -216,11 +120,11 @@ test "if her run is ended before she has cut a sheet, that sheet is still toaste
 
 test "with Same slice on, she cuts only for what the slice doesn't have" {
   set_time_limit(180s)
-  var world = cutting_out(one_line())
+  var world = cutting_out(line_along(40))
   _ = finish_run(edit world)
   before = world.toaster.slice.browning[cell_at(40, 40)]
   world.obey(:set_same_slice(true))
-  drawing = one_line() + [through([(20, 60), (60, 60)])]
+  drawing = line_along(40) + line_along(60)
   draw_and_cut_out(edit world, drawing)
   expect finish_run(edit world).size == 1 and prints(world).is_empty()
   expect percent_printed(drawing, world.toaster.slice) == 100
@@ -272,7 +176,7 @@ test "Print again has only the sheets that she cut, though part is still missing
 
 test "Print again keeps the player's cuts, and is offered until something else is begun" {
   set_time_limit(120s)
-  var world = cutting_out(one_line(), timer: 4)
+  var world = cutting_out(line_along(40), timer: 4)
   expect not world.can_print_again()
   hers = finish_run(edit world)[0].0
   world.obey(:press(:punch, vec2(10, 70), false))
@@ -288,7 +192,7 @@ test "Print again keeps the player's cuts, and is offered until something else i
 
 test "with Same slice on, Print again leaves the slice in" {
   set_time_limit(120s)
-  var world = cutting_out(one_line(), timer: 4)
+  var world = cutting_out(line_along(40), timer: 4)
   _ = finish_run(edit world)
   first = copy world.toaster.slice
   world.obey(:set_same_slice(true))

@@ -1,10 +1,10 @@
 import ./bread { darken, judged_afresh }
 import ./designs { Design }
 import ./grid { cell_at }
+import ./playing { element_for }
 
-fn run(edit toaster: Toaster, design: Design, steps: Int) {
-  var element = Element()
-  for stroke in design.strokes() { stroke.apply(edit element.foil) }
+fn step_facing(edit toaster: Toaster, design: Design, steps: Int) {
+  var element = element_for(design)
   for _ in 0..steps {
     element.step(toaster.power())
     toaster.step(element)
@@ -14,9 +14,9 @@ fn run(edit toaster: Toaster, design: Design, steps: Int) {
 test "toast pops when the timer runs out, with the heart printed on it" {
   var toaster = Toaster()
   toaster.push_down()
-  run(edit toaster, :heart, 595)
+  step_facing(edit toaster, :heart, 595)
   expect toaster.stage == :toasting and toaster.lift < 0.01
-  run(edit toaster, :heart, 120)
+  step_facing(edit toaster, :heart, 120)
   expect toaster.stage == :popped and toaster.lift == 1
 
   toast = toaster.reload() else panic("there should be toast")
@@ -27,7 +27,7 @@ test "toast pops when the timer runs out, with the heart printed on it" {
 
 test "bread doesn't brown while the lever is up" {
   var toaster = Toaster()
-  run(edit toaster, :heart, 120)
+  step_facing(edit toaster, :heart, 120)
   expect toaster.slice.browning.all(spot => spot == 0)
   expect toaster.reload() is none
 }
@@ -37,7 +37,7 @@ test "a short timer gives a faint print, and a long one burns it" {
   var toaster = Toaster()
   toaster.timer = timer
   toaster.push_down()
-  run(edit toaster, :heart, timer * 60)
+  step_facing(edit toaster, :heart, timer * 60)
   expect toaster.slice.verdict() == verdict
 }
 
@@ -54,7 +54,7 @@ test "the trickle can't melt even the thinnest neck" {
 test "toast that's left in gets no darker over cold foil" {
   var toaster = Toaster()
   toaster.push_down()
-  run(edit toaster, :heart, 240)
+  step_facing(edit toaster, :heart, 240)
   toaster.pop()
   print = copy toaster.slice.browning
   toaster.leave_in()

@@ -1,9 +1,8 @@
-import ./designs { Design }
+import ./playing { element_for }
 
 test "specks run from left to right over the heart, and keep off its island, at any power" {
   watts: F32 = each(12.0, 700.0)
-  var element = Element(), tracers = List<Tracer>(), dice = Dice(1)
-  for stroke in Design.heart.strokes() { stroke.apply(edit element.foil) }
+  var element = element_for(:heart), tracers = List<Tracer>(), dice = Dice(1)
   for _ in 0..180 {
     element.step(watts)
     step(edit tracers, element, edit dice)

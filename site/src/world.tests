@@ -1,24 +1,20 @@
 import shading { vec2 }
-import ./flips { upside_down }
+import ./drawings { ann }
 import ./foil { Foil }
 import ./grid { Cell }
-import ./layers { step_until_popped }
-import ./run { ann, cutting_out, toasts_within }
-import ./strokes
-
-fn run(edit world: World, seconds: Int) {
-  for _ in 0..seconds * 60 { world.step() }
+import ./models { upside_down }
+import ./playing {
+  cutting_out, element_for, make_stroke, step_for, step_until_popped, toasts_within,
 }
+import ./strokes
 
 test "left alone, the inventor prints one design after another" {
   set_time_limit(120s)
   var world = World(1)
-  run(edit world, 20)
-  var smile = Foil()
-  for stroke in Design.smile.strokes() { stroke.apply(edit smile) }
-  expect world.element.foil.materials == smile.materials
+  step_for(edit world, 20)
+  expect world.element.foil.materials == element_for(:smile).foil.materials
   expect world.toaster.stage == :toasting and world.toaster.watts == Design.smile.watts
-  run(edit world, 13)
+  step_for(edit world, 13)
   expect world.design == :zipper
   expect world.gallery.hanging.map(print => print.slice.verdict()) == [:good, :good]
 }
@@ -36,21 +32,21 @@ test "her tour comes round again, and leaves out the sheets that are for drawing
 test "once the player cuts, she leaves the sheet alone" {
   var world = World(1)
   world.obey(:press(:knife, vec2(10, 70), false))
-  run(edit world, 16)
+  step_for(edit world, 16)
   expect world.design == :heart and world.toaster.stage == :popped
   world.obey(:set_touring(true))
-  run(edit world, 1)
+  step_for(edit world, 1)
   expect world.design == :smile
 }
 
 test "a blank sheet waits for the lever, and untoasted bread isn't hung up" {
   var world = World(1)
   world.obey(:begin(:blank))
-  run(edit world, 2)
+  step_for(edit world, 2)
   expect world.element.foil.materials == Foil().materials
   expect world.toaster.stage == :ready and world.gallery.hanging.is_empty()
   world.obey(:set_touring(true))
-  run(edit world, 3)
+  step_for(edit world, 3)
   expect world.design == :heart
 }
 
@@ -58,7 +54,7 @@ test "too much power melts the heart, and fresh foil has its cuts without the da
   var world = World(1)
   whole = copy world.element.foil.materials
   world.obey(:set_watts(2500))
-  run(edit world, 5)
+  step_for(edit world, 5)
   expect world.element.melted_count() > 0
   world.obey(:renew_foil)
   expect world.element.foil.materials == whole
@@ -83,13 +79,11 @@ test "a drawing doesn't cut the foil until the lever is pulled, and is then wire
   world.obey(:begin(:drawing))
   world.obey(:pull_lever)
   expect world.paper is :sketch
-  world.obey(:press(:knife, vec2(30.5, 20), true))
-  world.obey(:drag(vec2(30.5, 60)))
-  world.obey(:release)
+  make_stroke(edit world, [vec2(30.5, 20), vec2(30.5, 60)], is_mirrored: true)
   world.obey(:pull_lever)
-  run(edit world, 1)
+  step_for(edit world, 1)
   expect world.element.foil.materials == Foil().materials and world.toaster.stage == :ready
-  run(edit world, 16)
+  step_for(edit world, 16)
   expect world.toaster.stage == :popped and world.toaster.slice.verdict() == :good
   marks = [20, 30, 40, 49, 60].map(x => world.toaster.slice.browning[grid.cell_at(x, 40)] > 0.3)
   expect marks == [false, true, false, true, false]
@@ -98,9 +92,7 @@ test "a drawing doesn't cut the foil until the lever is pulled, and is then wire
 fn with_a_drawing() -> World {
   var world = World(1)
   world.obey(:begin(:drawing))
-  world.obey(:press(:knife, vec2(30, 20), false))
-  world.obey(:drag(vec2(30, 60)))
-  world.obey(:release)
+  make_stroke(edit world, [vec2(30, 20), vec2(30, 60)])
   world
 }
 
@@ -112,7 +104,7 @@ test "a drawing that's wiped, cut out or left for the tour comes back with Draw 
   var world = with_a_drawing()
   drawing = pencil_lines(world)
   world.obey(each(Command.renew_foil, Command.pull_lever, Command.set_touring(true)))
-  run(edit world, 4)
+  step_for(edit world, 4)
   world.obey(:begin(:drawing))
   expect pencil_lines(world).is_empty()
   world.obey(:undo)
@@ -133,7 +125,7 @@ test "undo takes back one stroke at a time, but not the melting that followed" {
   // With its top ribbon cut, the heart's bottom one takes all the power.
   world.obey(:press(:punch, vec2(53, 17.5), false))
   world.obey(:set_watts(1500))
-  run(edit world, 3)
+  step_for(edit world, 3)
   melted = world.element.melted_count()
   world.obey(:undo)
   expect world.element.foil.is_metal(grid.cell_at(53, 17))
@@ -144,22 +136,20 @@ test "the spiral doesn't melt if the lever is pulled while she's still cutting i
   set_time_limit(120s)
   var world = World(1)
   world.obey(:begin(:spiral))
-  run(edit world, 1)
+  step_for(edit world, 1)
   expect world.inventor.is_busy()
   world.obey(:pull_lever)
-  run(edit world, 11)
+  step_for(edit world, 11)
   expect world.element.melted_count() == 0 and world.toaster.slice.verdict() == :good
 }
 
 test "tape that's laid while she clears the board is kept, and can be undone" {
   var world = World(1)
   world.obey(:begin(:bare))
-  run(edit world, 1)
+  step_for(edit world, 1)
   expect world.inventor.is_busy()
-  world.obey(:press(:tape, vec2(0, 40), false))
-  world.obey(:drag(vec2(80, 40)))
-  world.obey(:release)
-  run(edit world, 4)
+  make_stroke(edit world, [vec2(0, 40), vec2(80, 40)], tool: :tape)
+  step_for(edit world, 4)
   expect world.element.amps > 0.5 and world.toaster.stage == :ready
   world.obey(:undo)
   expect not world.element.foil.is_metal(grid.cell_at(40, 40))
@@ -171,7 +161,7 @@ test "she wires up each of her doodles, and it prints without melting" {
     each((Design.teacup, 34, 62), (Design.sailboat, 36, 30), (Design.fish, 67, 40))
   var world = World(7)
   world.obey(:begin(design))
-  run(edit world, 17)
+  step_for(edit world, 17)
   expect world.toaster.stage == :popped and world.element.melted_count() == 0
   expect world.toaster.slice.verdict() == :good
   expect world.toaster.slice.browning[grid.cell_at(column, row)] > 0.4
@@ -187,12 +177,12 @@ test "a heart that has melted right through stays dead, however it's toasted aga
   set_time_limit(120s)
   var world = World(1)
   world.obey(:set_watts(2500))
-  run(edit world, 5)
+  step_for(edit world, 5)
   melted = melted_cells(world)
   expect not melted.is_empty()
   for command in [Command.pull_lever, :pull_lever, :set_watts(700), :undo, :pull_lever] {
     world.obey(command)
-    run(edit world, 1)
+    step_for(edit world, 1)
     expect melted_cells(world) == melted and world.element.amps.abs() < 0.001
   }
 }
@@ -362,16 +352,14 @@ test "the last sheet that the player cut can be got back, whatever else is done"
 ) {
   set_time_limit(240s)
   var world = World(1)
-  world.obey(:press(:punch, vec2(10, 70), false))
-  world.obey(:release)
+  make_stroke(edit world, [vec2(10, 70)], tool: :punch)
   cuts = copy world.element.foil.pattern
   for (deed, pause) in deeds {
     if deed is not :press(_, _, _, _) | :flip | :undo { world.obey(command_for(deed)) }
     for _ in 0..pause { world.let_inventor_work() }
 
     // A click that misses the foil doesn't make a sheet the player's.
-    world.obey(:press(:knife, vec2(-9, -9), false))
-    world.obey(:release)
+    make_stroke(edit world, [vec2(-9, -9)])
   }
 
   expect Design.all.any(design => {
@@ -414,12 +402,6 @@ fn busy_with(task: Task) -> World {
   world
 }
 
-fn make_stroke(edit world: World, tool: Tool, is_mirrored: Bool, path: [Vec2]) {
-  world.obey(:press(tool, path[0], is_mirrored))
-  for point in path[1..] { world.obey(:drag(point)) }
-  world.obey(:release)
-}
-
 type Edge = left | right | top | bottom
 
 // Even the punch is clear of the foil, this far out.
@@ -444,11 +426,11 @@ test "a stroke that stays on the wall does nothing at all, and nor does one duri
   set_time_limit(120s)
   before = busy_with(task)
   var world = copy before, path = beyond(edge, wall)
-  make_stroke(edit world, tool, is_mirrored, path)
+  make_stroke(edit world, path, tool: tool, is_mirrored: is_mirrored)
   expect world == before
   if before.paper is :bare { return }
   path = anywhere.map(((x, y)) => vec2(F32(x), F32(y))) + path + [vec2(40, 40)]
-  make_stroke(edit world, tool, is_mirrored, path)
+  make_stroke(edit world, path, tool: tool, is_mirrored: is_mirrored)
   expect world == before
 }
 
