@@ -1,15 +1,108 @@
-// What's saved when the page is open in several tabs.
+// What the page saves, and what comes back after a reload.
 import test_tabs { BrowserTab, css, open_tab, wait }
 import ./grid { cell_at }
-import ./viewing { choose_design, drag, on_foil }
+import ./viewing {
+  choose_design, click_at, color, drag, hue, look_after, on_foil, open_kitchen, open_page,
+}
 
 with test_tabs
 
-fn open_slow_tab() -> BrowserTab {
-  tab = open_tab("/")
-  tab.set_frame_rate(10)
-  tab
+// ## One tab
+
+test "the player's cuts can be got back after watching the inventor" {
+  set_time_limit(120s)
+  tab = open_page()
+  tab.click("New design")
+  expect not tab.is_visible("Your cuts")
+  tab.press("escape")
+  drag(tab, on_foil(8, -1), on_foil(8, 81))
+  tab.type("Power", "450")
+  tab.click("Pop it up")
+  tab.click("Watch")
+  wait(4s)
+  expect tab.has_text(css(".caption"), "Smile.")
+  choose_design(tab, "Your cuts")
+  wait(300ms)
+  expect tab.has_text(css(".caption"), "No metal joins the clamps.")
+  expect tab.texts(css(".dial b")) == ["450 W", "10 s"]
 }
+
+test "the player's cuts and drawing outlast a reload" {
+  set_time_limit(180s)
+  tab = open_kitchen()
+  drag(tab, on_foil(8, -1), on_foil(8, 81))
+  tab.type("Power", "450")
+  tab.click("Draw")
+  wait(100ms)
+  drag(tab, on_foil(27.5, 20), on_foil(27.5, 60))
+  wait(300ms)
+  tab.reload()
+  wait(300ms)
+  choose_design(tab, "Your cuts")
+  wait(300ms)
+  expect tab.has_text(css(".caption"), "No metal joins the clamps.")
+  expect tab.texts(css(".dial b")) == ["450 W", "10 s"]
+  tab.click("Draw")
+  wait(100ms)
+  tab.click("Undo")
+  look_after(tab, 100ms)
+  expect hue(tab, on_foil(27.5, 42.5)) == :dark and color(tab, on_foil(22.5, 42.5)).r > 210
+}
+
+test "a flipped star is upside down in Your cuts, after a reload" {
+  set_time_limit(180s)
+  tab = open_kitchen()
+  choose_design(tab, "Star")
+  wait(500ms)
+  tab.click("Flip")
+  wait(300ms)
+  tab.reload()
+  wait(300ms)
+  choose_design(tab, "Your cuts")
+
+  // The slot to the sheet's edge is short from the star's point, and long from its notch.
+  look_after(tab, 0s)
+  expect [16.0, 66.0].map(y => hue(tab, on_foil(40, y)) == :dark) == [true, false]
+}
+
+test "saved work that can't be read doesn't stop the page" {
+  tab = open_tab("/")
+  tab.store(:local, "cuts", `{"cuts":{"pattern":[true],"watts":700}}`)
+  tab.store(:local, "drawing", `{"lines":[[],[[1e30,-4]]]}`)
+  tab.reload()
+  wait(300ms)
+  tab.click("New design")
+  expect tab.is_visible("Heart") and not tab.is_visible("Your cuts")
+  tab.press("escape")
+  for label in ["Draw", "Undo", "Cut it out"] {
+    tab.click(label)
+    wait(300ms)
+  }
+
+  expect tab.has_text(css(".caption"), "She's looking for one path")
+}
+
+// ## Two tabs
+
+test "two tabs keep each other's work" {
+  set_time_limit(180s)
+  (cutter, drawer) = (open_page(), open_page())
+  drawer.click("Draw")
+  wait(100ms)
+  drag(cutter, on_foil(8, -1), on_foil(8, 81))
+  drag(drawer, on_foil(27.5, 20), on_foil(27.5, 60))
+  wait(500ms)
+  cutter.reload()
+  wait(100ms)
+  choose_design(cutter, "Your cuts")
+  wait(300ms)
+  expect cutter.has_text(css(".caption"), "No metal joins the clamps.")
+  cutter.click("Draw")
+  wait(300ms)
+  expect cutter.has_text(css(".caption"), "to get your last drawing back.")
+}
+
+fn open_slow_tab(browser: Str = "tab") -> BrowserTab { open_page(browser: browser, frame_rate: 10) }
 
 fn cut_in_two(tab: BrowserTab) {
   drag(tab, on_foil(8, -1), on_foil(8, 81))
@@ -45,8 +138,7 @@ test "a flip that's undone leaves another tab's sheet saved, whichever came firs
 
 test "a flip that isn't undone replaces another tab's sheet" {
   set_time_limit(120s)
-  (a, b, alone) = (open_slow_tab(), open_slow_tab(), open_tab("/", browser: "other"))
-  alone.set_frame_rate(10)
+  (a, b, alone) = (open_slow_tab(), open_slow_tab(), open_slow_tab(browser: "other"))
   cut_in_two(a)
   press(b, "f")
   press(alone, "f")
@@ -62,7 +154,7 @@ test "a dot that's undone leaves another tab's drawing saved" {
   drag(a, on_foil(20, 25), on_foil(60, 25))
   wait(500ms)
   line = a.stored(:local, "drawing")
-  drag(b, on_foil(40, 50), on_foil(40, 50))
+  click_at(b, on_foil(40, 50))
   wait(500ms)
   expect a.stored(:local, "drawing") != line
   press(b, "ctrl+z")

@@ -1,8 +1,16 @@
-// Helpers for tests that look at the picture. They have the layout's numbers written out, so that a
-// thing that's drawn in the wrong place is noticed.
-import test_tabs { BrowserTab, TestColor, css, open_blank_tab, wait }
+// Helpers for tests that open the page. They have the layout's numbers written out, so that a thing
+// that's drawn in the wrong place is noticed.
+import test_tabs { BrowserTab, TestColor, css, open_blank_tab, open_tab, wait }
 
-// Drawing in software is slow, so it's off except in `look_after`.
+// The page, with no GPU. Fewer frames make a test quicker, and at 20 a second the world still keeps
+// up with the clock. Tabs share their storage if they're in the same browser.
+pub fn open_page(browser: Str = "tab", frame_rate: Int = 20) -> BrowserTab {
+  tab = open_tab("/", browser: browser)
+  tab.set_frame_rate(frame_rate)
+  tab
+}
+
+// The page, with a GPU. Drawing in software is slow, so it's off except in `look_after`.
 pub fn open_kitchen() -> BrowserTab {
   tab = open_blank_tab()
   tab.add_gpu()
@@ -27,6 +35,9 @@ pub fn choose_design(tab: BrowserTab, title: Str) {
 
 // A point in the room, which is 184 by 104 and is centered in the canvas.
 pub data Spot { x: F64, y: F64 }
+
+// The middle of the toaster's window.
+pub const in_window = Spot { x: 143, y: 76 }
 
 pub fn on_foil(x: F64, y: F64) -> Spot { Spot { x: 13 + x, y: 8 + y } }
 
@@ -57,6 +68,8 @@ pub fn drag(tab: BrowserTab, from: Spot, to: Spot) {
   point(tab, to)
   tab.pointer_up()
 }
+
+pub fn click_at(tab: BrowserTab, spot: Spot) { drag(tab, spot, spot) }
 
 pub type Hue = dark | gray | fiery | cream | brown | red | blue | yellow | green | other
 
