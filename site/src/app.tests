@@ -3,7 +3,7 @@
 import test_tabs { BrowserTab, becomes_true, css, open_tab, wait }
 import ./drawings { ann }
 import ./playing { percent_in }
-import ./viewing { click_at, in_window, on_foil, open_page, point }
+import ./viewing { click_at, drag, in_window, on_foil, open_page, point }
 
 with test_tabs
 
@@ -40,6 +40,16 @@ test "the timer pops the toast, and the button, the key and the toaster all work
   click_at(tab, in_window)
   wait(100ms)
   expect tab.is_visible("Pop it up")
+}
+
+test "a drag is only a stroke if it starts within 14 cells of the foil" {
+  set_time_limit(120s)
+  (start, is_stroke) = each((96.0, false), (93.0, true))
+  tab = open_page()
+  drag(tab, on_foil(start, 10), on_foil(70, 10))
+  wait(100ms)
+  expect tab.attribute("Watch", "aria-pressed") == "{not is_stroke}"
+  expect tab.is_enabled("Undo") == is_stroke
 }
 
 test "no control but a new sheet brings melted foil back" {

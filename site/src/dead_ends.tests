@@ -3,8 +3,10 @@ import ./dimmer
 import ./element { Element }
 import ./foil { Foil, Supply }
 import ./grid { Cell, cell_at, cell_count, side }
-import ./playing { element_for, heat_for }
+import ./playing { element_for, heat_for, make_stroke, step_for, step_times }
+import ./readings
 import ./strokes
+import ./world { World }
 
 fn watts_made(element: Element, cells: [Cell]) -> F32 {
   var total: F32 = 0
@@ -144,6 +146,30 @@ test "a plate's thin neck glows while the plate fills, and then goes cold with t
   expect element.temperatures[neck] > 850
   heat_for(edit element, 13, 700)
   expect element.temperatures[neck] < 5 and element.amps > 1 and element.melted_count() == 0
+}
+
+test "a plate melts its own neck if the lever goes down before the trickle has filled it" {
+  set_time_limit(120s)
+  var world = World(1)
+  world.obey(:begin(:blank))
+  for cut in [
+    strokes.through([(0, 30.5), (5.5, 30.5), (5.5, 15.5)]),
+    strokes.through([(7.5, 15.5), (7.5, 36.5), (74, 36.5), (74, 30.5), (80, 30.5)]),
+    strokes.through([(7.5, 80), (7.5, 42.5), (74, 42.5)]),
+  ] {
+    make_stroke(edit world, cut)
+  }
+
+  world.obey(:renew_foil)
+  is_hasty = each(true, false)
+  if not is_hasty { step_for(edit world, 2) }
+  world.obey(:pull_lever)
+  step_times(edit world, 595)
+  expect world.element.melted_count() == if is_hasty { 15 } else { 0 }
+  if not is_hasty { return }
+  expect readings.caption(world) == "15 cells have melted."
+  expect every row in 16..=30 { world.element.foil.materials[cell_at(6, row)] == :melted }
+  expect world.element.amps.to_fixed(1) == "6.9"
 }
 
 test "a heart that has melted right through goes cold, though the power is still on" {

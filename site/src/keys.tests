@@ -162,6 +162,24 @@ test "holding any key but Undo's sets the controls as one press does" {
   expect tab.texts(css(".panel [aria-pressed=true], .lever")) == once
 }
 
+test "holding Ctrl+Z takes back a stroke for each repeat" {
+  set_time_limit(120s)
+  tab = open_page()
+  choose_design(tab, "Blank sheet")
+  for row in [10.0, 20.0, 30.0] { drag(tab, on_foil(20, row), on_foil(30, row)) }
+  wait(300ms)
+  for key in ["ctrl", "z"] { tab.key_down(key) }
+  for is_last in [false, true] {
+    tab.key_repeat("z")
+    wait(100ms)
+    expect tab.is_disabled("Undo") == is_last
+  }
+
+  for key in ["z", "ctrl"] { tab.key_up(key) }
+  tab.click("New design")
+  expect tab.is_visible("Heart") and not tab.is_visible("Your cuts")
+}
+
 test "holding F flips once, stops the tour and leaves the lever down" {
   tab = open_page()
   tab.key_down("f")

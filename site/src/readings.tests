@@ -2,7 +2,8 @@ import shading { vec2 }
 import ./drawings { ann, line_along }
 import ./models { percent_printed }
 import ./playing {
-  cutting_out, draw_and_cut_out, finish_run, percent_in, step_for, step_until_popped, toasts_within,
+  cutting_out, draw_and_cut_out, finish_run, make_stroke, percent_in, step_for, step_until_popped,
+  toasts_within,
 }
 import ./tools
 import ./world { Command }
@@ -17,6 +18,17 @@ test "the meters agree with the dial, and a steady amp adds a coulomb in each se
   expect F32(now.ledger.left - before.ledger.left).is_near(now.amps * 10, 2)
   expect now.ledger.stored > 10
   expect (now.ledger.left - tenths(world.element.foil.left)).abs() <= 1
+}
+
+test "a blank sheet has under 2 ohms, and gets less than the dial says" {
+  var world = World(1)
+  world.obey(:begin(:blank))
+  world.obey(:pull_lever)
+  step_for(edit world, 5)
+  meters = of(world.element)
+  expect (world.toaster.watts, meters.volts.to_fixed(0), meters.amps.to_fixed(1))
+    == (700, "32", "18.7")
+  expect world.element.melted_count() == 0
 }
 
 test "charge that went missing would show on the meters" {
@@ -88,6 +100,37 @@ test "blank paper says when Undo has a drawing to bring back" {
   world.obey(:press(:knife, vec2(30, 30), false))
   world.obey(:renew_foil)
   expect caption(world) == "Draw a few bold lines, or press Undo to get your last drawing back."
+}
+
+test "the pencil wears out at the 150th mirrored dot, and Undo takes that back" {
+  var world = World(1)
+  world.obey(:begin(:drawing))
+  dots = List.filled_by(151, k => vec2(F32(12 + k % 25), F32(12 + k / 25 * 5)))
+  for dot in dots[..149] { make_stroke(edit world, [dot], is_mirrored: true) }
+  first = caption(world)
+  expect first.starts_with("Draw a few bold lines")
+  for dot in dots[149..] {
+    make_stroke(edit world, [dot], is_mirrored: true)
+    expect caption(world) == "The pencil is worn out. That's plenty to cut."
+    expect world.sketch.lines().size == 300
+  }
+
+  world.obey(:undo)
+  expect world.sketch.lines().size == 298 and caption(world) == first
+}
+
+test "a bare board waits for tape, and then for the lever" {
+  set_time_limit(120s)
+  var world = World(1)
+  world.obey(:begin(:bare))
+  while world.inventor.is_busy() { world.step() }
+  expect not toasts_within(edit world, 1) and world.toaster.watts == 400
+  expect caption(world) == "No metal joins the clamps. Lay tape from one to the other."
+  make_stroke(edit world, [vec2(0, 40), vec2(80, 40)], tool: :tape)
+  expect caption(world) == "Bare board. Draw a line of tape from one clamp to the other."
+  world.obey(:pull_lever)
+  step_until_popped(edit world)
+  expect caption(world) == "A fine print."
 }
 
 test "the caption counts the melted cells while the zipper holds" {

@@ -347,3 +347,28 @@ test "the pile doesn't grow with each visit" {
 
   expect json.decode<Pile<SavedDrawing>>(tab.stored(:local, "drawing-pile") else "[]").size == 4
 }
+
+test "a closed tab's drawing outlasts three other tabs' undone dots, but not four" {
+  set_time_limit(240s)
+  others = each(3, 4)
+  tabs = List.filled_by(1 + others, _ => visit(open_tab("/"), true).tab)
+  wait(300ms)
+  drag(tabs[0], on_foil(20, 25), on_foil(60, 25))
+  wait(500ms)
+  line = tabs[0].stored(:local, "drawing")
+  tabs[0].close()
+  for tab in tabs[1..] {
+    click_at(tab, on_foil(40, 50))
+    wait(500ms)
+  }
+
+  for tab in tabs[1..] { press(tab, "ctrl+z") }
+  tab = tabs[1]
+  tab.reload()
+  tab.click("Draw")
+  wait(300ms)
+  expect tab.is_enabled("Undo") == (others == 3)
+  press(tab, "ctrl+z")
+  expect tab.is_enabled("Cut it out") == (others == 3)
+  expect (tab.stored(:local, "drawing") == line) == (others == 3)
+}

@@ -132,6 +132,22 @@ test "undo takes back one stroke at a time, but not the melting that followed" {
   expect melted > 0 and world.element.melted_count() == melted
 }
 
+test "Undo goes back 100 strokes, and what's left is the player's sheet" {
+  var world = World(1)
+  world.obey(:begin(:blank))
+  cells = List.filled_by(101, k => grid.cell_at(10 + k % 50, 10 + k / 50))
+  for cell in cells { make_stroke(edit world, [grid.center_of(cell)]) }
+  for _ in 0..100 {
+    expect world.can_undo()
+    world.obey(:undo)
+  }
+
+  var first_cut = Foil()
+  first_cut.cut(cells[0])
+  expect not world.can_undo() and world.element.foil.pattern == first_cut.pattern
+  expect world.players_cuts()?.pattern == first_cut.pattern
+}
+
 test "the spiral doesn't melt if the lever is pulled while she's still cutting it" {
   set_time_limit(120s)
   var world = World(1)
