@@ -476,3 +476,59 @@ test "a stroke from the wall counts when it gets to the foil, and cuts all along
   world.obey(:undo)
   expect world.element.foil.pattern == patient.element.foil.pattern and not world.can_undo()
 }
+
+type Surface = wall | foil | paper
+
+// The tool is down on this surface, and there's an earlier stroke to undo.
+fn pressing_on(surface: Surface) -> World {
+  var world = World(1)
+  world.obey(:begin(if surface == :paper { :drawing } else { :blank }))
+  make_stroke(edit world, [vec2(60, 60)])
+  world.obey(:press(:knife, vec2(if surface == :wall { -5 } else { 20 }, 20), false))
+  world
+}
+
+fn drag_leaves_a_mark(take world: World) -> Bool {
+  before = copy world
+  world.obey(:drag(vec2(30, 20)))
+  world.element.foil.pattern != before.element.foil.pattern
+    or world.sketch.lines() != before.sketch.lines()
+}
+
+test "a tool stays down through the dials and the switches, but not a change to the sheet" {
+  surface = each(Surface.wall, Surface.foil, Surface.paper)
+  for (command, stays_down) in [
+    (Command.set_watts(500), true),
+    (Command.set_timer(5), true),
+    (Command.set_touring(true), true),
+    (Command.set_same_slice(true), true),
+    (Command.release, false),
+    (Command.undo, false),
+    (Command.renew_foil, false),
+    (Command.begin(:blank), false),
+    (Command.begin(:drawing), false),
+    // The lever hands the paper over to her.
+    (Command.pull_lever, surface != :paper),
+    // These are disabled, though Flip only is under the paper.
+    (Command.print_again, true),
+    (Command.flip, surface == :paper),
+  ] {
+    var world = pressing_on(surface)
+    world.obey(command)
+    expect (command, drag_leaves_a_mark(world)) == (command, stays_down)
+  }
+}
+
+test "the tour's next design lifts a tool, unless that's still on the wall" {
+  surface = each(Surface.wall, Surface.foil, Surface.paper)
+  var world = pressing_on(surface)
+  world.obey(:set_touring(true))
+  while world.design != :heart { world.step() }
+  expect drag_leaves_a_mark(world) == (surface == :wall)
+}
+
+test "a pencil that's pressed far from the paper draws nothing, wherever it's dragged" {
+  var world = with_a_drawing()
+  make_stroke(edit world, [each(vec2(2, 2), vec2(-5, 30)), vec2(30, 30), vec2(40, 30)])
+  expect pencil_lines(world) == pencil_lines(with_a_drawing())
+}
