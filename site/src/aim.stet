@@ -93,8 +93,9 @@ fn run_on(line: Line, cells: F32) -> Line {
   [before].list() + line + [after]
 }
 
-// A good wire prints most of what's wanted, and has short leads. Narrow metal that's away from the
-// pencil counts heavily against it, since no later sheet can take a stray mark back.
+// A good wire for the player's drawing prints most of what's wanted, and has short leads. Narrow
+// metal that's away from the pencil counts heavily against it, since no later sheet can take a
+// stray mark back. Her own doodles go by `stencil.doodle_merit`, and `Plan.merit_of` says why.
 pub fn Aim.merit(self, links: [Link]) -> Int {
   slots = stencil.slots_for(links)
   var is_printed = List.filled(cell_count, false), cost: F32 = 0

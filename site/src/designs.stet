@@ -23,13 +23,13 @@ pub table Design | title: Str     | watts: Int | note: Str {
   kept           | "Your cuts"    | 700        | "This is the last sheet that you cut, on fresh foil."
   drawing        | "Your drawing" | 700        | "Its lines are narrow ribbons, and the leads between them are too wide to glow."
   blank          | "Blank sheet"  | 700        | "Cut slots to squeeze the current on its way from left to right."
-  bare           | "Bare board"   | 400        | "Draw a line of tape from one clamp to the other."
+  bare_board     | "Bare board"   | 400        | "Draw a line of tape from one clamp to the other."
 }
 
 pub fn Design.caption(self) -> Text { "{@title}. {@note}" }
 
 // The other designs are only something for the player to start from.
-pub fn Design.is_picture(self) -> Bool { self is not :kept | :drawing | :blank | :bare }
+pub fn Design.is_picture(self) -> Bool { self is not :kept | :drawing | :blank | :bare_board }
 
 pub fn Design.next(self) -> Design {
   Design.all.first_where(other => Int(other) > Int(self) and other.is_picture()) else :heart
@@ -45,7 +45,7 @@ pub fn Design.strokes(self) -> List<Stroke> {
     :switchback => switchback()
     :star => outline(star())
     :teacup | :sailboat | :fish | :kept | :drawing | :blank => []
-    :bare => bare_board()
+    :bare_board => bare_board()
   }
 }
 

@@ -1,4 +1,4 @@
-// Random numbers that a seed repeats. They're cheap enough to roll for each speck in each step.
+// Random numbers that a seed repeats. They're cheap enough to roll for each tracer in each step.
 import shading { Vec2 }
 
 pub type Dice { rolls: u32 }

@@ -114,7 +114,7 @@ pub fn Foil.outflow(self, cell: Cell) -> Int {
 // them.
 spec fn is_removal(before: Foil, after: Foil, cell: Cell, remains: Material) -> Bool {
   if before.materials[cell] != :metal or is_clamped(cell) {
-    return after.materials == before.materials and is_undisturbed(before, after)
+    return after.materials == before.materials and moves_no_charge(before, after)
   }
 
   after.materials == before.materials.with_item_at(cell, remains)
@@ -128,7 +128,7 @@ spec fn is_removal(before: Foil, after: Foil, cell: Cell, remains: Material) -> 
     }
 }
 
-spec fn is_undisturbed(before: Foil, after: Foil) -> Bool {
+spec fn moves_no_charge(before: Foil, after: Foil) -> Bool {
   after.charges == before.charges
     and after.east == before.east
     and after.south == before.south
@@ -170,7 +170,7 @@ pub fn Foil.patch(edit self, cell: Cell) {
   claim @pattern == (old @pattern).with_item_at(cell, not is_on_sheet(cell))
 
   // The new metal is empty, and no charge or current is disturbed.
-  claim is_undisturbed(old self, self)
+  claim moves_no_charge(old self, self)
 
   if @materials[cell] == :gap and is_on_sheet(cell) { @materials[cell] = :metal }
   @pattern[cell] = not is_on_sheet(cell)
@@ -206,7 +206,7 @@ pub fn Foil.flip(edit self) {
 
   var pattern = copy @pattern
   grid.flip(edit pattern)
-  @cut_out_opposite_slag()
+  @drain_opposite_slag()
   @pattern = pattern
   @materials = List.filled_by(cell_count, cell => {
     if @materials[cell] == :melted {
@@ -227,7 +227,10 @@ pub fn Foil.flip(edit self) {
   })
 }
 
-fn Foil.cut_out_opposite_slag(edit self) {
+// Empties the cells that a flip would take onto slag, since only metal may hold charge or carry
+// current. Cutting one does just that, and counts its charge as leaving. The cuts themselves don't
+// last, because `flip` has already copied the pattern, and goes on to lay out every cell from it.
+fn Foil.drain_opposite_slag(edit self) {
   for cell in 0..cell_count {
     invariant every other in 0..cell_count {
       is_cut = other < cell

@@ -114,7 +114,7 @@ test "burning toast sends smoke up over the green wall" {
 
 // ## The foil
 
-test "lines and specks show the current, and the island has neither" {
+test "lines and tracers show the current, and the island has neither" {
   set_time_limit(180s)
   tab = open_kitchen()
   look_after(tab, 2s)

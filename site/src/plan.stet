@@ -37,6 +37,14 @@ pub fn Plan.missing(self) -> List<Line> { @aim?.missing else [] }
 
 fn Plan.is_for_missing(self) -> Bool { @aim is some(aim) and not aim.missing.is_empty() }
 
+// There are two measures, which choose different wires. The player's drawing is built up on a slice
+// over several sheets, so its aim estimates which points a wire would add to that slice. A doodle
+// gets one sheet and is never compared with its toast, so it only matters how much of it the wire
+// follows.
+fn Plan.merit_of(self, wire: [Link]) -> Int {
+  if @aim is some(aim) { aim.merit(wire) } else { stencil.doodle_merit(wire) }
+}
+
 // Returns the wire to cut, once she has decided.
 pub fn Plan.step(edit self, edit dice: Dice) -> List<Link>? {
   tries = if @is_for_missing() { missing_tries } else { whole_tries }
@@ -45,7 +53,7 @@ pub fn Plan.step(edit self, edit dice: Dice) -> List<Link>? {
   } else if @steps % steps_per_try == 0 {
     if @aim is some(aim) and @is_for_missing() { @lines = aim.lines_to_try(edit dice) }
     @shown = wiring.attempt(@lines, edit dice)
-    merit = if @aim is some(aim) { aim.merit(@shown) } else { stencil.merit(@shown) }
+    merit = @merit_of(@shown)
     if merit > @best_merit { (@best, @best_merit) = (@shown, merit) }
   }
 

@@ -55,7 +55,7 @@ pub fn caption(world: World) -> Text {
     :sketch => return "Draw a few bold lines, and the inventor will work out the slots."
     :plan(_) if world.is_planning_later_sheet() => return work_in_hand(world)
     :plan(_) => return "She's looking for one path from clamp to clamp that takes in every line."
-    :bare => {}
+    :absent => {}
   }
 
   if world.inventor.is_busy() { return work_in_hand(world) }

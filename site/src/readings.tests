@@ -122,7 +122,7 @@ test "the pencil wears out at the 150th mirrored dot, and Undo takes that back" 
 test "a bare board waits for tape, and then for the lever" {
   set_time_limit(120s)
   var world = World(1)
-  world.obey(:begin(:bare))
+  world.obey(:begin(:bare_board))
   while world.inventor.is_busy() { world.step() }
   expect not toasts_within(edit world, 1) and world.toaster.watts == 400
   expect caption(world) == "No metal joins the clamps. Lay tape from one to the other."

@@ -87,9 +87,9 @@ test "while she plans a later sheet, a command ends her run and acts on the shee
   ] {
     var world = copy planning
     world.obey(command)
-    expect not world.is_running() and world.paper is :bare and world.element.foil.pattern == sheet
+    expect not world.is_running() and world.paper is :absent and world.element.foil.pattern == sheet
     expect prints(world) == if is_hung { [slice].list() } else { [] }
-    expect toasts_within(edit world, 2) == (command is :pull_lever) and world.paper is :bare
+    expect toasts_within(edit world, 2) == (command is :pull_lever) and world.paper is :absent
   }
 
   on_wall = Command.press(:knife, vec2(-9, -9), false)
@@ -152,7 +152,7 @@ test "Print again hangs up the star, and repeats its sheets on a new slice with 
   var impatient = copy world
   step_until_popped(edit impatient)
   impatient.step()
-  expect impatient.inventor.is_busy() and impatient.paper is :bare
+  expect impatient.inventor.is_busy() and impatient.paper is :absent
 
   expect finish_run(edit world) == sheets
   expect percent_printed(star(), world.toaster.slice).is_near(percent_printed(star(), first), 2)

@@ -41,11 +41,11 @@ fn draw_bench(edit pass: RenderPass, world: World, layout: Layout, pixel_size: F
   pass.camera = layout.camera_for(layout.bench)
   room_art.draw_board(edit pass, pixel_size)
   foil_art.draw(edit pass, world.element, pixel_size)
-  tracer_art.draw(edit pass, world.specks)
+  tracer_art.draw(edit pass, world.tracers)
   match world.paper {
     :sketch => sketch_art.draw(edit pass, world.sketch.lines(), [], [], pixel_size)
     :plan(plan) => sketch_art.draw(edit pass, plan.drawing, plan.missing(), plan.shown, pixel_size)
-    :bare => {}
+    :absent => {}
   }
 
   room_art.draw_clamps(edit pass, pixel_size)

@@ -68,9 +68,10 @@ pub fn watts_for(links: [Link]) -> Watts {
   ((tenths + 250) / 500 * 50).clamp(100, 2500)
 }
 
-// A good wire follows most of the drawing, and has short leads. A lead that's squeezed between
-// slots counts heavily against it, since that would show on the toast.
-pub fn merit(wire: [Link]) -> Int {
+// A good wire for one of her doodles follows most of it, and has short leads. A lead that's
+// squeezed between slots counts heavily against it, since that would show on the toast. The
+// player's drawings go by `Aim.merit`, and `Plan.merit_of` says why.
+pub fn doodle_merit(wire: [Link]) -> Int {
   slots = slots_for(wire)
   wire.sum(link => {
     if link.is_drawn() { return 12 }

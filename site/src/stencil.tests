@@ -16,7 +16,7 @@ import ./wiring
 fn best_wire(drawing: [Line], tries: Size) -> List<Link> {
   var dice = Dice(1)
   wires = List.filled_by(tries, _ => wiring.attempt(drawing.map(chains.of), edit dice))
-  wires.max_by(wire => merit(wire)) else panic("there was a try")
+  wires.max_by(wire => doodle_merit(wire)) else panic("there was a try")
 }
 
 fn cut(edit foil: Foil, wire: [Link]) {

@@ -1,4 +1,4 @@
-// Draws the specks of current, each as a streak that's longer the faster it goes.
+// Draws the tracers of current, each as a streak that's longer the faster it goes.
 import gpu
 import graphics { RenderPass }
 import shading { Quad, Vec2, rgb, smoothstep, vec2 }
@@ -7,21 +7,23 @@ import ./tracers { Tracer, lifetime }
 
 const radius: F32 = 0.26
 
-pub fn draw(edit pass: RenderPass, specks: [Tracer]) {
+pub fn draw(edit pass: RenderPass, tracers: [Tracer]) {
   pass.draw_quads(
-    gpu.Buffer.of(specks),
+    gpu.Buffer.of(tracers),
     :alpha,
-    speck => Quad.square(speck.at, 1.4),
-    (pixel, speck) => {
-      distance = paint.line(pixel.position_2d(), tail_of(speck), speck.at)
-      rgb(0.9, 2.2, 3).with_alpha(smoothstep(radius, 0.04, distance) * strength_of(speck))
+    tracer => Quad.square(tracer.at, 1.4),
+    (pixel, tracer) => {
+      distance = paint.line(pixel.position_2d(), tail_of(tracer), tracer.at)
+      rgb(0.9, 2.2, 3).with_alpha(smoothstep(radius, 0.04, distance) * strength_of(tracer))
     },
   )
 }
 
-fn tail_of(speck: Tracer) -> Vec2 { speck.at - speck.velocity / max(speck.velocity.length(), 24) }
+fn tail_of(tracer: Tracer) -> Vec2 {
+  tracer.at - tracer.velocity / max(tracer.velocity.length(), 24)
+}
 
-fn strength_of(speck: Tracer) -> F32 {
-  fade = smoothstep(0, 0.25, min(speck.age, lifetime - speck.age))
-  fade * smoothstep(0.2, 3, speck.velocity.length()) * 0.6
+fn strength_of(tracer: Tracer) -> F32 {
+  fade = smoothstep(0, 0.25, min(tracer.age, lifetime - tracer.age))
+  fade * smoothstep(0.2, 3, tracer.velocity.length()) * 0.6
 }

@@ -1,4 +1,4 @@
-// Specks that ride the current, to show which way it runs and how fast. They don't affect it.
+// Tracers ride the current, to show which way it runs and how fast. They don't affect it.
 import shading { Vec2, fract, mix, vec2 }
 import ./dice { Dice }
 import ./element { Element, step_seconds }
@@ -20,7 +20,7 @@ pub fn step(edit tracers: List<Tracer>, element: Element, edit dice: Dice) {
     tracer.velocity = flow_at(element.foil, tracer.at) * scale
     hop = tracer.velocity * step_seconds
 
-    // A speck that moved more than half a cell at once could jump a slot.
+    // A tracer that moved more than half a cell at once could jump a slot.
     tracer.at += hop / max(hop.length() * 2, 1)
     tracer.age += step_seconds
   }
@@ -30,7 +30,7 @@ pub fn step(edit tracers: List<Tracer>, element: Element, edit dice: Dice) {
   )
 }
 
-// Specks appear wherever current runs, and a few extra beside the left clamp.
+// Tracers appear wherever current runs, and a few extra beside the left clamp.
 fn add_some(edit tracers: List<Tracer>, foil: Foil, scale: F32, edit dice: Dice) {
   for _ in 0..tries_per_step {
     at = if dice.chance(0.03) {

@@ -1,6 +1,6 @@
 import ./playing { element_for }
 
-test "specks run from left to right over the heart, and keep off its island, at any power" {
+test "tracers run from left to right over the heart, and keep off its island, at any power" {
   watts: F32 = each(12.0, 700.0)
   var element = element_for(:heart), tracers = List<Tracer>(), dice = Dice(1)
   for _ in 0..180 {

@@ -92,7 +92,7 @@ pub fn colors_down(tab: BrowserTab, x: F64, top: F64, cells: Size) -> List<TestC
   List.filled_by(cells * 5, k => color(tab, on_foil(x, top + F64(k) / 5)))
 }
 
-// The commonest hue along a short diagonal, since a speck may be passing over any one spot.
+// The commonest hue along a short diagonal, since a tracer may be passing over any one spot.
 pub fn main_hue(tab: BrowserTab, spot: Spot) -> Hue {
   hues = List.filled_by(5, k => hue(tab, Spot {
     x: spot.x + F64(k - 2) * 0.5,

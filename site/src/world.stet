@@ -41,7 +41,7 @@ pub type Command =
   | print_again
 
 // What's lying on top of the foil.
-pub type Paper = bare | sketch | plan(Plan)
+pub type Paper = absent | sketch | plan(Plan)
 
 // A sheet that the player has cut, and the power that went with it.
 pub data Cuts { pattern: Pattern, watts: Watts }
@@ -57,11 +57,11 @@ pub type World {
   pub readonly element: Element,
   pub readonly toaster: Toaster,
   pub readonly design: Design,
-  pub readonly specks: List<Tracer> = [],
+  pub readonly tracers: List<Tracer> = [],
   pub readonly air: Air = Air(),
   pub readonly gallery: Gallery = Gallery(),
   pub readonly inventor: Inventor = Inventor([]),
-  pub readonly paper: Paper = :bare,
+  pub readonly paper: Paper = :absent,
   pub readonly sketch: Sketch,
   pub readonly is_touring: Bool = true,
   pub readonly is_same_slice: Bool = false,
@@ -73,14 +73,14 @@ pub type World {
   dice: Dice,
 }
   // The lever is never down on half a design.
-  claim if @inventor.is_busy() or @paper is not :bare { @toaster.stage != :toasting }
+  claim if @inventor.is_busy() or @paper is not :absent { @toaster.stage != :toasting }
   // She only cuts once the paper is out of the way.
-  claim @paper is :bare or not @inventor.is_busy()
+  claim @paper is :absent or not @inventor.is_busy()
   // Her run only goes on while the player has left its sheet alone.
   claim if is_mid_run(@run) { is_hands_off(@player) }
   claim if @run is not none { @design == :drawing and @paper is not :sketch }
   claim if @paper is :sketch { @design == :drawing }
-  claim @paper is :bare or is_hands_off(@player)
+  claim @paper is :absent or is_hands_off(@player)
   claim not (@is_touring and @is_same_slice)
   // The foil stays in its clamps, and so what has melted stays dead. The last five of these bring
   // a new sheet, and the first four say when they call for one.
@@ -154,7 +154,7 @@ spec fn run_may_move_on(world: World) -> Bool {
 // Whether the page disables the button for a command.
 spec fn is_disabled(world: World, command: Command) -> Bool {
   match command {
-    :flip => world.paper is not :bare
+    :flip => world.paper is not :absent
     :undo => not world.can_undo()
     :pull_lever => not world.can_pull_lever()
     :print_again => not world.can_print_again()
@@ -163,7 +163,7 @@ spec fn is_disabled(world: World, command: Command) -> Bool {
 }
 
 // Nothing has changed, but for where a tool is on the wall.
-spec fn is_undisturbed(before: World, after: World) -> Bool {
+spec fn only_follows_tool(before: World, after: World) -> Bool {
   identical(after, World { ..before, approach: after.approach })
 }
 
@@ -192,21 +192,21 @@ pub fn World.obey(edit self, command: Command) {
   claim command is :begin(_) | :renew_foil or is_reprint or keeps_sheet(old self, self)
   claim if command is :renew_foil { is_renewed(old self, self) }
   claim if is_disabled(old self, command) { identical(self, old self) }
-  claim if is_stroke and old @is_planning_first_sheet() { is_undisturbed(old self, self) }
+  claim if is_stroke and old @is_planning_first_sheet() { only_follows_tool(old self, self) }
   claim is_heeded
     or is_disabled(old self, command)
-    or (is_stroke and is_undisturbed(old self, self))
+    or (is_stroke and only_follows_tool(old self, self))
   claim if command is :press(tool, at, _) and not old @is_planning_first_sheet() {
     if tool.reaches_foil(at, at) {
       not @is_touring and not is_mid_run(@run)
     } else {
-      is_undisturbed(old self, self)
+      only_follows_tool(old self, self)
     }
   }
 
   claim if is_heeded { @is_touring == (command is :set_touring(true)) }
   claim if command is :flip { leaves_toast_alone(old self, self) }
-  claim if command is :flip and old @paper is :bare { turns_over(old self, self) }
+  claim if command is :flip and old @paper is :absent { turns_over(old self, self) }
   claim if @is_same_slice or (is_mid_run(old @run) and is_mid_run(@run)) {
     keeps_slice(old self, self)
   }
@@ -289,7 +289,7 @@ fn World.press(edit self, tool: Tool, at: Vec2, is_mirrored: Bool) {
   proved require not is_mid_run(@run)
 
   if @paper is :sketch { @sketch.press(at, is_mirrored, @now) }
-  if @paper is not :bare { return }
+  if @paper is not :absent { return }
   @hurry_inventor()
   @player.press(edit @element.foil, tool, at, is_mirrored, @now)
 }
@@ -304,7 +304,7 @@ fn World.release(edit self) {
   @player.release()
 }
 
-pub fn World.can_flip(self) -> Bool { @paper is :bare }
+pub fn World.can_flip(self) -> Bool { @paper is :absent }
 
 pub fn World.is_flipped(self) -> Bool { @player.is_flipped }
 
@@ -337,7 +337,7 @@ fn World.undo(edit self) {
 }
 
 pub fn World.can_pull_lever(self) -> Bool {
-  @paper is :bare or @is_planning_later_sheet() or (@paper is :sketch and not @sketch.is_empty())
+  @paper is :absent or @is_planning_later_sheet() or (@paper is :sketch and not @sketch.is_empty())
 }
 
 // A drawing has to be cut out before it can be toasted.
@@ -406,7 +406,7 @@ fn World.begin(edit self, design: Design) {
 
 fn paper_for(design: Design) -> Paper {
   if design.doodle() is some(drawing) { return :plan(Plan(drawing)) }
-  if design == :drawing { :sketch } else { :bare }
+  if design == :drawing { :sketch } else { :absent }
 }
 
 // Melted cells can't be mended, so this copies the cuts onto a new sheet.
@@ -445,7 +445,7 @@ fn World.let_inventor_cut(edit self) {
   claim old @would_hang_up_toast() or leaves_toast_alone(old self, self)
 
   @inventor.step(edit @element.foil)
-  if @inventor.is_busy() or @design == :bare { return }
+  if @inventor.is_busy() or @design == :bare_board { return }
 
   // Same slice may have gone off while she cut. But a drawing gets the slice that she planned for.
   if @design == :drawing { @toaster.leave_in() } else { @hang_up_toast() }
@@ -471,7 +471,7 @@ fn World.cut_out(edit self, wire: [Link]) {
     run.add(wire, @toaster.slice)
   }
 
-  @paper = :bare
+  @paper = :absent
   @inventor = Inventor(stencil.strokes_for(stencil.slots_for(wire)))
   @toaster.watts = stencil.watts_for(wire)
 }
@@ -513,7 +513,7 @@ fn World.print_again(edit self) {
 
 // She still finishes her first plan, and any sheet that she has begun to cut.
 fn World.end_run(edit self) {
-  if @is_planning_later_sheet() { @paper = :bare }
+  if @is_planning_later_sheet() { @paper = :absent }
   if edit @run is some(run) { run.end() }
 }
 
@@ -528,5 +528,5 @@ pub fn World.step(edit self) {
   @toaster.step(@element)
   @gallery.step()
   @air.step(@element, @toaster, edit @dice)
-  tracers.step(edit @specks, @element, edit @dice)
+  tracers.step(edit @tracers, @element, edit @dice)
 }

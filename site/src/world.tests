@@ -161,7 +161,7 @@ test "the spiral doesn't melt if the lever is pulled while she's still cutting i
 
 test "tape that's laid while she clears the board is kept, and can be undone" {
   var world = World(1)
-  world.obey(:begin(:bare))
+  world.obey(:begin(:bare_board))
   step_for(edit world, 1)
   expect world.inventor.is_busy()
   make_stroke(edit world, [vec2(0, 40), vec2(80, 40)], tool: :tape)
@@ -397,7 +397,7 @@ test "she leaves a sheet that melts, whether that's under the toast or under her
   world.element.foil.melt(grid.cell_at(2, 2))
   if not is_under_plan { step_until_popped(edit world) }
   expect not toasts_within(edit world, 10)
-  expect world.element.melted_count() == 1 and world.paper is :bare and not world.is_running()
+  expect world.element.melted_count() == 1 and world.paper is :absent and not world.is_running()
 }
 
 // What she may be busy with when the player makes a stroke.
@@ -444,7 +444,7 @@ test "a stroke that stays on the wall does nothing at all, and nor does one duri
   var world = copy before, path = beyond(edge, wall)
   make_stroke(edit world, path, tool: tool, is_mirrored: is_mirrored)
   expect world == before
-  if before.paper is :bare { return }
+  if before.paper is :absent { return }
   path = anywhere.map(((x, y)) => vec2(F32(x), F32(y))) + path + [vec2(40, 40)]
   make_stroke(edit world, path, tool: tool, is_mirrored: is_mirrored)
   expect world == before
