@@ -3,6 +3,7 @@ import ./bread { Verdict }
 import ./dimmer
 import ./element { Element }
 import ./foil { Foil }
+import ./run { Run }
 import ./world { World }
 
 const room_degrees: F32 = 20
@@ -47,58 +48,80 @@ fn ledger_of(entered: Int, left: Int, stored: Int) -> Ledger {
 
 fn tenths(charge: Int) -> Int { (charge + tenth / 2).floor_div(tenth) }
 
+// The first of these that has something to say wins.
 pub fn caption(world: World) -> Text {
-  match world.paper {
-    :sketch if world.sketch.is_full() => return "The pencil is worn out. That's plenty to cut."
-    :sketch if world.sketch.is_empty() and world.sketch.can_undo() =>
-      return "Draw a few bold lines, or press Undo to get your last drawing back."
-    :sketch => return "Draw a few bold lines, and the inventor will work out the slots."
-    :plan(_) if world.is_planning_later_sheet() => return work_in_hand(world)
-    :plan(_) => return "She's looking for one path from clamp to clamp that takes in every line."
-    :absent => {}
-  }
-
-  if world.inventor.is_busy() { return work_in_hand(world) }
-  if not dimmer.joins_clamps(world.element.foil) {
-    var unmelted = Foil()
-    unmelted.cut_to(world.element.foil.pattern)
-    if dimmer.joins_clamps(unmelted) {
-      return "It melted right through. Tape round the break, or take fresh foil."
-    }
-
-    return "No metal joins the clamps. Lay tape from one to the other."
-  }
-
-  (slice, has_popped) = (world.toaster.slice, world.toaster.stage == :popped)
-
-  // A sheet that's upside down doesn't print the drawing, so it's judged as any other design is.
-  upright_run = if world.is_flipped() { none } else { world.run }
-  verdict = if upright_run is some(run) { run.drawing.verdict_on(slice) } else { slice.verdict() }
-  if has_popped and (upright_run is none or verdict is :raw | :scorched) { return verdict.words }
-
-  melted = world.element.melted_count()
-  if melted > 0 {
-    return "{melted.with_noun("cell has", "cells have")} melted."
-  }
-
-  if has_popped and upright_run is some(run) and not run.is_going() {
-    return outcome(verdict, run.drawing.percent_on(slice), run.sheets)
-  }
-
-  work_in_hand(world)
+  about_paper(world)
+    else about_cutting(world)
+    else about_break(world.element.foil)
+    else about_verdict(world)
+    else about_melting(world.element)
+    else about_share(world)
+    else about_design(world)
 }
 
-fn work_in_hand(world: World) -> Text {
-  if world.run is some(run) and run.is_going() {
-    share = "{run.drawing.percent_on(world.toaster.slice)}% has printed"
-    if world.is_planning_later_sheet() {
-      return "Sheet {run.sheets + 1}. {share}, and she's planning the pink parts."
-    }
-
-    return "{world.design.title}. Sheet {run.sheets}. {share} so far."
+fn about_paper(world: World) -> Text? {
+  match world.paper {
+    :absent => none
+    :sketch if world.sketch.is_full() => "The pencil is worn out. That's plenty to cut."
+    :sketch if world.sketch.is_empty() and world.sketch.can_undo() =>
+      "Draw a few bold lines, or press Undo to get your last drawing back."
+    :sketch => "Draw a few bold lines, and the inventor will work out the slots."
+    :plan(_) if world.is_planning_later_sheet() and world.run is some(run) =>
+      "Sheet {run.sheets + 1}. {progress(run, world)}, and she's planning the pink parts."
+    :plan(_) => "She's looking for one path from clamp to clamp that takes in every line."
   }
+}
 
-  world.design.caption()
+// Until she has finished, a break in the foil or old toast in the toaster is beside the point.
+fn about_cutting(world: World) -> Text? {
+  if world.inventor.is_busy() { about_design(world) } else { none }
+}
+
+fn about_break(sheet: Foil) -> Text? {
+  if dimmer.joins_clamps(sheet) { return none }
+  var unmelted = Foil()
+  unmelted.cut_to(sheet.pattern)
+  if dimmer.joins_clamps(unmelted) {
+    "It melted right through. Tape round the break, or take fresh foil."
+  } else {
+    "No metal joins the clamps. Lay tape from one to the other."
+  }
+}
+
+// A drawing that's faint or fine has its verdict given with its share, further down.
+fn about_verdict(world: World) -> Text? {
+  if world.toaster.stage != :popped { return none }
+  run = upright_run(world) else return world.toaster.slice.verdict().words
+  verdict = run.drawing.verdict_on(world.toaster.slice)
+  if verdict is :raw | :scorched { verdict.words } else { none }
+}
+
+fn about_melting(sheet: Element) -> Text? {
+  melted = sheet.melted_count()
+  if melted > 0 { "{melted.with_noun("cell has", "cells have")} melted." } else { none }
+}
+
+fn about_share(world: World) -> Text? {
+  if world.toaster.stage != :popped or world.is_running() { return none }
+  (run, slice) = (try upright_run(world), world.toaster.slice)
+  outcome(run.drawing.verdict_on(slice), run.drawing.percent_on(slice), run.sheets)
+}
+
+fn about_design(world: World) -> Text {
+  if world.run is some(run) and run.is_going() {
+    "{world.design.title}. Sheet {run.sheets}. {progress(run, world)} so far."
+  } else {
+    world.design.caption()
+  }
+}
+
+// A sheet that's upside down doesn't print the drawing, so it's judged as any other design is.
+fn upright_run(world: World) -> read Run? {
+  if world.is_flipped() { none } else { world.run }
+}
+
+fn progress(run: Run, world: World) -> Text {
+  "{run.drawing.percent_on(world.toaster.slice)}% has printed"
 }
 
 const least_fine_percent = 90
