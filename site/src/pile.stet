@@ -3,58 +3,81 @@
 // work that they covered is on top again, even if its own tab has closed.
 import json { Json }
 
-// A sheet or a drawing, and the time of this tab's last stroke that's still part of it.
-pub data Work<T> { value: T, stroked_at: Moment? = none }
+// A sheet or a drawing, and the time of the last stroke that's still part of it. A tab has no time
+// for work that it found saved, until it makes a stroke of its own.
+pub data Work<T> { stroked_at: Moment? = none, value: T }
+pub Work<T: Json> is Json
 
-pub data Layer<T> { stroked_at: Moment, value: T }
-pub Layer<T: Json> is Json
+fn Work.is_newer_than<T>(self, other: Work<T>) -> Bool {
+  @stroked_at is some(time) and other.stroked_at is some(earlier) and time > earlier
+}
 
 // The oldest is first.
-pub type Pile<T> = List<Layer<T>>
+pub type Pile<T> = List<Work<T>>
+
+// Only dated work is put in a pile. An older page couldn't read any other.
+spec fn is_dated<T>(pile: Pile<T>) -> Bool {
+  every work in pile { work.stroked_at is not none }
+}
 
 // A tab can close without notice, so the pile would otherwise grow with each visit.
-const most_layers = 4
+const most_kept = 4
 
-fn newest_stroke<T>(pile: Pile<T>) -> Moment { pile.last()?.stroked_at else Moment.epoch() }
-
-// Puts what's saved on top, if it was saved by a version of the page that kept no pile.
+// The pile with what's saved on top. That isn't there already on a first visit, when it's the blank
+// that Undo comes back to, or if it was saved by a version of the page that kept no pile.
 pub fn topped_with<T: Copy + Equal>(take pile: Pile<T>, saved: T) -> Pile<T> {
+  claim not result.is_empty() and (if is_dated(pile) { is_dated(result) })
+
   if pile.last() is some(top) and top.value == saved { return pile }
-  pile + [Layer { stroked_at: newest_stroke(pile) + 1ms, value: saved }]
+  pile + [Work { stroked_at: time_for_topping(pile), value: saved }]
+}
+
+fn time_for_topping<T>(pile: Pile<T>) -> Moment {
+  just_after(pile.last()?.stroked_at else Moment.epoch())
 }
 
 // A time that's later than any in the pile, even once it has been topped.
-pub fn time_after<T>(pile: Pile<T>) -> Moment { newest_stroke(pile) + 2ms }
+pub fn time_after<T>(pile: Pile<T>) -> Moment { just_after(time_for_topping(pile)) }
 
-// `found` is the layer that was on top when the tab opened, and `own` is the one that it has added.
-pub type Tab<T> { found: Layer<T>, own: Layer<T>? = none }
+// Times are saved to the millisecond.
+fn just_after(time: Moment) -> Moment { time + 1ms }
 
-pub fn Tab.new<T: Copy>(pile: Pile<T>) -> Tab<T> { Tab { found: pile[pile.size - 1] } }
+// `found` is the work that was saved when the tab opened, and `own` is what it has added.
+pub type Tab<T> { found: Work<T>, own: Work<T>? = none }
 
-pub fn Tab.has_put<T: Equal>(self, work: Work<T>) -> Bool {
+pub fn Tab.new<T: Copy + Equal>(take pile: Pile<T>, saved: T) -> Tab<T> {
+  topped = topped_with(pile, saved)
+  Tab { found: topped[topped.size - 1] }
+}
+
+pub fn Tab.has_saved<T: Equal>(self, work: Work<T>) -> Bool {
   work.stroked_at == @own?.stroked_at and work.value == (@own else @found).value
 }
 
-// Returns what's then on top.
-pub fn Tab.put<T: Copy + Equal + Owned>(edit self, edit pile: Pile<T>, work: Work<T>) -> T {
+// Brings the pile up to date with this tab's work, and returns what's then on top.
+pub fn Tab.save<T: Copy + Equal + Owned>(edit self, edit pile: Pile<T>, work: Work<T>) -> T {
   // What another tab has saved since this one opened gives way to a newer stroke, and nothing else.
   claim if (old pile).last() is some(top) and top != old @own and top != old @found {
-    is_newer = work.stroked_at is some(time) and time >= top.stroked_at
+    is_newer = work.stroked_at is some(time) and (top.stroked_at else time) <= time
     identical(result, if is_newer { work.value } else { top.value })
   }
 
-  if @own.take() is some(own) and pile.find(own) is some(at) { pile.remove(at) }
-  if work.stroked_at is some(stroked_at) {
-    own = Layer { stroked_at, value: work.value }
-    @own = own
-    below = pile.find_last_where(layer => layer.stroked_at <= stroked_at) else -1
-    pile.insert(below + 1, own)
-    if pile.size > most_layers { pile.remove(0) }
-  } else {
-    // Undo can take lines off the drawing that was found, unless it has been saved again since.
-    if pile.find(@found) is some(at) { pile[at].value = work.value }
-    @found.value = work.value
-  }
+  claim if is_dated(old pile) { is_dated(pile) }
 
+  if @own.take() is some(own) and pile.find(own) is some(at) { pile.remove(at) }
+  if work.stroked_at is none { @revise_found(edit pile, work.value) } else { @add(edit pile, work) }
   pile.last()?.value else work.value
+}
+
+fn Tab.add<T: Copy + Owned>(edit self, edit pile: Pile<T>, work: Work<T>) {
+  @own = work
+  below = pile.find_last_where(other => not other.is_newer_than(work)) else -1
+  pile.insert(below + 1, work)
+  if pile.size > most_kept { pile.remove(0) }
+}
+
+// Undo can take lines off the drawing that was found, unless it has been saved again since.
+fn Tab.revise_found<T: Copy + Equal + Owned>(edit self, edit pile: Pile<T>, value: T) {
+  if pile.find(@found) is some(at) { pile[at].value = value }
+  @found.value = value
 }

@@ -6,6 +6,7 @@ import ./sketch { Sketch }
 import ./strokes
 import ./world { Cuts, World }
 
+// These two are only the slots' formats, which have to go on fitting what's in people's browsers.
 data SavedDrawing is Json { lines: List<List<(F32, F32)>> = [] }
 data SavedCuts is Json { cuts: Cuts? = none }
 
@@ -18,19 +19,19 @@ live cuts_pile = storage.slot("cuts-pile", Pile<SavedCuts>())
 live cuts_saver = saver(@saved_cuts, @cuts_pile)
 
 // Keeps the newest work of any tab in `top`.
-helper saver<T: Json + Copy + Equal + Owned>(top: storage.slot<T>, layers: storage.slot<Pile<T>>) {
-  var tab = Tab(topped_with(layers.value, top.value))
+helper saver<T: Json + Copy + Equal + Owned>(top: storage.slot<T>, pile: storage.slot<Pile<T>>) {
+  var tab = Tab(pile.value, top.value)
 
   pub fn save(work: Work<T>) {
-    if @tab.has_put(work) { return }
+    if @tab.has_saved(work) { return }
 
     // A tab that was frozen has missed the others' saves.
     top.read_again()
-    layers.read_again()
-    var newer = topped_with(layers.value, top.value)
-    newest = @tab.put(edit newer, work)
+    pile.read_again()
+    var newer = topped_with(pile.value, top.value)
+    newest = @tab.save(edit newer, work)
     top.set(newest)
-    layers.set(newer)
+    pile.set(newer)
   }
 }
 

@@ -336,6 +336,17 @@ test "a new stroke is saved, though the last was dated far in the future" {
   expect tab.stored(:local, "drawing-pile")?.contains("9000-01-01T00:00:00.002Z") == true
 }
 
+test "a pile is written as it always has been, over the blank that the first visit found" {
+  var visitor = visit(open_tab("/"), true)
+  visitor.dot(41, 0, true)
+  wait(500ms)
+  pile = visitor.tab.stored(:local, "drawing-pile") else ""
+  expect pile.starts_with(
+    `[{"stroked_at":"1970-01-01T00:00:00.001Z","value":{"lines":[]}},{"stroked_at":"20`
+  )
+  expect pile.ends_with(`Z","value":{"lines":[[[41.5,40.5]]]}}]`)
+}
+
 test "the pile doesn't grow with each visit" {
   tab = open_tab("/")
   for _ in 0..6 {
