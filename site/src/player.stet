@@ -23,29 +23,41 @@ pub fn Player.new() -> Player { Player { shapes: History<Shape>.new(max_steps: 1
 
 pub fn Player.press(
   edit self,
-  edit foil: Foil,
+  edit element: Element,
   tool: Tool,
   at: Vec2,
   is_mirrored: Bool,
   now: Moment,
 ) {
-  before = copy foil.pattern
-  @begin_stroke(foil)
-  @hand = Hand.press(edit foil, tool, at)
-  @twin = if is_mirrored { Hand.press(edit foil, tool, mirrored(at)) } else { none }
-  if foil.pattern != before { @stroked_at = now }
+  @begin_stroke(element.foil)
+  date_change(edit @stroked_at, edit element, now, (edit sheet) => {
+    @hand = Hand.press(edit sheet.foil, tool, at)
+    @twin = if is_mirrored { Hand.press(edit sheet.foil, tool, mirrored(at)) } else { none }
+  })
+}
+
+pub fn Player.drag(edit self, edit element: Element, to: Vec2, now: Moment) {
+  date_change(edit @stroked_at, edit element, now, (edit sheet) => {
+    if edit @hand is some(hand) { hand.drag(edit sheet.foil, to) }
+    if edit @twin is some(twin) { twin.drag(edit sheet.foil, mirrored(to)) }
+  })
 }
 
 pub fn Player.flip(edit self, edit element: Element, now: Moment) {
   claim is_upside_down(old element.foil.pattern, element.foil.pattern)
   claim is_same_sheet(old element.foil, element.foil)
 
-  before = copy element.foil.pattern
   @release()
   @begin_stroke(element.foil)
-  element.flip()
+  date_change(edit @stroked_at, edit element, now, (edit sheet) => sheet.flip())
   @is_flipped = not @is_flipped
-  if element.foil.pattern != before { @stroked_at = now }
+}
+
+// A stroke that leaves the pattern as it was doesn't make the sheet any newer.
+fn date_change(edit date: Moment?, edit element: Element, now: Moment, change: fn(edit Element)) {
+  before = copy element.foil.pattern
+  change(edit element)
+  if element.foil.pattern != before { date = now }
 }
 
 fn Player.begin_stroke(edit self, foil: Foil) {
@@ -55,13 +67,6 @@ fn Player.begin_stroke(edit self, foil: Foil) {
 
 fn Player.shape_of(self, foil: Foil) -> Shape {
   Shape { pattern: foil.pattern, is_flipped: @is_flipped, stroked_at: @stroked_at }
-}
-
-pub fn Player.drag(edit self, edit foil: Foil, to: Vec2, now: Moment) {
-  before = copy foil.pattern
-  if edit @hand is some(hand) { hand.drag(edit foil, to) }
-  if edit @twin is some(twin) { twin.drag(edit foil, mirrored(to)) }
-  if foil.pattern != before { @stroked_at = now }
 }
 
 pub fn Player.release(edit self) { (@hand, @twin) = (none, none) }

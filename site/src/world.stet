@@ -291,12 +291,12 @@ fn World.press(edit self, tool: Tool, at: Vec2, is_mirrored: Bool) {
   if @paper is :sketch { @sketch.press(at, is_mirrored, @now) }
   if @paper is not :absent { return }
   @hurry_inventor()
-  @player.press(edit @element.foil, tool, at, is_mirrored, @now)
+  @player.press(edit @element, tool, at, is_mirrored, @now)
 }
 
 fn World.drag(edit self, to: Vec2) {
   if @paper is :sketch { @sketch.drag(to) }
-  @player.drag(edit @element.foil, to, @now)
+  @player.drag(edit @element, to, @now)
 }
 
 fn World.release(edit self) {
