@@ -82,17 +82,20 @@ pub type World {
   claim if @paper is :sketch { @design == :drawing }
   claim @paper is :absent or is_hands_off(@player)
   claim not (@is_touring and @is_same_slice)
-  // The foil stays in its clamps, and so what has melted stays dead. The last five of these bring
-  // a new sheet, and the first four say when they call for one.
+  // The foil stays in its clamps, and so what has melted stays dead.
   claim every method except [
+    // These have claims of their own about when they call for a new sheet.
     obey,
     step,
     let_inventor_work,
-    review_slice,
-    cut_out,
-    print_again,
+
+    // These bring one, and are only reached through those above.
     begin,
     renew_foil,
+    print_again,
+    review_slice,
+    cut_out,
+    start_new_sheet,
     change_sheet,
   ] { keeps_sheet(old self, self) }
 
@@ -313,19 +316,8 @@ fn World.flip(edit self) {
   claim turns_over(old self, self) and leaves_toast_alone(old self, self)
   claim not is_mid_run(@run)
 
-  // She'd hang up the old toast before toasting a design of her own, and a flip mustn't do that. So
-  // then she only finishes cutting, and leaves the lever to the player.
-  if @inventor.is_busy() and @would_hang_up_toast() {
-    @inventor.finish(edit @element.foil)
-  } else {
-    @hurry_inventor()
-  }
-
+  @hurry_inventor(may_hang_up_toast: false)
   @player.flip(edit @element, @now)
-}
-
-fn World.would_hang_up_toast(self) -> Bool {
-  @toaster.has_toast() and not @is_same_slice and @design != :drawing
 }
 
 pub fn World.can_undo(self) -> Bool {
@@ -387,12 +379,17 @@ pub fn World.players_sheet(self) -> Work<Cuts?> {
 
 pub fn World.players_cuts(self) -> Cuts? { @players_sheet().value }
 
-fn World.begin(edit self, design: Design) {
+// Puts the sheet away, as "Your cuts" if the player has changed it, and clamps in a whole one.
+fn World.start_new_sheet(edit self) {
   @kept = @players_sheet()
   @change_sheet(Element())
+  @player = Player()
+}
+
+fn World.begin(edit self, design: Design) {
+  @start_new_sheet()
   @design = design
   @run = none
-  @player = Player()
   @toaster.watts = design.watts
   if design == :kept and @kept.value is some(cuts) {
     @element.foil.cut_to(cuts.pattern)
@@ -430,7 +427,8 @@ fn World.let_inventor_work(edit self) {
   if edit @paper is :plan(plan) {
     if plan.step(edit @dice) is some(wire) { @cut_out(wire) }
   } else if @inventor.is_busy() {
-    @let_inventor_cut()
+    @inventor.step(edit @element.foil)
+    if not @inventor.is_busy() { @toast_her_design() }
   } else if is_between_toastings {
     @review_slice()
   } else if @is_touring and @toaster.stage != :toasting {
@@ -438,29 +436,41 @@ fn World.let_inventor_work(edit self) {
   }
 }
 
-fn World.let_inventor_cut(edit self) {
-  proved require @inventor.is_busy()
+// Half a design can melt at the whole one's power, and her later cuts would spoil the player's
+// strokes. So she finishes at once if the player takes a tool or the lever, or flips the design.
+fn World.hurry_inventor(edit self, may_hang_up_toast: Bool = true) {
+  claim not @inventor.is_busy() and is_mid_run(@run) == is_mid_run(old @run)
+  claim if @is_same_slice { keeps_slice(old self, self) }
+  claim (may_hang_up_toast and old @needs_fresh_slice()) or leaves_toast_alone(old self, self)
+  claim old @inventor.is_busy() or identical(self, old self)
+
+  if not @inventor.is_busy() { return }
+  @inventor.finish(edit @element.foil)
+  @toast_her_design(may_hang_up_toast: may_hang_up_toast)
+}
+
+// If there's old toast in the way that she may not hang up, she leaves the lever to the player.
+fn World.toast_her_design(edit self, may_hang_up_toast: Bool = true) {
+  proved require @paper is :absent and not @inventor.is_busy()
   claim is_mid_run(@run) == is_mid_run(old @run)
   claim if @is_same_slice or @run is not none { keeps_slice(old self, self) }
-  claim old @would_hang_up_toast() or leaves_toast_alone(old self, self)
+  claim (may_hang_up_toast and old @needs_fresh_slice()) or leaves_toast_alone(old self, self)
 
-  @inventor.step(edit @element.foil)
-  if @inventor.is_busy() or @design == :bare_board { return }
+  // A bare board has nothing to toast with, until the player lays some tape.
+  if @design == :bare_board { return }
+  if @needs_fresh_slice() {
+    if not may_hang_up_toast { return }
+    @hang_up_toast()
+  } else {
+    @toaster.leave_in()
+  }
 
-  // Same slice may have gone off while she cut. But a drawing gets the slice that she planned for.
-  if @design == :drawing { @toaster.leave_in() } else { @hang_up_toast() }
   @toaster.push_down()
 }
 
-// Half a design can melt at the whole one's power, and her later cuts would spoil the player's
-// strokes. So she finishes at once if the player takes a tool or the lever.
-fn World.hurry_inventor(edit self) {
-  claim is_mid_run(@run) == is_mid_run(old @run)
-  claim if @is_same_slice { keeps_slice(old self, self) }
-  claim old @would_hang_up_toast() or leaves_toast_alone(old self, self)
-  claim old @inventor.is_busy() or identical(self, old self)
-
-  while @inventor.is_busy() { @let_inventor_cut() }
+// Same slice may have gone off while she cut. But a drawing gets the slice that she planned for.
+fn World.needs_fresh_slice(self) -> Bool {
+  @toaster.has_toast() and not @is_same_slice and @design != :drawing
 }
 
 fn World.cut_out(edit self, wire: [Link]) {
@@ -504,9 +514,7 @@ pub fn World.can_print_again(self) -> Bool {
 fn World.print_again(edit self) {
   proved require @can_print_again()
 
-  @kept = @players_sheet()
-  @change_sheet(Element())
-  @player = Player()
+  @start_new_sheet()
   if edit @run is some(run) { run.repeat() }
   if @run?.next_wire() is some(wire) { @cut_out(wire) }
 }
