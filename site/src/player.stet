@@ -1,18 +1,15 @@
-// The player's hold on the foil.
+// The player's strokes on the sheet that's in the clamps, and how to take them back.
 import shading { Vec2 }
 import extra/undo { History }
 import ./element { Element }
 import ./foil { Foil, Pattern, is_same_sheet, is_upside_down }
-import ./tools { Hand, Tool, mirrored }
+import ./grip { Approach, Hands }
 
 data Shape { pattern: Pattern, is_flipped: Bool, stroked_at: Moment? }
 
-// With the mirror on, `twin` makes the same stroke on the other half of the sheet. `shapes` has the
-// sheet as it was before each stroke, and `original` its pattern before the first. `stroked_at` is
-// when a stroke last changed it, of those that haven't been undone.
+// `shapes` has the sheet as it was before each stroke, and `original` its pattern before the first.
+// `stroked_at` is when a stroke last changed it, of those that haven't been undone.
 pub type Player {
-  hand: Hand? = none,
-  twin: Hand? = none,
   pub readonly is_flipped: Bool = false,
   pub readonly stroked_at: Moment? = none,
   shapes: History<Shape>,
@@ -21,43 +18,35 @@ pub type Player {
 
 pub fn Player.new() -> Player { Player { shapes: History<Shape>.new(max_steps: 100) } }
 
-pub fn Player.press(
-  edit self,
-  edit element: Element,
-  tool: Tool,
-  at: Vec2,
-  is_mirrored: Bool,
-  now: Moment,
-) {
+pub fn Player.press(edit self, edit element: Element, approach: Approach, now: Moment) -> Hands {
   @begin_stroke(element.foil)
-  date_change(edit @stroked_at, edit element, now, (edit sheet) => {
-    @hand = Hand.press(edit sheet.foil, tool, at)
-    @twin = if is_mirrored { Hand.press(edit sheet.foil, tool, mirrored(at)) } else { none }
-  })
+  @change(edit element, now, (edit sheet) => Hands.press(edit sheet.foil, approach))
 }
 
-pub fn Player.drag(edit self, edit element: Element, to: Vec2, now: Moment) {
-  date_change(edit @stroked_at, edit element, now, (edit sheet) => {
-    if edit @hand is some(hand) { hand.drag(edit sheet.foil, to) }
-    if edit @twin is some(twin) { twin.drag(edit sheet.foil, mirrored(to)) }
-  })
+pub fn Player.drag(edit self, edit element: Element, edit hands: Hands, to: Vec2, now: Moment) {
+  @change(edit element, now, (edit sheet) => hands.drag(edit sheet.foil, to))
 }
 
 pub fn Player.flip(edit self, edit element: Element, now: Moment) {
   claim is_upside_down(old element.foil.pattern, element.foil.pattern)
   claim is_same_sheet(old element.foil, element.foil)
 
-  @release()
   @begin_stroke(element.foil)
-  date_change(edit @stroked_at, edit element, now, (edit sheet) => sheet.flip())
+  @change(edit element, now, (edit sheet) => sheet.flip())
   @is_flipped = not @is_flipped
 }
 
-// A stroke that leaves the pattern as it was doesn't make the sheet any newer.
-fn date_change(edit date: Moment?, edit element: Element, now: Moment, change: fn(edit Element)) {
+// Makes a change, and dates it. One that leaves the pattern as it was doesn't make the sheet newer.
+fn Player.change<R: Owned>(
+  edit self,
+  edit element: Element,
+  now: Moment,
+  make_change: fn(edit Element) -> R,
+) -> R {
   before = copy element.foil.pattern
-  change(edit element)
-  if element.foil.pattern != before { date = now }
+  made = make_change(edit element)
+  if element.foil.pattern != before { @stroked_at = now }
+  made
 }
 
 fn Player.begin_stroke(edit self, foil: Foil) {
@@ -69,14 +58,10 @@ fn Player.shape_of(self, foil: Foil) -> Shape {
   Shape { pattern: foil.pattern, is_flipped: @is_flipped, stroked_at: @stroked_at }
 }
 
-pub fn Player.release(edit self) { (@hand, @twin) = (none, none) }
-
-pub fn Player.is_pressing(self) -> Bool { @hand is not none }
-
 pub fn Player.can_undo(self) -> Bool { @shapes.can_undo() }
 
-pub spec fn is_hands_off(player: Player) -> Bool {
-  player.original is none and player.hand is none and player.twin is none and not player.can_undo()
+pub spec fn has_no_strokes(player: Player) -> Bool {
+  player.original is none and not player.can_undo()
 }
 
 pub fn Player.has_changed(self, foil: Foil) -> Bool {
@@ -84,7 +69,6 @@ pub fn Player.has_changed(self, foil: Foil) -> Bool {
 }
 
 pub fn Player.undo(edit self, edit element: Element) {
-  @release()
   var shape = @shape_of(element.foil)
   @shapes.undo(edit shape)
   if shape.is_flipped != @is_flipped { element.flip() }

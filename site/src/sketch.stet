@@ -20,11 +20,7 @@ const dash_length = 5
 data Mark { line: Line, is_mirrored: Bool, drawn_at: Moment? = none }
 
 // `wiped` has the earlier drawings, oldest first.
-pub type Sketch {
-  marks: List<Mark> = [],
-  wiped: List<List<Mark>> = [],
-  pub readonly is_pressed: Bool = false,
-}
+pub type Sketch { marks: List<Mark> = [], wiped: List<List<Mark>> = [] }
 
 pub fn Sketch.new() -> Sketch { Sketch {} }
 
@@ -46,15 +42,21 @@ pub fn Sketch.is_full(self) -> Bool {
     >= pencil_length
 }
 
-pub fn Sketch.press(edit self, at: Vec2, is_mirrored: Bool, now: Moment) {
-  @is_pressed = not @is_full() and (at - on_paper(at)).length() < 4
-  if @is_pressed {
+// Begins a line. It returns false if the pencil is worn out, or is too far from the paper.
+pub fn Sketch.press(edit self, at: Vec2, is_mirrored: Bool, now: Moment) -> ignorable Bool {
+  can_draw = not @is_full() and (at - on_paper(at)).length() < 4
+  if can_draw {
     @marks.push(Mark { line: [on_paper(at)], is_mirrored, drawn_at: now })
   }
+
+  can_draw
 }
 
+// Carries the last line on to a point.
 pub fn Sketch.drag(edit self, to: Vec2) {
-  if not @is_pressed or @is_full() { return }
+  require not @is_empty()
+
+  if @is_full() { return }
   edit line = @marks[@marks.size - 1].line
   from = line[line.size - 1]
 
@@ -63,10 +65,7 @@ pub fn Sketch.drag(edit self, to: Vec2) {
   line.extend((Stroke { points: [from, on_paper(to)] }).waypoints()[1..])
 }
 
-pub fn Sketch.release(edit self) { @is_pressed = false }
-
 pub fn Sketch.wipe(edit self) {
-  @release()
   if not @is_empty() { @wiped.push(replace(edit @marks, [])) }
 }
 
@@ -74,7 +73,6 @@ pub fn Sketch.can_undo(self) -> Bool { not @is_empty() or not @wiped.is_empty() 
 
 // Takes back the last line, or on blank paper, the last wipe.
 pub fn Sketch.undo(edit self) {
-  @release()
   if @marks.pop() is none { @marks = @wiped.pop() else [] }
 }
 

@@ -1,12 +1,9 @@
 test "the pencil stays on the paper, and the mirror doubles its line" {
   var sketch = Sketch()
-  sketch.press(vec2(2, 2), false, Moment.epoch())
-  sketch.drag(vec2(30, 30))
+  expect not sketch.press(vec2(2, 2), false, Moment.epoch())
   expect sketch.is_empty()
   sketch.press(vec2(12, 20), true, Moment.epoch())
   sketch.drag(vec2(-50, 20))
-  sketch.release()
-  sketch.drag(vec2(30, 30))
   expect sketch.lines() == [
     strokes.through([(12, 20), (11, 20), (10, 20)]),
     strokes.through([(68, 20), (69, 20), (70, 20)]),

@@ -2,7 +2,6 @@
 import json { Json }
 import shading { Vec2 }
 import ./aim { Aim }
-import ./approach { Approach }
 import ./bread { only_darkens }
 import ./designs { Design }
 import ./dice { Dice }
@@ -10,12 +9,13 @@ import ./element { Element }
 import ./foil { Pattern, is_same_sheet, is_upside_down }
 import ./gallery { Gallery, has_same_prints }
 import ./grid
+import ./grip { Approach, Grip }
 import ./inventor { Inventor }
 import ./motes { Air }
 import ./pencil { Pencil }
 import ./pile { Work }
 import ./plan { Plan }
-import ./player { Player, is_hands_off }
+import ./player { Player, has_no_strokes }
 import ./run { Run }
 import ./sketch { Sketch }
 import ./stencil
@@ -67,7 +67,7 @@ pub type World {
   pub readonly is_same_slice: Bool = false,
   pub readonly run: Run?,
   player: Player = Player(),
-  approach: Approach? = none,
+  grip: Grip = :lifted,
   kept: Work<Cuts?>,
   now: Moment = Moment.epoch(),
   dice: Dice,
@@ -77,10 +77,11 @@ pub type World {
   // She only cuts once the paper is out of the way.
   claim @paper is :absent or not @inventor.is_busy()
   // Her run only goes on while the player has left its sheet alone.
-  claim if is_mid_run(@run) { is_hands_off(@player) }
+  claim if is_mid_run(@run) { is_hands_off(@player, @grip) }
   claim if @run is not none { @design == :drawing and @paper is not :sketch }
   claim if @paper is :sketch { @design == :drawing }
-  claim @paper is :absent or is_hands_off(@player)
+  claim @paper is :absent or is_hands_off(@player, @grip)
+  claim if @grip is :on_paper { @paper is :sketch and not @sketch.is_empty() }
   claim not (@is_touring and @is_same_slice)
   // The foil stays in its clamps, and so what has melted stays dead.
   claim every method except [
@@ -90,9 +91,10 @@ pub type World {
     let_inventor_work,
 
     // These bring one, and are only reached through those above.
-    begin,
+    choose,
     renew_foil,
     print_again,
+    begin,
     review_slice,
     cut_out,
     start_new_sheet,
@@ -100,6 +102,10 @@ pub type World {
   ] { keeps_sheet(old self, self) }
 
 spec fn is_mid_run(run: Run?) -> Bool { run is some(hers) and hers.is_going() }
+
+spec fn is_hands_off(player: Player, grip: Grip) -> Bool {
+  has_no_strokes(player) and grip is not :on_foil(_)
+}
 
 // The slice is still in the toaster, no paler than it was, and the string has gained nothing.
 spec fn keeps_slice(before: World, after: World) -> Bool {
@@ -165,9 +171,22 @@ spec fn is_disabled(world: World, command: Command) -> Bool {
   }
 }
 
-// Nothing has changed, but for where a tool is on the wall.
+// Whether a command counts. One that doesn't leaves her tour or her run going.
+spec fn heeds(world: World, command: Command) -> Bool {
+  match command {
+    :press(tool, at, _) => tool.reaches_foil(at, at) and not world.is_planning_first_sheet()
+    :drag(to) if world.grip is :on_wall(approach) => approach.tool.reaches_foil(
+      approach.path[approach.path.size - 1],
+      to,
+    ) and not world.is_planning_first_sheet()
+    :drag(_) | :release => world.grip.is_on_sheet()
+    else => not is_disabled(world, command)
+  }
+}
+
+// Nothing has changed but where the tool is, and that's on neither the foil nor the paper.
 spec fn only_follows_tool(before: World, after: World) -> Bool {
-  identical(after, World { ..before, approach: after.approach })
+  identical(after, World { ..before, grip: after.grip }) and not after.grip.is_on_sheet()
 }
 
 // It opens with a heart already cut, and the lever on its way down.
@@ -189,7 +208,7 @@ pub fn World.new(seed: u32, take sketch: Sketch = Sketch(), take kept: Cuts? = n
 pub fn World.set_time(edit self, now: Moment) { @now = now }
 
 pub fn World.obey(edit self, command: Command) {
-  spec is_heeded = old @heeds(command)
+  spec is_heeded = heeds(old self, command)
   spec is_stroke = command is :press(_, _, _) | :drag(_) | :release
   spec is_reprint = command is :print_again and old @can_print_again()
   claim command is :begin(_) | :renew_foil or is_reprint or keeps_sheet(old self, self)
@@ -219,92 +238,71 @@ pub fn World.obey(edit self, command: Command) {
     is_mid_run(@run) == (command is :set_watts(_) | :set_timer(_) | :set_same_slice(_))
   }
 
-  if not @heeds(command) { return @follow_along_wall(command) }
-
-  // Whatever else the player does, she stands back.
-  @is_touring = false
-  if ends_run(command) { @end_run() }
-  approach = if keeps_tool_down(command) { none } else { @approach.take() }
   match command {
-    :press(tool, at, is_mirrored) => @press(tool, at, is_mirrored)
-    :drag(to) => {
-      if approach is some(stroke) { @catch_up(stroke) }
-      @drag(to)
-    }
+    :press(tool, at, is_mirrored) => @bring_tool(Approach { tool, is_mirrored, path: [at] })
+    :drag(to) => @drag(to)
     :release => @release()
     :flip => @flip()
     :undo => @undo()
     :pull_lever => @pull_lever()
-    :set_watts(watts) => @toaster.watts = watts
-    :set_timer(seconds) => @toaster.timer = seconds
-    :begin(design) => @begin(design)
+    :set_watts(watts) => @set_watts(watts)
+    :set_timer(seconds) => @set_timer(seconds)
+    :begin(design) => @choose(design)
     :renew_foil => @renew_foil()
-    :set_touring(is_on) => (@is_touring, @is_same_slice) = (is_on, @is_same_slice and not is_on)
-    :set_same_slice(is_on) => @is_same_slice = is_on
+    :set_touring(is_on) => @set_touring(is_on)
+    :set_same_slice(is_on) => @set_same_slice(is_on)
     :print_again => @print_again()
   }
 }
 
-// Whether a command counts. One that doesn't leaves her tour or her run going.
-fn World.heeds(self, command: Command) -> Bool {
-  match command {
-    :press(tool, at, _) => tool.reaches_foil(at, at) and not @is_planning_first_sheet()
-    :drag(to) if @approach is some(approach) =>
-      approach.arrives(to) and not @is_planning_first_sheet()
-    :drag(_) | :release => @player.is_pressing() or (@paper is :sketch and @sketch.is_pressed)
-    :flip => @can_flip()
-    :undo => @can_undo()
-    :pull_lever => @can_pull_lever()
-    :print_again => @can_print_again()
-    else => true
+// She stands back, and the player has the kitchen.
+fn World.take_over(edit self) {
+  @is_touring = false
+  @end_run()
+}
+
+// ## Strokes
+
+// A stroke begins when its tool gets to the foil, unless she's making her first plan.
+fn World.bring_tool(edit self, take approach: Approach) {
+  if not approach.has_arrived() {
+    @grip = :on_wall(approach)
+  } else if @is_planning_first_sheet() {
+    @grip = :lifted
+  } else {
+    @begin_stroke(approach)
   }
 }
 
-fn ends_run(command: Command) -> Bool {
-  command is not :set_watts(_) | :set_timer(_) | :set_same_slice(_)
-}
+fn World.begin_stroke(edit self, approach: Approach) {
+  proved require not @is_planning_first_sheet()
+  claim not @is_touring and not is_mid_run(@run)
+  claim if @is_same_slice { keeps_slice(old self, self) }
 
-fn keeps_tool_down(command: Command) -> Bool {
-  command is :pull_lever | :set_watts(_) | :set_timer(_) | :set_touring(_) | :set_same_slice(_)
-}
-
-// A stroke that gets to the foil during her first plan is dropped.
-fn World.follow_along_wall(edit self, command: Command) {
-  match command {
-    :press(tool, at, is_mirrored) => @approach = Approach.start(tool, at, is_mirrored)
-    :drag(to) => if @approach is some(approach) { @approach = approach.moved(to) }
-    :release => @approach = none
-    else => {}
+  @take_over()
+  if @paper is :sketch {
+    // The rest of the path doesn't matter, since the wall is too far from the paper to draw from.
+    is_drawing = @sketch.press(approach.path[0], approach.is_mirrored, @now)
+    @grip = if is_drawing { :on_paper } else { :lifted }
+  } else {
+    @hurry_inventor()
+    @grip = :on_foil(@player.press(edit @element, approach, @now))
   }
-}
-
-// Makes the part of a stroke that was on the wall, so that the perforator's dashes start from
-// there.
-fn World.catch_up(edit self, approach: Approach) {
-  proved require not is_mid_run(@run)
-  claim not is_mid_run(@run) and (if @is_same_slice { keeps_slice(old self, self) })
-
-  @press(approach.tool, approach.from, approach.is_mirrored)
-  for point in approach.path { @drag(point) }
-}
-
-fn World.press(edit self, tool: Tool, at: Vec2, is_mirrored: Bool) {
-  proved require not is_mid_run(@run)
-
-  if @paper is :sketch { @sketch.press(at, is_mirrored, @now) }
-  if @paper is not :absent { return }
-  @hurry_inventor()
-  @player.press(edit @element, tool, at, is_mirrored, @now)
 }
 
 fn World.drag(edit self, to: Vec2) {
-  if @paper is :sketch { @sketch.drag(to) }
-  @player.drag(edit @element, to, @now)
+  if @grip.is_on_sheet() { @take_over() }
+  match edit @grip {
+    :lifted => {}
+    :on_wall(approach) => @bring_tool(approach.moved(to))
+    :on_paper => @sketch.drag(to)
+    :on_foil(hands) => @player.drag(edit @element, edit hands, to, @now)
+  }
 }
 
 fn World.release(edit self) {
-  @sketch.release()
-  @player.release()
+  if @grip.is_on_sheet() { @take_over() }
+  @grip = :lifted
 }
 
 pub fn World.can_flip(self) -> Bool { @paper is :absent }
@@ -312,10 +310,17 @@ pub fn World.can_flip(self) -> Bool { @paper is :absent }
 pub fn World.is_flipped(self) -> Bool { @player.is_flipped }
 
 fn World.flip(edit self) {
-  proved require @can_flip() and not is_mid_run(@run)
-  claim turns_over(old self, self) and leaves_toast_alone(old self, self)
-  claim not is_mid_run(@run)
+  claim if old @can_flip() {
+    turns_over(old self, self) and not @is_touring and not is_mid_run(@run)
+  } else {
+    identical(self, old self)
+  }
 
+  claim leaves_toast_alone(old self, self)
+
+  if not @can_flip() { return }
+  @take_over()
+  @grip = :lifted
   @hurry_inventor(may_hang_up_toast: false)
   @player.flip(edit @element, @now)
 }
@@ -325,8 +330,13 @@ pub fn World.can_undo(self) -> Bool {
 }
 
 fn World.undo(edit self) {
+  if not @can_undo() { return }
+  @take_over()
+  @grip = :lifted
   if @paper is :sketch { @sketch.undo() } else { @player.undo(edit @element) }
 }
+
+// ## The lever, the dials and the switches
 
 pub fn World.can_pull_lever(self) -> Bool {
   @paper is :absent or @is_planning_later_sheet() or (@paper is :sketch and not @sketch.is_empty())
@@ -334,20 +344,62 @@ pub fn World.can_pull_lever(self) -> Bool {
 
 // A drawing has to be cut out before it can be toasted.
 fn World.pull_lever(edit self) {
-  proved require not is_mid_run(@run) and @paper is not :plan(_)
-
+  if not @can_pull_lever() { return }
+  @take_over()
   if @paper is :sketch {
+    @start_run()
+  } else if @toaster.stage == :toasting {
+    @toaster.pop()
+  } else {
+    @hurry_inventor()
     @hang_up_toast()
-    drawing = Pencil(@sketch.lines())
-    @paper = :plan(Plan(@sketch.lines(), aim: Aim(drawing, @toaster.slice)))
-    @run = Run(drawing)
-    return
+    @toaster.push_down()
   }
+}
 
-  if @toaster.stage == :toasting { return @toaster.pop() }
-  @hurry_inventor()
-  @hang_up_toast()
-  @toaster.push_down()
+// The dials and Same slice stop her tour, but not her run.
+fn World.set_watts(edit self, watts: Watts) { (@is_touring, @toaster.watts) = (false, watts) }
+
+fn World.set_timer(edit self, timer: Seconds) { (@is_touring, @toaster.timer) = (false, timer) }
+
+fn World.set_same_slice(edit self, is_on: Bool) { (@is_touring, @is_same_slice) = (false, is_on) }
+
+fn World.set_touring(edit self, is_on: Bool) {
+  @take_over()
+  if is_on { (@is_touring, @is_same_slice) = (true, false) }
+}
+
+// ## New sheets
+
+fn World.choose(edit self, design: Design) {
+  @take_over()
+  @grip = :lifted
+  @begin(design)
+}
+
+// Melted cells can't be mended, so this copies the cuts onto a new sheet.
+fn World.renew_foil(edit self) {
+  claim is_renewed(old self, self)
+
+  @take_over()
+  @grip = :lifted
+  @sketch.wipe()
+  var fresh = Element()
+  fresh.foil.cut_to(@element.foil.pattern)
+  @change_sheet(fresh)
+}
+
+pub fn World.can_print_again(self) -> Bool {
+  @run is some(run) and not run.is_going() and not run.wires.is_empty()
+}
+
+fn World.print_again(edit self) {
+  if not @can_print_again() { return }
+  @take_over()
+  @grip = :lifted
+  @start_new_sheet()
+  if edit @run is some(run) { run.repeat() }
+  if @run?.next_wire() is some(wire) { @cut_out(wire) }
 }
 
 fn World.hang_up_toast(edit self) {
@@ -367,7 +419,9 @@ fn World.change_sheet(edit self, take element: Element) {
   @toaster.pop()
   @hang_up_toast()
   @element = element
-  @player.release()
+
+  // A tool that's still on the wall can go on to the new sheet.
+  if @grip.is_on_sheet() { @grip = :lifted }
 }
 
 // The last sheet that the player cut, which may be this one.
@@ -404,16 +458,6 @@ fn World.begin(edit self, design: Design) {
 fn paper_for(design: Design) -> Paper {
   if design.doodle() is some(drawing) { return :plan(Plan(drawing)) }
   if design == :drawing { :sketch } else { :absent }
-}
-
-// Melted cells can't be mended, so this copies the cuts onto a new sheet.
-fn World.renew_foil(edit self) {
-  claim is_renewed(old self, self)
-
-  @sketch.wipe()
-  var fresh = Element()
-  fresh.foil.cut_to(@element.foil.pattern)
-  @change_sheet(fresh)
 }
 
 fn World.let_inventor_work(edit self) {
@@ -473,8 +517,18 @@ fn World.needs_fresh_slice(self) -> Bool {
   @toaster.has_toast() and not @is_same_slice and @design != :drawing
 }
 
+fn World.start_run(edit self) {
+  proved require @paper is :sketch
+
+  if @grip is :on_paper { @grip = :lifted }
+  @hang_up_toast()
+  drawing = Pencil(@sketch.lines())
+  @paper = :plan(Plan(@sketch.lines(), aim: Aim(drawing, @toaster.slice)))
+  @run = Run(drawing)
+}
+
 fn World.cut_out(edit self, wire: [Link]) {
-  proved require @toaster.stage != :toasting
+  proved require @toaster.stage != :toasting and @paper is not :sketch
 
   if edit @run is some(run) {
     if run.is_going() and run.sheets > 0 { @element = Element() }
@@ -505,18 +559,6 @@ fn World.review_slice(edit self) {
   if not run.is_going() or not run.wants_another_sheet(@toaster.slice) { return @end_run() }
   if run.next_wire() is some(wire) { return @cut_out(wire) }
   @paper = :plan(Plan(run.drawing.lines, aim: Aim(run.drawing, @toaster.slice)))
-}
-
-pub fn World.can_print_again(self) -> Bool {
-  @run is some(run) and not run.is_going() and not run.wires.is_empty()
-}
-
-fn World.print_again(edit self) {
-  proved require @can_print_again()
-
-  @start_new_sheet()
-  if edit @run is some(run) { run.repeat() }
-  if @run?.next_wire() is some(wire) { @cut_out(wire) }
 }
 
 // She still finishes her first plan, and any sheet that she has begun to cut.
