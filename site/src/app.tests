@@ -7,6 +7,22 @@ import ./viewing { click_at, drag, in_window, on_foil, open_page, point }
 
 with test_tabs
 
+test "the example in README.md goes as it says" {
+  set_time_limit(180s)
+  tab = open_page()
+  wait(300ms)
+  expect tab.has_text(css(".caption"), "Heart.")
+  tab.click("Draw")
+  drag(tab, on_foil(20, 40), on_foil(60, 40))
+  wait(100ms)
+  tab.click("Cut it out")
+  wait(300ms)
+  expect tab.texts(css(".caption"))
+    == ["She's looking for one path from clamp to clamp that takes in every line."]
+  wait(17s)
+  expect tab.texts(css(".caption")) == ["A fine print. 100% printed with 1 sheet."]
+}
+
 test "the meters show the heart's figures, and the caption ends with the verdict" {
   set_time_limit(120s)
   tab = open_page()
