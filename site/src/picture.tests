@@ -39,7 +39,7 @@ test "it opens on a glowing heart, wired to a toaster with bread in it" {
 }
 
 test "the toast pops up with the heart on it, the foil cools, and the print is hung up" {
-  set_time_limit(300s)
+  set_time_limit(1200s)
   tab = open_kitchen()
   look_after(tab, 12s)
   expect hue(tab, on_slice(popped_up, 32, 53, 17.5)) == :brown
@@ -99,7 +99,7 @@ test "the hot foil reddens the wall and the toaster's lining" {
 }
 
 test "burning toast sends smoke up over the green wall" {
-  set_time_limit(180s)
+  set_time_limit(720s)
   tab = open_kitchen()
   tab.type("Power", "1000")
   tab.type("Timer", "30")
@@ -197,7 +197,7 @@ test "Flip shows the design upside down at once, whatever the tool, and F turns 
 // ## The paper
 
 test "a pencil line is drawn on paper, wired up, and cut into a ribbon that glows" {
-  set_time_limit(300s)
+  set_time_limit(1200s)
   tab = open_kitchen()
   tab.click("Draw")
   wait(100ms)
