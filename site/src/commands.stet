@@ -68,6 +68,8 @@ pub fn World.obey(edit self, command: Command) {
 
 // She stands back: her tour stops, and her run ends.
 fn World.take_over(edit self) {
+  claim not @is_touring and not is_mid_run(@run)
+
   @is_touring = false
   @end_run()
 }
@@ -133,6 +135,7 @@ fn World.flip(edit self) {
   @take_over()
   @grip = :lifted
   @hurry_inventor(may_hang_up_toast: false)
+  prove not is_mid_run(@run)
   @player.flip(edit @element, @now)
 }
 
